@@ -1,0 +1,65 @@
+// Rectangles of whole pixels. The origin is a picture's top left corner, and y grows downward.
+
+// Far above any real picture, and low enough that an area fits in an Int.
+pub const max_pixels = 1_000_000_000
+
+pub type Position = Int where 0 <= it <= max_pixels
+pub type Length = Int where 1 <= it <= max_pixels
+
+// Holds the pixels from (left, top) up to, but not including, (right, bottom).
+pub data Rect { left: Position, top: Position, right: Position, bottom: Position }
+  where left < right, top < bottom
+
+pub fn Rect.new(left: Position, top: Position, right: Position, bottom: Position) -> Rect {
+  require left < right, top < bottom
+
+  Rect { left, top, right, bottom }
+}
+
+pub fn Rect.width(self) -> Length { @right - @left }
+pub fn Rect.height(self) -> Length { @bottom - @top }
+pub fn Rect.area(self) -> Int { @width() * @height() }
+
+pub spec fn Rect.has_pixel(self, x: Int, y: Int) -> Bool {
+  @left <= x < @right and @top <= y < @bottom
+}
+
+pub fn Rect.contains(self, other: Rect) -> Bool {
+  @left <= other.left and other.right <= @right and @top <= other.top and other.bottom <= @bottom
+}
+
+// Rectangles that only touch don't overlap.
+pub fn Rect.overlaps(self, other: Rect) -> Bool {
+  @left < other.right and other.left < @right and @top < other.bottom and other.top < @bottom
+}
+
+// Whether cropping to this rectangle would keep some of `box` and lose the rest.
+pub fn Rect.cuts(self, box: Rect) -> Bool { @overlaps(box) and not @contains(box) }
+
+pub fn Rect.intersection(self, other: Rect) -> Rect? {
+  claim every x: Int, y: Int {
+    (@has_pixel(x, y) and other.has_pixel(x, y))
+      == (result is some(shared) and shared.has_pixel(x, y))
+  }
+
+  if not @overlaps(other) { return none }
+  Rect(
+    max(@left, other.left),
+    max(@top, other.top),
+    min(@right, other.right),
+    min(@bottom, other.bottom),
+  )
+}
+
+test "a crop cuts a box only if it keeps some of it and loses some" {
+  crop = Rect(10, 10, 20, 20)
+  expect crop.cuts(Rect(19, 12, 21, 14))
+  expect crop.cuts(Rect(0, 0, 30, 30))
+  expect not crop.cuts(crop)
+  expect not crop.cuts(Rect(20, 12, 25, 14))
+}
+
+test "the intersection is the part that two rectangles share" {
+  expect Rect(0, 0, 10, 10).intersection(Rect(5, 8, 20, 9)) == Rect(5, 8, 10, 9)
+  expect Rect(0, 0, 10, 10).intersection(Rect(10, 0, 20, 10)) is none
+}

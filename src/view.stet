@@ -1,0 +1,122 @@
+// What a version shows of its original. Any chain of quarter turns, mirrorings and crops comes down
+// to one crop of the original, then one rotation, and then perhaps one mirroring.
+import ./geometry { Length, Rect }
+
+// Clockwise.
+pub table Rotation | degrees: Int | is_sideways: Bool {
+  upright          | 0            | false
+  quarter          | 90           | true
+  half             | 180          | false
+  three_quarters   | 270          | true
+}
+
+table turned(rotation: Rotation, is_clockwise: Bool) -> Rotation {
+  :upright        | true  => :quarter
+  :quarter        | true  => :half
+  :half           | true  => :three_quarters
+  :three_quarters | true  => :upright
+  :upright        | false => :three_quarters
+  :quarter        | false => :upright
+  :half           | false => :quarter
+  :three_quarters | false => :half
+}
+
+pub data View {
+  region: Rect,  // in the original's pixels
+  rotation: Rotation = :upright,
+  is_mirrored: Bool = false,  // from left to right, after the rotation
+}
+
+pub fn View.width(self) -> Length {
+  if @rotation.is_sideways { @region.height() } else { @region.width() }
+}
+
+pub fn View.height(self) -> Length {
+  if @rotation.is_sideways { @region.width() } else { @region.height() }
+}
+
+// The whole picture, in the pixels that are shown.
+pub fn View.bounds(self) -> Rect { Rect(0, 0, @width(), @height()) }
+
+// The original's pixel that is shown at (x, y). This is what a View means.
+pub spec fn View.source(self, x: Int, y: Int) -> (Int, Int) {
+  column = if @is_mirrored { @width() - 1 - x } else { x }
+  match @rotation {
+    :upright => (@region.left + column, @region.top + y)
+    :quarter => (@region.left + y, @region.bottom - 1 - column)
+    :half => (@region.right - 1 - column, @region.bottom - 1 - y)
+    :three_quarters => (@region.right - 1 - y, @region.top + column)
+  }
+}
+
+// Turns the picture a quarter clockwise.
+pub fn View.turned(self) -> View {
+  claim result.width() == @height() and result.height() == @width()
+  claim every x: Int, y: Int { result.source(x, y) == @source(y, @height() - 1 - x) }
+
+  // Behind a mirror, a clockwise turn goes the other way.
+  View { ..self, rotation: turned(@rotation, not @is_mirrored) }
+}
+
+// Swaps left and right.
+pub fn View.mirrored(self) -> View {
+  claim result.bounds() == @bounds()
+  claim every x: Int, y: Int { result.source(x, y) == @source(@width() - 1 - x, y) }
+
+  View { ..self, is_mirrored: not @is_mirrored }
+}
+
+// Swaps top and bottom.
+pub fn View.flipped(self) -> View {
+  claim result.bounds() == @bounds()
+  claim every x: Int, y: Int { result.source(x, y) == @source(x, @height() - 1 - y) }
+
+  @turned().turned().mirrored()
+}
+
+// Keeps only `part`, which is given in the pixels that are shown.
+pub fn View.cropped(self, part: Rect) -> View {
+  require @bounds().contains(part)
+  claim result.width() == part.width() and result.height() == part.height()
+  claim every x: Int, y: Int { result.source(x, y) == @source(part.left + x, part.top + y) }
+
+  View { ..self, region: @to_original(part) }
+}
+
+// Carries a box that was drawn on this view back to the original.
+pub fn View.to_original(self, shown: Rect) -> Rect {
+  require @bounds().contains(shown)
+  claim every x: Int, y: Int {
+    shown.has_pixel(x, y) == result.has_pixel(@source(x, y).0, @source(x, y).1)
+  }
+
+  start = if @is_mirrored { @width() - shown.right } else { shown.left }
+  end = start + shown.width()
+  Rect { left, top, right, bottom } = @region
+  match @rotation {
+    :upright => Rect(left + start, top + shown.top, left + end, top + shown.bottom)
+    :quarter => Rect(left + shown.top, bottom - end, left + shown.bottom, bottom - start)
+    :half => Rect(right - end, bottom - shown.bottom, right - start, bottom - shown.top)
+    :three_quarters => Rect(right - shown.bottom, top + start, right - shown.top, top + end)
+  }
+}
+
+// Carries a box on the original to where this view shows it.
+pub fn View.to_shown(self, box: Rect) -> Rect {
+  require @region.contains(box)
+  claim every x: Int, y: Int {
+    result.has_pixel(x, y) == box.has_pixel(@source(x, y).0, @source(x, y).1)
+  }
+
+  // The box's distance from the edges of the region that end up at the left and at the top.
+  (before, above) = match @rotation {
+    :upright => (box.left - @region.left, box.top - @region.top)
+    :quarter => (@region.bottom - box.bottom, box.left - @region.left)
+    :half => (@region.right - box.right, @region.bottom - box.bottom)
+    :three_quarters => (box.top - @region.top, @region.right - box.right)
+  }
+
+  turned_box = View { ..self, region: box }
+  left = if @is_mirrored { @width() - before - turned_box.width() } else { before }
+  Rect(left, above, left + turned_box.width(), above + turned_box.height())
+}
