@@ -1,0 +1,46 @@
+// The frame's picture shape, and the two ways to give a picture that shape: trimming and borders.
+import ./geometry { Length }
+
+// Only the proportions matter, so 16:10 and 1280x800 are the same shape.
+pub data Shape { width: Length, height: Length }
+
+pub fn Shape.sideways(self) -> Shape { Shape { width: @height, height: @width } }
+
+// Whether neither side is a whole pixel too long for the other. Exact proportions would be too much
+// to ask: for a frame of 1366x768, they would only allow widths that are multiples of 683.
+pub spec fn Shape.matches(self, width: Int, height: Int) -> Bool {
+  (width - 1) * @height < height * @width and (height - 1) * @width < width * @height
+}
+
+// Returns the largest width and height of this shape that fit in the given ones.
+pub fn Shape.largest_within(self, width: Length, height: Length) -> (Length, Length) {
+  claim @matches(result.0, result.1) and result.0 <= width and result.1 <= height
+  claim every w: Int, h: Int {
+    if w <= width and h <= height and @matches(w, h) { w <= result.0 and h <= result.1 }
+  }
+
+  (min(width, (height * @width).ceil_div(@height)), min(height, (width * @height).ceil_div(@width)))
+}
+
+// In pixels of the picture.
+pub data Borders { left: Int = 0, top: Int = 0, right: Int = 0, bottom: Int = 0 }
+
+pub spec fn Borders.are_empty(self) -> Bool { self == Borders {} }
+
+// Returns the borders that bring a picture to this shape, with the picture in the middle.
+pub fn Shape.borders_around(self, width: Length, height: Length) -> Borders {
+  claim @matches(result.left + width + result.right, result.top + height + result.bottom)
+  claim if not @matches(width, height) { not result.are_empty() }
+  claim 0 <= result.left <= result.right <= result.left + 1
+  claim 0 <= result.top <= result.bottom <= result.top + 1
+  claim result.right == 0 or result.bottom == 0
+
+  extra_width = max((height * @width).ceil_div(@height) - width, 0)
+  extra_height = max((width * @height).ceil_div(@width) - height, 0)
+  Borders {
+    left: extra_width / 2,
+    top: extra_height / 2,
+    right: extra_width.ceil_div(2),
+    bottom: extra_height.ceil_div(2),
+  }
+}
