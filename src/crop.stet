@@ -1,0 +1,174 @@
+// Finds the largest crop that has the frame's shape, keeps everyone and cuts no name box.
+import ./geometry { Length, Position, Rect }
+import ./shape { Shape }
+
+// Everything that a crop has to respect.
+pub data Scene {
+  picture: Rect,
+  shape: Shape,
+  people: List<Rect>,    // A crop keeps all of each.
+  remnants: List<Rect>,  // A crop keeps all of each, or none of it.
+}
+
+pub spec fn Scene.accepts(self, crop: Rect) -> Bool {
+  @picture.contains(crop)
+    and @shape.matches(crop.width(), crop.height())
+    and (every person in @people { crop.contains(person) })
+    and (every remnant in @remnants { not crop.cuts(remnant) })
+}
+
+// Of two crops with one shape, the one with the greater size is the larger.
+pub fn size(crop: Rect) -> Int { crop.width() + crop.height() }
+
+// Where a crop's two edges may lie along one axis. The crop is moved as near to `middle` as that
+// allows.
+data Axis {
+  min_start: Position,
+  max_start: Position,
+  min_end: Position,
+  max_end: Position,
+  middle: Position,
+}
+
+spec fn Axis.allows(self, start: Int, end: Int) -> Bool {
+  @min_start <= start <= @max_start and @min_end <= end <= @max_end
+}
+
+fn Axis.across(start: Position, end: Position) -> Axis {
+  Axis { min_start: start, max_start: end, min_end: start, max_end: end, middle: (start + end) / 2 }
+}
+
+fn Axis.ending_by(self, end: Position) -> Axis { Axis { ..self, max_end: min(@max_end, end) } }
+
+fn Axis.starting_from(self, start: Position) -> Axis {
+  Axis { ..self, min_start: max(@min_start, start) }
+}
+
+// The crop starts at or before `start`, and ends at or after `end`.
+fn Axis.covering(self, start: Position, end: Position) -> Axis {
+  Axis { ..self, max_start: min(@max_start, start), min_end: max(@min_end, end) }
+}
+
+fn Axis.room(self) -> Length? { Length.of(@max_end - @min_start) }
+
+// Returns where a crop of this length starts.
+fn Axis.place(self, length: Length) -> Position? {
+  earliest = max(@min_start, @min_end - length)
+  latest = min(@max_start, @max_end - length)
+  if earliest <= latest { (@middle - length / 2).clamp(earliest, latest) } else { none }
+}
+
+data Limits { x: Axis, y: Axis }
+
+spec fn Limits.allows(self, crop: Rect) -> Bool {
+  @x.allows(crop.left, crop.right) and @y.allows(crop.top, crop.bottom)
+}
+
+fn Limits.keeping(self, box: Rect) -> Limits {
+  Limits { x: @x.covering(box.left, box.right), y: @y.covering(box.top, box.bottom) }
+}
+
+// The limits of the crops that keep everyone, aimed at the middle of the group.
+fn Scene.limits(self) -> Limits {
+  claim every crop: Rect {
+    result.allows(crop) == (@picture.contains(crop) and @people.all(box => crop.contains(box)))
+  }
+
+  var limits = Limits {
+    x: Axis.across(@picture.left, @picture.right),
+    y: Axis.across(@picture.top, @picture.bottom),
+  }
+
+  for at, person in @people {
+    invariant every crop: Rect {
+      limits.allows(crop)
+        == (@picture.contains(crop) and @people[..at].all(box => crop.contains(box)))
+    }
+
+    limits = limits.keeping(person)
+  }
+
+  limits.x.middle = (limits.x.max_start + limits.x.min_end) / 2
+  limits.y.middle = (limits.y.max_start + limits.y.min_end) / 2
+  limits
+}
+
+// Returns the largest crop of this shape within the limits, whatever it cuts.
+fn Limits.largest(self, shape: Shape) -> Rect? {
+  claim if result is some(crop) { @allows(crop) and shape.matches(crop.width(), crop.height()) }
+  claim every other: Rect {
+    if @allows(other) and shape.matches(other.width(), other.height()) {
+      result is some(crop) and size(other) <= size(crop)
+    }
+  }
+
+  (width, height) = shape.largest_within(try @x.room(), try @y.room())
+  left = try @x.place(width)
+  top = try @y.place(height)
+  Rect(left, top, left + width, top + height)
+}
+
+// Divides the limits into the five ways of not cutting `box`: keeping it, or passing to its left,
+// to its right, above it or below it. No crop is in two of them, which is what keeps the search
+// from taking exponential time.
+fn Limits.split_at(self, box: Rect) -> [Limits; 5] {
+  claim every part in result {
+    every crop: Rect {
+      if part.allows(crop) { @allows(crop) and not crop.cuts(box) }
+    }
+  }
+
+  claim every crop: Rect {
+    if @allows(crop) and not crop.cuts(box) {
+      any part in result { part.allows(crop) }
+    }
+  }
+
+  in_line = @x.covering(box.right - 1, box.left + 1)
+  [
+    @keeping(box),
+    Limits { ..self, x: @x.ending_by(box.left) },
+    Limits { ..self, x: @x.starting_from(box.right) },
+    Limits { x: in_line, y: @y.ending_by(box.top) },
+    Limits { x: in_line, y: @y.starting_from(box.bottom) },
+  ]
+}
+
+spec fn is_as_large(best: Rect?, other: Rect) -> Bool {
+  best is some(crop) and size(other) <= size(crop)
+}
+
+// Returns `best`, unless there's a larger crop within the limits that cuts no remnant.
+fn Scene.search(self, limits: Limits, best: Rect?) -> Rect? {
+  proved require every crop: Rect {
+    if limits.allows(crop) { @limits().allows(crop) }
+  }
+
+  proved require if best is some(crop) { @accepts(crop) }
+  claim if result is some(crop) { @accepts(crop) }
+  claim if best is some(crop) { is_as_large(result, crop) }
+  claim every other: Rect {
+    if limits.allows(other) and @accepts(other) { is_as_large(result, other) }
+  }
+
+  candidate = limits.largest(@shape) else return best
+  if best is some(crop) and size(crop) >= size(candidate) { return best }
+
+  // The largest remnant goes first, because it narrows the limits most.
+  obstacle =
+    @remnants.filter(box => candidate.cuts(box)).max_by(box => box.area()) else return candidate
+
+  var found = best
+  for part in limits.split_at(obstacle) { found = @search(part, found) }
+  found
+}
+
+// Returns none only if no crop at all would do.
+pub fn Scene.best_crop(self) -> Rect? {
+  claim if result is some(crop) { @accepts(crop) }
+  claim every other: Rect {
+    if @accepts(other) { result is some(crop) and size(other) <= size(crop) }
+  }
+
+  @search(@limits(), none)
+}

@@ -1,0 +1,37 @@
+// A square frame, and a picture that's twice as wide as it's high.
+fn crop_for(people: [Rect], remnants: [Rect] = []) -> Rect? {
+  Scene {
+    picture: Rect(0, 0, 200, 100),
+    shape: Shape { width: 1, height: 1 },
+    people,
+    remnants,
+  }.best_crop()
+}
+
+test "a picture with nobody in it is cropped to its middle" {
+  expect crop_for([]) == Rect(50, 0, 150, 100)
+}
+
+test "the crop is centered on the group, as far as the picture allows" {
+  expect crop_for([Rect(100, 10, 110, 20), Rect(130, 50, 140, 60)]) == Rect(70, 0, 170, 100)
+  expect crop_for([Rect(180, 10, 190, 20)]) == Rect(100, 0, 200, 100)
+}
+
+test "a group that is one pixel too wide has no crop" {
+  expect crop_for([Rect(20, 10, 30, 20), Rect(110, 10, 120, 20)]) == Rect(20, 0, 120, 100)
+  expect crop_for([Rect(20, 10, 30, 20), Rect(110, 10, 121, 20)]) is none
+}
+
+test "the crop slides to keep or to miss a remnant" {
+  person = Rect(90, 40, 110, 60)
+  expect crop_for([person], [Rect(140, 0, 160, 5)]) == Rect(60, 0, 160, 100)
+  expect crop_for([person], [Rect(140, 0, 200, 5)]) == Rect(40, 0, 140, 100)
+}
+
+test "the crop shrinks if that is the only way past a remnant" {
+  expect crop_for([Rect(90, 40, 110, 60)], [Rect(0, 0, 200, 10)]) == Rect(55, 10, 145, 100)
+}
+
+test "there is no crop if a remnant can be neither kept nor missed" {
+  expect crop_for([Rect(90, 5, 110, 60)], [Rect(0, 0, 200, 10)]) is none
+}
