@@ -1,0 +1,89 @@
+// Who is visible in a view, and in what order a caption names them.
+import ./geometry { Rect }
+import ./view { View }
+
+pub data Label {
+  name: Text,
+  box: Rect,  // in the original's pixels
+}
+
+// Someone is visible if at least half of their box is. Boxes are drawn by hand, with room to spare,
+// so a thin remnant of one usually belongs to someone who was cropped out on purpose.
+pub fn Label.is_visible_in(self, region: Rect) -> Bool {
+  claim if region.contains(@box) { result }
+  claim if not region.overlaps(@box) { not result }
+
+  region.intersection(@box) is some(part) and 2 * part.area() >= @box.area()
+}
+
+// Someone may be labeled twice, such as on the original and again on a version. Two relatives may
+// also share a name, but then their boxes are apart.
+pub fn Label.is_same_person(self, other: Label) -> Bool {
+  @name == other.name and @box.overlaps(other.box)
+}
+
+pub data Sighting {
+  label: Label,
+  shown: Rect,  // what's left of the box, in the pixels that are shown
+}
+
+fn Label.sighting_in(self, view: View) -> Sighting? {
+  claim (result is not none) == @is_visible_in(view.region)
+  claim if result is some(sighting) { sighting.label == self and sighting.is_true_of(view) }
+
+  if not @is_visible_in(view.region) { return none }
+  Sighting { label: self, shown: view.to_shown(try view.region.intersection(@box)) }
+}
+
+// Whether `shown` is just those pixels of the picture that come from the label's box.
+pub spec fn Sighting.is_true_of(self, view: View) -> Bool {
+  every x: Int, y: Int {
+    @shown.has_pixel(x, y)
+      == (view.bounds().has_pixel(x, y)
+        and @label.box.has_pixel(view.source(x, y).0, view.source(x, y).1))
+  }
+}
+
+// By the middles of the boxes: from left to right, and then from top to bottom.
+fn Sighting.viewing_order(self) -> (Int, Int) {
+  (@shown.left + @shown.right, @shown.top + @shown.bottom)
+}
+
+// Whether a caption for this view may name these people, in this order.
+pub spec fn is_right_caption(people: [Sighting], view: View, labels: [Label]) -> Bool {
+  names_only_the_visible = every person in people {
+    labels.has(person.label) and person.label.is_visible_in(view.region) and person.is_true_of(view)
+  }
+
+  names_all_the_visible = every label in labels {
+    if label.is_visible_in(view.region) {
+      any person in people { person.label.is_same_person(label) }
+    }
+  }
+
+  names_each_once = every later in 0..people.size {
+    every earlier in 0..later {
+      not people[earlier].label.is_same_person(people[later].label)
+    }
+  }
+
+  reads_left_to_right = every at in 1..people.size {
+    people[at - 1].shown.left + people[at - 1].shown.right
+      <= people[at].shown.left + people[at].shown.right
+  }
+
+  names_only_the_visible and names_all_the_visible and names_each_once and reads_left_to_right
+}
+
+pub fn people_in(view: View, labels: [Label]) -> List<Sighting> {
+  claim is_right_caption(result, view, labels)
+
+  var people = List<Sighting>()
+  for label in labels {
+    sighting = label.sighting_in(view) else continue
+    if not people.any(person => person.label.is_same_person(label)) { people.push(sighting) }
+  }
+
+  people.sort_by(person => person.viewing_order())
+  people
+}

@@ -1,0 +1,41 @@
+const whole = View { region: Rect(0, 0, 100, 100) }
+
+const family: List<Label> = [
+  Label { name: "Cy", box: Rect(70, 40, 90, 60) },
+  Label { name: "Ann", box: Rect(10, 70, 30, 90) },
+  Label { name: "Bob", box: Rect(40, 10, 60, 30) },
+]
+
+fn names(view: View, labels: [Label]) -> Text {
+  people_in(view, labels).map(person => person.label.name).join(" ")
+}
+
+test "names read from left to right after any turn or mirroring" {
+  expect names(whole, family) == "Ann Bob Cy"
+  expect names(whole.mirrored(), family) == "Cy Bob Ann"
+  expect names(whole.flipped(), family) == "Ann Bob Cy"
+  expect names(whole.turned(), family) == "Ann Cy Bob"
+  expect names(whole.turned().mirrored(), family) == "Bob Cy Ann"
+}
+
+test "someone is named while at least half of their box is left" {
+  expect names(whole.cropped(Rect(20, 0, 100, 100)), family) == "Ann Bob Cy"
+  expect names(whole.cropped(Rect(21, 0, 100, 100)), family) == "Bob Cy"
+  expect names(whole.cropped(Rect(0, 0, 5, 5)), family) == ""
+}
+
+test "a box is placed by its middle, and a tie goes to the higher one" {
+  labels = [
+    Label { name: "Mother", box: Rect(10, 10, 90, 90) },
+    Label { name: "Dog", box: Rect(45, 80, 55, 90) },
+    Label { name: "Baby", box: Rect(20, 40, 40, 60) },
+  ]
+
+  expect names(whole, labels) == "Baby Mother Dog"
+  expect names(whole.flipped(), labels) == "Baby Dog Mother"
+}
+
+test "someone who is labeled twice is named once, but a namesake is named too" {
+  expect names(whole, family + [Label { name: "Ann", box: Rect(12, 72, 33, 88) }]) == "Ann Bob Cy"
+  expect names(whole, family + [Label { name: "Ann", box: Rect(90, 0, 99, 9) }]) == "Ann Bob Cy Ann"
+}
