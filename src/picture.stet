@@ -1,0 +1,83 @@
+// Fits one version of a photo to the frame. The rules about crops and captions meet here.
+import ./caption { Label, Sighting }
+import ./crop { Scene }
+import ./geometry { Rect }
+import ./shape { Borders, Shape }
+import ./view { View }
+
+pub data Picture {
+  view: View,
+  borders: Borders,
+  people: List<Sighting>,  // in viewing order
+}
+
+// Whether cropping `region` down to `crop` leaves a label as it was: it doesn't cut what's left of
+// the box, and it keeps the box of anyone who is visible.
+pub spec fn spares(crop: Rect, region: Rect, label: Label) -> Bool {
+  if region.intersection(label.box) is some(part) {
+    crop.contains(part) or (not crop.overlaps(part) and not label.is_visible_in(region))
+  }
+}
+
+// Whether `crop`, in the original's pixels, would fill the frame with no harm done.
+pub spec fn would_fit(crop: Rect, version: View, labels: [Label], frame: Shape) -> Bool {
+  cropped = View { ..version, region: crop }
+  version.region.contains(crop)
+    and frame.matches(cropped.width(), cropped.height())
+    and every label in labels { spares(crop, version.region, label) }
+}
+
+// The search works in the original's pixels, so it's the frame that is turned.
+fn scene_of(version: View, labels: [Label], frame: Shape) -> Scene {
+  claim every crop: Rect {
+    result.accepts(crop) == would_fit(crop, version, labels, frame)
+  }
+
+  var people = List<Rect>(), remnants = List<Rect>()
+  for at, label in labels {
+    invariant every crop: Rect {
+      (people.all(box => crop.contains(box)) and remnants.all(box => not crop.cuts(box)))
+        == labels[..at].all(done => spares(crop, version.region, done))
+    }
+
+    part = version.region.intersection(label.box) else continue
+    if label.is_visible_in(version.region) { people.push(part) } else { remnants.push(part) }
+  }
+
+  shape = if version.rotation.is_sideways { frame.sideways() } else { frame }
+  Scene { picture: version.region, shape, people, remnants }
+}
+
+pub fn fit(version: View, labels: [Label], frame: Shape) -> Picture {
+  // Only the crop changes, and it brings nothing back.
+  claim result.view.rotation == version.rotation and result.view.is_mirrored == version.is_mirrored
+  claim version.region.contains(result.view.region)
+
+  // No box is cut, and nobody is lost.
+  claim every label in labels { spares(result.view.region, version.region, label) }
+  claim every label in labels {
+    label.is_visible_in(result.view.region) == label.is_visible_in(version.region)
+  }
+
+  claim caption.is_right_caption(result.people, result.view, labels)
+
+  claim frame.matches(
+    result.borders.left + result.view.width() + result.borders.right,
+    result.borders.top + result.view.height() + result.borders.bottom,
+  )
+
+  // Borders are the last resort, and no more is cropped than has to be.
+  claim result.borders.are_empty() or result.view == version
+  claim every other: Rect {
+    if would_fit(other, version, labels, frame) {
+      result.borders.are_empty() and crop.size(other) <= crop.size(result.view.region)
+    }
+  }
+
+  (view, borders) = match scene_of(version, labels, frame).best_crop() {
+    some(region) => (View { ..version, region }, Borders {})
+    none => (version, frame.borders_around(version.width(), version.height()))
+  }
+
+  Picture { view, borders, people: caption.people_in(view, labels) }
+}
