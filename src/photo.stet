@@ -15,6 +15,7 @@ type Version {
 pub type Photo {
   pub readonly id: Text,
   pub readonly file: Text,
+  pub readonly detail_names: List<Text>,
 
   // From every version, since a box that's drawn on one marks the same person on all of them.
   pub readonly labels: List<Label> = [],
@@ -80,7 +81,8 @@ fn Photo.add_version(edit self, id: Str, take version: Version, labels: [catalog
 
 pub fn Photo.new(entry: catalog.Photo) -> Photo {
   preferred = entry.preferred else entry.versions.last()?.id else entry.id
-  var photo = Photo { id: entry.id, file: entry.file, preferred }
+  detail_names = entry.details.map((name, _) => Text(name))
+  var photo = Photo { id: entry.id, file: entry.file, detail_names, preferred }
   original = View { region: Rect(0, 0, entry.width, entry.height) }
   photo.add_version(
     entry.id,

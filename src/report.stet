@@ -5,6 +5,9 @@ pub type Omission =
   | box_not_carried(name: Text, drawn_on: Text)
   | tilted_version(wanted: Text, used: Text)
   | adjustment(Text)
+  | details(List<Text>)
+  | cropped_out(name: Text, version: Text)
+  | long_caption(length: Int, limit: Int)
 
 pub fn Omission.message(self) -> Text {
   match self {
@@ -15,5 +18,9 @@ pub fn Omission.message(self) -> Text {
     :tilted_version(wanted, used) =>
       "{used} is shown instead of {wanted}, which is tilted: the frame only makes quarter turns"
     :adjustment(name) => "the adjustment \"{name}\" is left out"
+    :details(names) => "these details are left out: {names.join(", ")}"
+    :cropped_out(name, version) => "{name} isn't named: cropped out of {version}"
+    :long_caption(length, limit) =>
+      "the caption takes {length} characters to name everyone, and the frame shows {limit}"
   }
 }
