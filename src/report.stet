@@ -8,8 +8,11 @@ pub type Omission =
   | details(List<Text>)
   | cropped_out(name: Text, version: Text)
   | long_caption(length: Int, limit: Int)
+  | repeat(album: Text, slide_number: Int)
+  | unknown_item(album: Text)
+  | in_no_album
 
-pub fn Omission.message(self) -> Text {
+fn Omission.message(self) -> Text {
   match self {
     :box_outside_picture(name, drawn_on) =>
       "the label for {name} is ignored: its box is outside the picture of {drawn_on}"
@@ -22,5 +25,16 @@ pub fn Omission.message(self) -> Text {
     :cropped_out(name, version) => "{name} isn't named: cropped out of {version}"
     :long_caption(length, limit) =>
       "the caption takes {length} characters to name everyone, and the frame shows {limit}"
+    :repeat(album, slide_number) =>
+      "skipped in the album {album}: its original is already slide {slide_number}"
+    :unknown_item(album) => "skipped in the album {album}: the catalog has no such photo or version"
+    :in_no_album => "left out: it isn't in any album"
   }
 }
+
+pub data Note {
+  id: Text,  // of the photo or version that it's about
+  omission: Omission,
+}
+
+pub fn Note.line(self) -> Text { "{@id}: {@omission.message()}" }

@@ -1,0 +1,38 @@
+import ./catalog
+import ./shape
+
+const frame = Frame { shape: shape.Shape { width: 4, height: 3 }, caption_length: 60 }
+
+fn photos() -> Library {
+  plain = catalog.Photo { id: "a", file: "a.jpg", width: 40, height: 30 }
+  versions: List<catalog.Version> = [catalog.Version { id: "b1" }, catalog.Version { id: "b2" }]
+  Library([
+    plain,
+    catalog.Photo { ..plain, id: "a-again" },
+    catalog.Photo { ..plain, id: "b", file: "b.jpg", versions },
+  ])
+}
+
+fn entries(items: [Str]) -> List<Entry> { items.map(item => Entry { album: "Trip", item }) }
+
+test "an original appears once, at its first place and in the version asked for there" {
+  sequence = build(photos(), entries(["b1", "a", "b", "b2", "a", "a-again"]), frame)
+  expect sequence.slides.map(shown => shown.version) == ["b1", "a"]
+  expect sequence.notes.map(note => note.line()) == [
+    "b: skipped in the album Trip: its original is already slide 1",
+    "b2: skipped in the album Trip: its original is already slide 1",
+    "a: skipped in the album Trip: its original is already slide 2",
+    "a-again: skipped in the album Trip: its original is already slide 2",
+  ]
+}
+
+test "an item that the catalog doesn't have is reported and skipped" {
+  sequence = build(photos(), entries(["gone", "a"]), frame)
+  expect sequence.slides.map(shown => shown.version) == ["a"]
+  expect sequence.notes == [Note { id: "gone", omission: :unknown_item("Trip") }]
+}
+
+test "a photo is in an album if any of its versions is" {
+  expect photos_in_no_album(photos(), entries(["b1", "a-again"]))
+    == [Note { id: "a", omission: :in_no_album }]
+}
