@@ -4,6 +4,14 @@ import ./geometry { Length }
 // Only the proportions matter, so 16:10 and 1280x800 are the same shape.
 pub data Shape { width: Length, height: Length }
 
+// Reads a text such as "16:10" or "1280x800".
+pub fn Shape.parse(text: Str) -> Shape? {
+  (width, height) = text.cut(if text.has(':') { ':' } else { 'x' })
+  Shape { width: try parse_length(width), height: try parse_length(try height) }
+}
+
+fn parse_length(digits: Str) -> Length? { Length.of(try digits.parse_digits(10)) }
+
 pub fn Shape.sideways(self) -> Shape { Shape { width: @height, height: @width } }
 
 // Whether neither side is a whole pixel too long for the other. Exact proportions would be too much

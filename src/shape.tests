@@ -15,3 +15,10 @@ test "borders go on two opposite sides" {
   expect wide.borders_around(4000, 1001) == Borders { top: 749, bottom: 750 }
   expect wide.borders_around(1600, 1000) == Borders {}
 }
+
+test "a shape is two whole numbers above zero" {
+  expect Shape.parse("16:10") == wide
+  expect Shape.parse("16x10") == wide
+  expect Shape.parse(each("", "16", "16:", "0:10", "-16:10", "1.6:1", "1:2:3", "1000000001x1"))
+    is none
+}
