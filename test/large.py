@@ -1,0 +1,98 @@
+#!/usr/bin/env python3
+"""Runs large and awkward catalogs through the built program, $PROGRAM."""
+import json
+import os
+import random
+import subprocess
+import time
+
+LIMIT = 1_000_000_000
+
+
+def area(left, top, width, height):
+    return {"left": left, "top": top, "width": width, "height": height}
+
+
+def label(name, *box):
+    return {"name": name, "box": area(*box)}
+
+
+def photo(id, width, height, labels=(), versions=()):
+    return {"id": id, "file": f"{id}.jpg", "width": width, "height": height,
+            "labels": list(labels), "versions": list(versions)}
+
+
+def convert(title, photos, shape="16:10"):
+    """Puts every photo in two albums, and returns the slides."""
+    ids = [entry["id"] for entry in photos]
+    albums = [{"name": "First", "items": ids}, {"name": "Second", "items": ids}]
+    with open("catalog.json", "w") as file:
+        json.dump({"photos": photos, "albums": albums}, file)
+
+    start = time.monotonic()
+    run = subprocess.run([os.environ["PROGRAM"], "catalog.json", "--shape", shape],
+                         capture_output=True, timeout=120)
+    print(f"{title}: {time.monotonic() - start:.2f} s")
+    assert run.returncode == 0, run.stderr[-500:]
+    slides = json.loads(run.stdout)["slides"]
+    assert [slide["photo"] for slide in slides] == ids
+    return slides
+
+
+def a_lifetime_of_photos():
+    def snapshot(number):
+        labels = [label(name, 300 + 900 * at, random.randrange(200, 2400), 400, 400)
+                  for at, name in enumerate(["Ann", "Bob", "Cy"])]
+        version = {"id": f"v{number}", "edits": [{"crop": area(0, 0, 3800, 3000)}, "mirror"]}
+        return photo(f"p{number}", 4000, 3000, labels, [version])
+
+    slides = convert("100,000 photos", [snapshot(number) for number in range(100_000)])
+    assert all(slide["caption"] == "Cy, Bob, Ann" for slide in slides)
+
+
+def a_crowd():
+    names = [f"Person {number}" for number in range(10_000)]
+    labels = [label(name, 10 * at, 500, 8, 8) for at, name in enumerate(names)]
+    random.shuffle(labels)
+    [slide] = convert("10,000 people", [photo("crowd", 100_000, 1000, labels)])
+    assert slide["names"] == names
+
+
+def remnants_on_every_edge():
+    """The library's crop leaves a third of each box, and the new crop has to get past them all."""
+    side = 100_000
+    labels = []
+    for number in range(2000):
+        along, length = side + random.randrange(side - 2000), random.randrange(1, 2000)
+        depth = random.randrange(1, 40_000)
+        across = side - 2 * depth if number % 2 else 2 * side - depth
+        box = (along, across, length, 3 * depth) if number % 4 < 2 else (across, along, 3 * depth, length)
+        labels.append(label(f"Person {number}", *box))
+
+    version = {"id": "cropped", "edits": [{"crop": area(side, side, side, side)}]}
+    [slide] = convert("2,000 remnants", [photo("edges", 3 * side, 3 * side, labels, [version])])
+    assert slide["names"] == [] and not any(slide["borders"].values())
+
+
+def a_long_history():
+    versions = [{"id": f"v{number}", "based_on": f"v{number - 1}", "edits": [{"rotate": 90}]}
+                for number in range(1, 100_002)]
+    [slide] = convert("100,001 versions", [photo("v0", 4000, 3000, versions=versions)])
+    assert slide["rotate"] == 90
+
+
+def the_largest_numbers():
+    everyone = [label("Ann", 0, 0, LIMIT, LIMIT), label("Bob", -LIMIT, LIMIT, LIMIT, LIMIT)]
+    photos = [photo("vast", LIMIT, LIMIT, everyone), photo("dot", 1, 1)]
+    [vast, _] = convert("the widest frame", photos, f"{LIMIT}:1")
+    assert vast["borders"]["left"] == (LIMIT * LIMIT - LIMIT) // 2
+    [vast, _] = convert("the tallest frame", photos, f"1:{LIMIT}")
+    assert vast["borders"]["top"] == (LIMIT * LIMIT - LIMIT) // 2
+
+
+random.seed(1)
+a_lifetime_of_photos()
+a_crowd()
+remnants_on_every_edge()
+a_long_history()
+the_largest_numbers()
