@@ -53,6 +53,30 @@ test "choosing an album leaves the other photos out without a report" with scena
   })
 }
 
+test "a tilted version, a stray box and an unknown item are each reported" with scenarios {
+  with_tool(() => {
+    write_file(
+      "in",
+      family()
+        .replace(`"rotate": 90`, `"rotate": 88.5`)
+        .replace(`"left": 3300`, `"left": 4000`)
+        .replace(`"picnic-closer"]`, `"gone", "receipt"]`),
+    )
+    expect run_command("in -s 4:3 -o out") == CommandResult {
+      stderr: """
+        picnic: the adjustment "sepia" is left out
+        picnic: the label for Max is ignored: its box is outside the picture of picnic
+        picnic: these details are left out: title
+        stairs: stairs is shown instead of stairs-upright, which is tilted: the frame only makes quarter turns
+        stairs: the label for Cy is ignored: it was drawn on stairs-upright, which is tilted
+        stairs: the label for Ann is ignored: it was drawn on stairs-upright, which is tilted
+        gone: skipped in the album New house: the catalog has no such photo or version
+
+        """,
+    }
+  })
+}
+
 test "each failure has its exit code, and changes no file" with scenarios {
   with_tool(() => {
     write_file("bad", family().replace("receipt", "picnic"))
