@@ -25,11 +25,30 @@ pub spec fn Rect.has_pixel(self, x: Int, y: Int) -> Bool {
 }
 
 pub fn Rect.contains(self, other: Rect) -> Bool {
+  claim result == every x: Int, y: Int {
+    if other.has_pixel(x, y) { @has_pixel(x, y) }
+  }
+
+  // If any pixel is outside, one of these two corners is.
+  prove other.has_pixel(other.left, other.top)
+    and other.has_pixel(other.right - 1, other.bottom - 1)
   @left <= other.left and other.right <= @right and @top <= other.top and other.bottom <= @bottom
 }
 
 // Rectangles that only touch don't overlap.
 pub fn Rect.overlaps(self, other: Rect) -> Bool {
+  claim result == any x: Int, y: Int { @has_pixel(x, y) and other.has_pixel(x, y) }
+
+  // If they share any pixel, they share this one.
+  spec x = max(@left, other.left)
+  spec y = max(@top, other.top)
+  prove if @left < other.right
+      and other.left < @right
+      and @top < other.bottom
+      and other.top < @bottom {
+    @has_pixel(x, y) and other.has_pixel(x, y)
+  }
+
   @left < other.right and other.left < @right and @top < other.bottom and other.top < @bottom
 }
 
