@@ -11,6 +11,10 @@ SPEC.md leaves these to the owner. Each says what the program does today.
 - **What if the names don't fit in a short caption?** Naming everyone wins, and the caption is
   reported as too long.
 - **May a caption have a photo's title?** No, since a title may name someone who was cropped out.
+- **What about a version that's tilted, by a rotation that isn't a multiple of 90 degrees?** A simple
+  frame can't show it or any version based on it. The nearest untilted version that it's based on is
+  used, even though that may show more. Labels drawn on a tilted version can't be placed, so rules 1
+  and 3 don't cover them. Both are reported.
 
 ## Rules that must always hold
 1. A caption names everyone who is labeled and still visible, and nobody else.
@@ -20,3 +24,21 @@ SPEC.md leaves these to the owner. Each says what the program does today.
 5. Every picture has the frame's shape, and has borders only if no crop fits.
 6. No original photo appears twice, and no photo in a chosen album is lost.
 7. The library's catalog is never changed.
+
+## Other rules
+- Albums are read in the catalog's order, or in that of `--album`. An album's own items come before
+  the albums inside it. `--album` takes every album with exactly that name.
+- An original's first appearance decides its place and its version. Later ones are reported.
+- Photos whose `file` is spelled the same are one original, and only the first to appear is used.
+- An item with an unknown id is reported and skipped. A photo that's in no album is left out, and is
+  reported unless `--album` was given.
+- A name box that overhangs is trimmed to the picture that it was drawn on. One that's wholly outside
+  is reported and ignored.
+- Overlapping boxes with exactly the same name are one person, placed by the first that's visible in
+  the catalog's order. Boxes with the same name that are apart are namesakes, and both are named.
+- People whose middles are equally far left are named from top to bottom, and then in the catalog's
+  order. A photo with nobody visible has an empty caption.
+- A crop is centered on the group of visible people, or else on the picture, as nearly as it can be.
+- With borders, the whole version is shown in the middle. An odd pixel goes right or below.
+- A catalog is invalid if an id is used twice, `based_on` or `preferred` names the wrong thing, a crop
+  reaches outside its picture, or a name or id is blank or has ASCII control characters.
