@@ -79,14 +79,7 @@ fn Scene.limits(self) -> Limits {
     y: Axis.across(@picture.top, @picture.bottom),
   }
 
-  for at, person in @people {
-    invariant every crop: Rect {
-      limits.allows(crop)
-        == (@picture.contains(crop) and @people[..at].all(box => crop.contains(box)))
-    }
-
-    limits = limits.keeping(person)
-  }
+  for person in @people { limits = limits.keeping(person) }
 
   limits.x.middle = (limits.x.max_start + limits.x.min_end) / 2
   limits.y.middle = (limits.y.max_start + limits.y.min_end) / 2

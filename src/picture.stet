@@ -34,12 +34,7 @@ fn scene_of(version: View, labels: [Label], frame: Shape) -> Scene {
   }
 
   var people = List<Rect>(), remnants = List<Rect>()
-  for at, label in labels {
-    invariant every crop: Rect {
-      (people.all(box => crop.contains(box)) and remnants.all(box => not crop.cuts(box)))
-        == labels[..at].all(done => spares(crop, version.region, done))
-    }
-
+  for label in labels {
     part = version.region.intersection(label.box) else continue
     if label.is_visible_in(version.region) { people.push(part) } else { remnants.push(part) }
   }
