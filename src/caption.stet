@@ -49,8 +49,7 @@ fn Sighting.viewing_order(self) -> (Int, Int) {
   (@shown.left + @shown.right, @shown.top + @shown.bottom)
 }
 
-// Whether a caption for this view may name these people, in this order.
-pub spec fn is_right_caption(people: [Sighting], view: View, labels: [Label]) -> Bool {
+spec fn names_the_visible(people: [Sighting], view: View, labels: [Label]) -> Bool {
   names_only_the_visible = every person in people {
     labels.has(person.label) and person.label.is_visible_in(view.region) and person.is_true_of(view)
   }
@@ -67,19 +66,27 @@ pub spec fn is_right_caption(people: [Sighting], view: View, labels: [Label]) ->
     }
   }
 
+  names_only_the_visible and names_all_the_visible and names_each_once
+}
+
+// Whether a caption for this view may name these people, in this order.
+pub spec fn is_right_caption(people: [Sighting], view: View, labels: [Label]) -> Bool {
   reads_left_to_right = every at in 1..people.size {
     people[at - 1].shown.left + people[at - 1].shown.right
       <= people[at].shown.left + people[at].shown.right
   }
 
-  names_only_the_visible and names_all_the_visible and names_each_once and reads_left_to_right
+  names_the_visible(people, view, labels) and reads_left_to_right
 }
 
 pub fn people_in(view: View, labels: [Label]) -> List<Sighting> {
   claim is_right_caption(result, view, labels)
 
   var people = List<Sighting>()
-  for label in labels {
+  for at, label in labels {
+    // Apart from its order, the caption is right for the labels so far.
+    invariant names_the_visible(people, view, labels[..at])
+
     sighting = label.sighting_in(view) else continue
     if not people.any(person => person.label.is_same_person(label)) { people.push(sighting) }
   }
