@@ -39,6 +39,8 @@ SPEC.md leaves these to the owner. Each says what the program does today.
 - People whose middles are equally far left are named from top to bottom, and then in the catalog's
   order. A photo with nobody visible has an empty caption.
 - A crop is centered on the group of visible people, or else on the picture, as nearly as it can be.
+  Size comes first: of the largest crops, it's one whose middle is nearest, in a straight line, to
+  that of the rectangle around what's left of their boxes.
 - With borders, the whole version is shown in the middle. An odd pixel goes right or below.
 - A catalog is invalid if an id is used twice, `based_on` or `preferred` names the wrong thing, a crop
   reaches outside its picture, or a name or id is blank or has ASCII control characters.

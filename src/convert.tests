@@ -93,6 +93,32 @@ fn allowed_crops(grid: Grid, marks: [Mark], shape: Shape) -> List<Grid> {
   })
 }
 
+// The point halfway between the outermost columns and rows that have any of these pixels.
+fn center_of(grid: Grid, chosen: Set<Int>) -> (F64, F64) {
+  var columns = List<Int>(), rows = List<Int>()
+  for y, row in grid {
+    for x, pixel in row {
+      if chosen.has(pixel) {
+        columns.push(x)
+        rows.push(y)
+      }
+    }
+  }
+
+  (halfway(columns.sorted()), halfway(rows.sorted()))
+}
+
+fn halfway(sorted: [Int]) -> F64 { F64(sorted[0] + sorted[sorted.size - 1]) / 2.0 }
+
+// The square of the distance from a window's center to that of the visible people, or of the grid.
+fn off_center(window: Grid, grid: Grid, marks: [Mark]) -> F64 {
+  var group = Set<Int>()
+  for mark in marks.filter(mark => mark.is_visible(pixels(grid))) { group.add_all(mark.pixels) }
+  (aim_x, aim_y) = center_of(grid, if group.is_empty() { pixels(grid) } else { group })
+  (x, y) = center_of(grid, pixels(window))
+  (x - aim_x).powi(2) + (y - aim_y).powi(2)
+}
+
 // Does what a frame does with a slide, apart from its borders.
 fn display(original: Grid, shown: Slide) -> Grid {
   var grid = cut_out(original, shown.crop)
@@ -201,6 +227,10 @@ fn check_random_photo(edit rng: Rng) -> Text {
   expect slides[0].borders == Borders {}
   expect allowed.has(shown)
   expect allowed.all(other => pixels(other).size <= pixels(shown).size)
+  for other in allowed.filter(other => pixels(other).size == pixels(shown).size) {
+    expect off_center(shown, version, sample.marks) <= off_center(other, version, sample.marks)
+  }
+
   if shown.size < version.size and shown[0].size < version[0].size { "shrunk" } else { "cropped" }
 }
 

@@ -1,4 +1,5 @@
-// Finds the largest crop that has the frame's shape, keeps everyone and cuts no name box.
+// Finds the largest crop that has the frame's shape, keeps everyone and cuts no name box. Among
+// crops of that size, it finds the best centered.
 import ./geometry { Length, Position, Rect }
 import ./shape { Shape }
 
@@ -20,22 +21,28 @@ pub spec fn Scene.accepts(self, crop: Rect) -> Bool {
 // Of two crops with one shape, the one with the greater size is the larger.
 pub fn size(crop: Rect) -> Int { crop.width() + crop.height() }
 
-// Where a crop's two edges may lie along one axis. The crop is moved as near to `middle` as that
-// allows.
-data Axis {
-  min_start: Position,
-  max_start: Position,
-  min_end: Position,
-  max_end: Position,
-  middle: Position,
+// What a crop is centered on: the box around the group of people, or else the whole picture.
+fn Scene.focus(self) -> Rect {
+  var group = @people.first() else return @picture
+  for person in @people { group = group.joined(person) }
+  group
 }
+
+// Whether `crop` is larger than `other`, or is as large and is centered at least as well.
+fn is_as_good(crop: Rect, other: Rect, focus: Rect) -> Bool {
+  size(crop) > size(other)
+    or (size(crop) == size(other) and crop.off_center(focus) <= other.off_center(focus))
+}
+
+// Where a crop's two edges may lie along one axis.
+data Axis { min_start: Position, max_start: Position, min_end: Position, max_end: Position }
 
 spec fn Axis.allows(self, start: Int, end: Int) -> Bool {
   @min_start <= start <= @max_start and @min_end <= end <= @max_end
 }
 
 fn Axis.across(start: Position, end: Position) -> Axis {
-  Axis { min_start: start, max_start: end, min_end: start, max_end: end, middle: (start + end) / 2 }
+  Axis { min_start: start, max_start: end, min_end: start, max_end: end }
 }
 
 fn Axis.ending_by(self, end: Position) -> Axis { Axis { ..self, max_end: min(@max_end, end) } }
@@ -51,11 +58,11 @@ fn Axis.covering(self, start: Position, end: Position) -> Axis {
 
 fn Axis.room(self) -> Length? { Length.of(@max_end - @min_start) }
 
-// Returns where a crop of this length starts.
-fn Axis.place(self, length: Length) -> Position? {
+// Returns where a crop of this length starts, if it's moved as near to `middle` as it may be.
+fn Axis.place(self, length: Length, middle: Position) -> Position? {
   earliest = max(@min_start, @min_end - length)
   latest = min(@max_start, @max_end - length)
-  if earliest <= latest { (@middle - length / 2).clamp(earliest, latest) } else { none }
+  if earliest <= latest { (middle - length / 2).clamp(earliest, latest) } else { none }
 }
 
 data Limits { x: Axis, y: Axis }
@@ -68,7 +75,7 @@ fn Limits.keeping(self, box: Rect) -> Limits {
   Limits { x: @x.covering(box.left, box.right), y: @y.covering(box.top, box.bottom) }
 }
 
-// The limits of the crops that keep everyone, aimed at the middle of the group.
+// The limits of the crops that keep everyone.
 fn Scene.limits(self) -> Limits {
   claim every crop: Rect {
     result.allows(crop) == (@picture.contains(crop) and @people.all(box => crop.contains(box)))
@@ -80,14 +87,11 @@ fn Scene.limits(self) -> Limits {
   }
 
   for person in @people { limits = limits.keeping(person) }
-
-  limits.x.middle = (limits.x.max_start + limits.x.min_end) / 2
-  limits.y.middle = (limits.y.max_start + limits.y.min_end) / 2
   limits
 }
 
-// Returns the largest crop of this shape within the limits, whatever it cuts.
-fn Limits.largest(self, shape: Shape) -> Rect? {
+// Returns the best crop of this shape within the limits, whatever it cuts.
+fn Limits.best_crop(self, shape: Shape, focus: Rect) -> Rect? {
   claim if result is some(crop) { @allows(crop) and shape.matches(crop.width(), crop.height()) }
   claim every other: Rect {
     if @allows(other) and shape.matches(other.width(), other.height()) {
@@ -96,8 +100,8 @@ fn Limits.largest(self, shape: Shape) -> Rect? {
   }
 
   (width, height) = shape.largest_within(try @x.room(), try @y.room())
-  left = try @x.place(width)
-  top = try @y.place(height)
+  left = try @x.place(width, (focus.left + focus.right) / 2)
+  top = try @y.place(height, (focus.top + focus.bottom) / 2)
   Rect(left, top, left + width, top + height)
 }
 
@@ -131,8 +135,8 @@ spec fn is_as_large(best: Rect?, other: Rect) -> Bool {
   best is some(crop) and size(other) <= size(crop)
 }
 
-// Returns `best`, unless there's a larger crop within the limits that cuts no remnant.
-fn Scene.search(self, limits: Limits, best: Rect?) -> Rect? {
+// Returns `best`, unless there's a better crop within the limits that cuts no remnant.
+fn Scene.search(self, limits: Limits, focus: Rect, best: Rect?) -> Rect? {
   proved require every crop: Rect {
     if limits.allows(crop) { @limits().allows(crop) }
   }
@@ -144,15 +148,15 @@ fn Scene.search(self, limits: Limits, best: Rect?) -> Rect? {
     if limits.allows(other) and @accepts(other) { is_as_large(result, other) }
   }
 
-  candidate = limits.largest(@shape) else return best
-  if best is some(crop) and size(crop) >= size(candidate) { return best }
+  candidate = limits.best_crop(@shape, focus) else return best
+  if best is some(crop) and is_as_good(crop, candidate, focus) { return best }
 
   // The largest remnant goes first, because it narrows the limits most.
   obstacle =
     @remnants.filter(box => candidate.cuts(box)).max_by(box => box.area()) else return candidate
 
   var found = best
-  for part in limits.split_at(obstacle) { found = @search(part, found) }
+  for part in limits.split_at(obstacle) { found = @search(part, focus, found) }
   found
 }
 
@@ -163,5 +167,5 @@ pub fn Scene.best_crop(self) -> Rect? {
     if @accepts(other) { result is some(crop) and size(other) <= size(crop) }
   }
 
-  @search(@limits(), none)
+  @search(@limits(), @focus(), none)
 }

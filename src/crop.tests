@@ -28,6 +28,16 @@ test "the crop slides to keep or to miss a remnant" {
   expect crop_for([person], [Rect(140, 0, 200, 5)]) == Rect(40, 0, 140, 100)
 }
 
+test "the crop takes the shortest slide past a remnant, with or without people" {
+  people = [Rect(90, 40, 110, 60)].first_items(each(0, 1))
+  expect crop_for(people, [Rect(145, 0, 170, 5)]) == Rect(45, 0, 145, 100)
+  expect crop_for(people, [Rect(30, 0, 55, 5)]) == Rect(55, 0, 155, 100)
+}
+
+test "a larger crop is better than one that is nearer to the middle" {
+  expect crop_for([Rect(90, 40, 110, 60)], [Rect(0, 0, 90, 1)]) == Rect(90, 0, 190, 100)
+}
+
 test "the crop shrinks if that is the only way past a remnant" {
   expect crop_for([Rect(90, 40, 110, 60)], [Rect(0, 0, 200, 10)]) == Rect(55, 10, 145, 100)
 }

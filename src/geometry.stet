@@ -70,6 +70,29 @@ pub fn Rect.intersection(self, other: Rect) -> Rect? {
   )
 }
 
+// Returns the smallest rectangle that contains both.
+pub fn Rect.joined(self, other: Rect) -> Rect {
+  Rect(
+    min(@left, other.left),
+    min(@top, other.top),
+    max(@right, other.right),
+    max(@bottom, other.bottom),
+  )
+}
+
+// The square of the distance between the two middles, in half pixels so that it's exact.
+pub fn Rect.off_center(self, other: Rect) -> Int {
+  across = (@left + @right) - (other.left + other.right)
+  down = (@top + @bottom) - (other.top + other.bottom)
+  across * across + down * down
+}
+
+test "the distance between middles is a straight line, and fits in an Int at any size" {
+  expect Rect(0, 0, 2, 2).off_center(Rect(3, 4, 5, 6)) == 10 * 10
+  far_corner = Rect(max_pixels - 1, max_pixels - 1, max_pixels, max_pixels)
+  expect Rect(0, 0, 1, 1).off_center(far_corner) == 8 * (max_pixels - 1).pow(2)
+}
+
 test "a crop cuts a box only if it keeps some of it and loses some" {
   crop = Rect(10, 10, 20, 20)
   expect crop.cuts(Rect(19, 12, 21, 14))

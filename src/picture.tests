@@ -30,3 +30,14 @@ test "someone who was cropped out isn't named, and doesn't force borders" {
   expect picture.view.region == Rect(0, 0, 310, 155)
   expect picture.names() == "Ann"
 }
+
+test "a crop that has to avoid a remnant takes the side that is nearer to the people" {
+  labels = [
+    Label { name: "Ann", box: Rect(1900, 200, 2100, 400) },
+    Label { name: "Max", box: Rect(700, 800, 1300, 1500) },
+  ]
+
+  version = View { region: Rect(0, 0, 4000, 1000) }
+  expect fit(version, labels, Shape { width: 16, height: 10 }).view.region
+    == Rect(1300, 0, 2900, 1000)
+}

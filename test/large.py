@@ -74,6 +74,14 @@ def remnants_on_every_edge():
     assert slide["names"] == [] and not any(slide["borders"].values())
 
 
+def many_crops_of_one_size():
+    """A chain of remnants runs along the top, and the crop can pass under it anywhere."""
+    labels = [label(f"Person {number}", 200 * number, 0, 201, 30) for number in range(1999)]
+    version = {"id": "cropped", "edits": [{"crop": area(0, 20, 400_000, 100_000)}]}
+    [slide] = convert("a chain of remnants", [photo("chain", 400_000, 100_020, labels, [version])])
+    assert slide["crop"] == area(120_008, 30, 159_984, 99_990)
+
+
 def a_long_history():
     versions = [{"id": f"v{number}", "based_on": f"v{number - 1}", "edits": [{"rotate": 90}]}
                 for number in range(1, 100_002)]
@@ -94,5 +102,6 @@ random.seed(1)
 a_lifetime_of_photos()
 a_crowd()
 remnants_on_every_edge()
+many_crops_of_one_size()
 a_long_history()
 the_largest_numbers()
