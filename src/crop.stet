@@ -19,12 +19,23 @@ pub spec fn Scene.accepts(self, crop: Rect) -> Bool {
 }
 
 // Of two crops with one shape, the one with the greater size is the larger.
-pub fn size(crop: Rect) -> Int { crop.width() + crop.height() }
+fn size(crop: Rect) -> Int { crop.width() + crop.height() }
 
 // What a crop is centered on: the box around the group of people, or else the whole picture.
+pub spec fn Scene.has_focus(self, focus: Rect) -> Bool {
+  if @people.is_empty() { focus == @picture } else { focus.is_tight_around(@people) }
+}
+
 fn Scene.focus(self) -> Rect {
+  claim every focus: Rect { @has_focus(focus) == (focus == result) }
+
   var group = @people.first() else return @picture
-  for person in @people { group = group.joined(person) }
+  for at, person in @people {
+    invariant if at == 0 { group == @people[0] } else { group.is_tight_around(@people[..at]) }
+
+    group = group.joined(person)
+  }
+
   group
 }
 
@@ -32,6 +43,10 @@ fn Scene.focus(self) -> Rect {
 fn is_as_good(crop: Rect, other: Rect, focus: Rect) -> Bool {
   size(crop) > size(other)
     or (size(crop) == size(other) and crop.off_center(focus) <= other.off_center(focus))
+}
+
+spec fn is_no_worse(best: Rect?, other: Rect, focus: Rect) -> Bool {
+  best is some(crop) and is_as_good(crop, other, focus)
 }
 
 // Where a crop's two edges may lie along one axis.
@@ -95,14 +110,23 @@ fn Limits.best_crop(self, shape: Shape, focus: Rect) -> Rect? {
   claim if result is some(crop) { @allows(crop) and shape.matches(crop.width(), crop.height()) }
   claim every other: Rect {
     if @allows(other) and shape.matches(other.width(), other.height()) {
-      result is some(crop) and size(other) <= size(crop)
+      is_no_worse(result, other, focus)
     }
   }
 
   (width, height) = shape.largest_within(try @x.room(), try @y.room())
   left = try @x.place(width, (focus.left + focus.right) / 2)
   top = try @y.place(height, (focus.top + focus.bottom) / 2)
-  Rect(left, top, left + width, top + height)
+  placed = Rect(left, top, left + width, top + height)
+  prove every other: Rect {
+    if @allows(other) and other.has_size_of(placed) {
+      placed.off_center(focus) <= other.off_center(focus)
+    }
+  } by {
+    geometry.nearer_on_both_axes(placed, other, focus)
+  }
+
+  placed
 }
 
 // Divides the limits into the five ways of not cutting `box`: keeping it, or passing to its left,
@@ -131,10 +155,6 @@ fn Limits.split_at(self, box: Rect) -> [Limits; 5] {
   ]
 }
 
-spec fn is_as_large(best: Rect?, other: Rect) -> Bool {
-  best is some(crop) and size(other) <= size(crop)
-}
-
 // Returns `best`, unless there's a better crop within the limits that cuts no remnant.
 fn Scene.search(self, limits: Limits, focus: Rect, best: Rect?) -> Rect? {
   proved require every crop: Rect {
@@ -143,9 +163,9 @@ fn Scene.search(self, limits: Limits, focus: Rect, best: Rect?) -> Rect? {
 
   proved require if best is some(crop) { @accepts(crop) }
   claim if result is some(crop) { @accepts(crop) }
-  claim if best is some(crop) { is_as_large(result, crop) }
+  claim if best is some(crop) { is_no_worse(result, crop, focus) }
   claim every other: Rect {
-    if limits.allows(other) and @accepts(other) { is_as_large(result, other) }
+    if limits.allows(other) and @accepts(other) { is_no_worse(result, other, focus) }
   }
 
   candidate = limits.best_crop(@shape, focus) else return best
@@ -164,7 +184,15 @@ fn Scene.search(self, limits: Limits, focus: Rect, best: Rect?) -> Rect? {
 pub fn Scene.best_crop(self) -> Rect? {
   claim if result is some(crop) { @accepts(crop) }
   claim every other: Rect {
-    if @accepts(other) { result is some(crop) and size(other) <= size(crop) }
+    if @accepts(other) {
+      result is some(crop) and other.width() <= crop.width() and other.height() <= crop.height()
+    }
+  }
+
+  claim every other: Rect, focus: Rect {
+    if result is some(crop) and @accepts(other) and other.has_size_of(crop) and @has_focus(focus) {
+      crop.off_center(focus) <= other.off_center(focus)
+    }
   }
 
   @search(@limits(), @focus(), none)

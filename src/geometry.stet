@@ -20,6 +20,10 @@ pub fn Rect.width(self) -> Length { @right - @left }
 pub fn Rect.height(self) -> Length { @bottom - @top }
 pub fn Rect.area(self) -> Int { @width() * @height() }
 
+pub spec fn Rect.has_size_of(self, other: Rect) -> Bool {
+  @width() == other.width() and @height() == other.height()
+}
+
 pub spec fn Rect.has_pixel(self, x: Int, y: Int) -> Bool {
   @left <= x < @right and @top <= y < @bottom
 }
@@ -70,6 +74,15 @@ pub fn Rect.intersection(self, other: Rect) -> Rect? {
   )
 }
 
+// Whether this is the smallest rectangle that contains all the boxes.
+pub spec fn Rect.is_tight_around(self, boxes: [Rect]) -> Bool {
+  (every box in boxes { @contains(box) })
+    and (any box in boxes { box.left == @left })
+    and (any box in boxes { box.top == @top })
+    and (any box in boxes { box.right == @right })
+    and (any box in boxes { box.bottom == @bottom })
+}
+
 // Returns the smallest rectangle that contains both.
 pub fn Rect.joined(self, other: Rect) -> Rect {
   Rect(
@@ -85,6 +98,24 @@ pub fn Rect.off_center(self, other: Rect) -> Int {
   across = (@left + @right) - (other.left + other.right)
   down = (@top + @bottom) - (other.top + other.bottom)
   across * across + down * down
+}
+
+spec fn Rect.offset_across(self, other: Rect) -> Int { @left + @right - other.left - other.right }
+spec fn Rect.offset_down(self, other: Rect) -> Int { @top + @bottom - other.top - other.bottom }
+
+// So a crop can be centered one axis at a time.
+pub proof fn nearer_on_both_axes(near: Rect, far: Rect, aim: Rect) {
+  require near.offset_across(aim).abs() <= far.offset_across(aim).abs()
+  require near.offset_down(aim).abs() <= far.offset_down(aim).abs()
+  claim near.off_center(aim) <= far.off_center(aim)
+
+  squares_keep_order(near.offset_across(aim), far.offset_across(aim))
+  squares_keep_order(near.offset_down(aim), far.offset_down(aim))
+}
+
+proof fn squares_keep_order(small: Int, large: Int) {
+  require small.abs() <= large.abs()
+  claim small * small <= large * large
 }
 
 test "the distance between middles is a straight line, and fits in an Int at any size" {

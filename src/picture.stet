@@ -27,14 +27,33 @@ pub spec fn would_fit(crop: Rect, version: View, labels: [Label], frame: Shape) 
     and every label in labels { spares(crop, version.region, label) }
 }
 
+// Whether `focus` is the smallest rectangle around what's left of the visible people's boxes, or is
+// the whole region if nobody is visible.
+pub spec fn is_focus(focus: Rect, region: Rect, labels: [Label]) -> Bool {
+  parts = visible_parts(region, labels)
+  if parts.is_empty() { focus == region } else { focus.is_tight_around(parts) }
+}
+
+spec fn visible_parts(region: Rect, labels: [Label]) -> [Rect] {
+  labels
+    .filter(label => label.is_visible_in(region))
+    .map(label => region.intersection(label.box) else label.box)
+}
+
 // The search works in the original's pixels, so it's the frame that is turned.
 fn scene_of(version: View, labels: [Label], frame: Shape) -> Scene {
   claim every crop: Rect {
     result.accepts(crop) == would_fit(crop, version, labels, frame)
   }
 
+  claim every focus: Rect {
+    result.has_focus(focus) == is_focus(focus, version.region, labels)
+  }
+
   var people = List<Rect>(), remnants = List<Rect>()
-  for label in labels {
+  for at, label in labels {
+    invariant people == visible_parts(version.region, labels[..at])
+
     part = version.region.intersection(label.box) else continue
     if label.is_visible_in(version.region) { people.push(part) } else { remnants.push(part) }
   }
@@ -65,7 +84,18 @@ pub fn fit(version: View, labels: [Label], frame: Shape) -> Picture {
   claim result.borders.are_empty() or result.view == version
   claim every other: Rect {
     if would_fit(other, version, labels, frame) {
-      result.borders.are_empty() and crop.size(other) <= crop.size(result.view.region)
+      result.borders.are_empty()
+        and other.width() <= result.view.region.width()
+        and other.height() <= result.view.region.height()
+    }
+  }
+
+  // No crop of that size is better centered.
+  claim every other: Rect, focus: Rect {
+    if would_fit(other, version, labels, frame)
+        and other.has_size_of(result.view.region)
+        and is_focus(focus, version.region, labels) {
+      result.view.region.off_center(focus) <= other.off_center(focus)
     }
   }
 
