@@ -12,9 +12,14 @@ pub data Label {
 pub fn Label.is_visible_in(self, region: Rect) -> Bool {
   claim if region.contains(@box) { result }
   claim if not region.overlaps(@box) { not result }
+  claim if region.intersection(@box) is some(part) {
+    result == (2 * pixel_count(part) >= pixel_count(@box))
+  }
 
   region.intersection(@box) is some(part) and 2 * part.area() >= @box.area()
 }
+
+spec fn pixel_count(box: Rect) -> Int { (box.right - box.left) * (box.bottom - box.top) }
 
 // Someone may be labeled twice, such as on the original and again on a version. Two relatives may
 // also share a name, but then their boxes are apart.
@@ -76,7 +81,15 @@ pub spec fn is_right_caption(people: [Sighting], view: View, labels: [Label]) ->
       <= people[at].shown.left + people[at].shown.right
   }
 
-  names_the_visible(people, view, labels) and reads_left_to_right
+  ties_read_downward = every at in 1..people.size {
+    before = people[at - 1].shown
+    after = people[at].shown
+    if before.left + before.right == after.left + after.right {
+      before.top + before.bottom <= after.top + after.bottom
+    }
+  }
+
+  names_the_visible(people, view, labels) and reads_left_to_right and ties_read_downward
 }
 
 pub fn people_in(view: View, labels: [Label]) -> List<Sighting> {

@@ -80,6 +80,8 @@ pub fn fit(version: View, labels: [Label], frame: Shape) -> Picture {
     result.borders.top + result.view.height() + result.borders.bottom,
   )
 
+  claim result.borders.are_even()
+
   // Borders are the last resort, and no more is cropped than has to be.
   claim result.borders.are_empty() or result.view == version
   claim every other: Rect {

@@ -35,13 +35,18 @@ pub data Borders { left: Int = 0, top: Int = 0, right: Int = 0, bottom: Int = 0 
 
 pub spec fn Borders.are_empty(self) -> Bool { self == Borders {} }
 
+// Whether they're on just one pair of opposite sides, and any odd pixel is right or below.
+pub spec fn Borders.are_even(self) -> Bool {
+  0 <= @left <= @right <= @left + 1
+    and 0 <= @top <= @bottom <= @top + 1
+    and (@right == 0 or @bottom == 0)
+}
+
 // Returns the borders that bring a picture to this shape, with the picture in the middle.
 pub fn Shape.borders_around(self, width: Length, height: Length) -> Borders {
   claim @matches(result.left + width + result.right, result.top + height + result.bottom)
   claim if not @matches(width, height) { not result.are_empty() }
-  claim 0 <= result.left <= result.right <= result.left + 1
-  claim 0 <= result.top <= result.bottom <= result.top + 1
-  claim result.right == 0 or result.bottom == 0
+  claim result.are_even()
 
   extra_width = max((height * @width).ceil_div(@height) - width, 0)
   extra_height = max((width * @height).ceil_div(@width) - height, 0)
