@@ -26,7 +26,38 @@ pub data Slide {
 
 Slide is Json
 
+// The original's pixel that a frame puts at (x, y), inside the borders. It undoes the steps that
+// README.md gives, and reads nothing but the slide.
+spec fn Slide.source(self, x: Int, y: Int) -> (Int, Int) {
+  Area { left, top, width, height } = @crop
+  shown_width = if @rotate == 90 or @rotate == 270 { height } else { width }
+  column = if @mirror { shown_width - 1 - x } else { x }
+  match @rotate {
+    90 => (left + y, top + height - 1 - column)
+    180 => (left + width - 1 - column, top + height - 1 - y)
+    270 => (left + width - 1 - y, top + column)
+    else => (left + column, top + y)
+  }
+}
+
+// Whether a frame that follows this slide shows just that picture, and names just its people.
+pub spec fn Slide.shows(self, picture: Picture) -> Bool {
+  view = picture.view
+  has_its_pixels = @crop.width == view.region.width()
+    and @crop.height == view.region.height()
+    and @rotate is 0 | 90 | 180 | 270
+    and every x: Int, y: Int { @source(x, y) == view.source(x, y) }
+
+  has_its_people = @names.size == picture.people.size
+    and (every at, person in picture.people { @names[at] == person.label.name })
+    and @caption == @names.join(", ")
+
+  has_its_pixels and @borders == picture.borders and has_its_people
+}
+
 fn Slide.of(photo: Photo, version: Str, picture: Picture) -> Slide {
+  claim result.shows(picture)
+
   region = picture.view.region
   names = picture.people.map(person => person.label.name)
   Slide {
@@ -49,6 +80,16 @@ fn Slide.of(photo: Photo, version: Str, picture: Picture) -> Slide {
 
 // Returns one label for each person who is labeled in the photo and isn't in the picture.
 fn missing_people(photo: Photo, picture: Picture) -> List<Label> {
+  claim every label in photo.labels {
+    (any person in picture.people { person.label.is_same_person(label) })
+      or any other in result { other.name == label.name }
+  }
+
+  claim every label in result {
+    photo.labels.has(label)
+      and every person in picture.people { not person.label.is_same_person(label) }
+  }
+
   var missing = List<Label>()
   for label in photo.labels {
     is_named = picture.people.any(person => person.label.is_same_person(label))
@@ -62,7 +103,37 @@ fn missing_people(photo: Photo, picture: Picture) -> List<Label> {
 
 // `item` is the id by which an album asks for the photo.
 pub fn prepare(photo: Photo, item: Str, frame: Frame) -> (Slide, List<Omission>) {
-  claim result.0.file == photo.file
+  spec chosen = photo.choose(item)
+  spec shown = picture.fit(chosen.view, photo.labels, frame.shape)
+  claim result.0.photo == photo.id and result.0.file == photo.file
+  claim result.0.version == chosen.version and result.0.shows(shown)
+
+  // Whoever isn't named is reported.
+  claim every label in photo.labels {
+    (any person in shown.people { person.label.is_same_person(label) })
+      or result.1.has(:cropped_out(label.name, chosen.version))
+  }
+
+  // So is everything else that the slide leaves out.
+  claim every omission in chosen.omissions { result.1.has(omission) }
+  claim every omission in photo.ignored_labels { result.1.has(omission) }
+  claim photo.detail_names.is_empty() or result.1.has(:details(photo.detail_names))
+  spec caption_length = unicode.grapheme_count(result.0.caption)
+  claim caption_length <= frame.caption_length
+    or result.1.has(:long_caption(caption_length, frame.caption_length))
+
+  // Nothing is reported that isn't so.
+  claim every omission in result.1 {
+    chosen.omissions.has(omission) or photo.ignored_labels.has(omission) or match omission {
+      :cropped_out(name, version) => version == chosen.version and any label in photo.labels {
+        label.name == name and not label.is_visible_in(chosen.view.region)
+      }
+      :long_caption(length, limit) =>
+        length == caption_length and frame.caption_length == limit < length
+      :details(names) => names == photo.detail_names and not names.is_empty()
+      else => false
+    }
+  }
 
   choice = photo.choose(item)
   fitted = picture.fit(choice.view, photo.labels, frame.shape)
