@@ -110,7 +110,13 @@ pub fn Photo.new(entry: catalog.Photo) -> Photo {
 }
 
 // The photo's own id, and those of its versions.
-pub fn Photo.ids(self) -> List<Text> { @versions.keys() }
+pub fn Photo.ids(self) -> List<Text> {
+  claim every id: Text { result.has(id) == @has_id(id) }
+
+  @versions.keys()
+}
+
+pub spec fn Photo.has_id(self, id: Str) -> Bool { @versions.has(id) }
 
 pub data Choice { version: Text, view: View, omissions: List<Omission> }
 
