@@ -23,8 +23,62 @@ spec fn Sequence.shows(self, file: Text) -> Bool {
   any slide in @slides { slide.file == file }
 }
 
+spec fn file_for(library: Library, entry: Entry) -> Text? { library.photo_for(entry.item)?.file }
+
+// Whether `entry` asks for an original that no earlier one does.
+spec fn is_first(library: Library, earlier: [Entry], entry: Entry) -> Bool {
+  file_for(library, entry) is some(file)
+    and every other in earlier { file_for(library, other) != file }
+}
+
+// The first entry for each original, in the entries' order.
+pub spec fn firsts(library: Library, entries: [Entry]) -> [Entry] {
+  last = entries.last() else return []
+  earlier = entries[..entries.size - 1]
+  if is_first(library, earlier, last) {
+    firsts(library, earlier) + [last]
+  } else {
+    firsts(library, earlier)
+  }
+}
+
+// Whether `shown` is the slide that is prepared for this entry, and the notes have all that it
+// omits.
+pub spec fn presents(
+  shown: Slide,
+  notes: [Note],
+  library: Library,
+  entry: Entry,
+  frame: Frame,
+) -> Bool {
+  library.photo_for(entry.item) is some(photo)
+    and slide.prepare(photo, entry.item, frame) returns _
+    and shown == slide.prepare(photo, entry.item, frame).0
+    and every omission in slide.prepare(photo, entry.item, frame).1 {
+      notes.has(Note { id: photo.id, omission })
+    }
+}
+
+spec fn is_reported_skipped(notes: [Note], entry: Entry) -> Bool {
+  any note in notes {
+    note.id == entry.item
+      and note.omission is :repeat(album, _) | :unknown_item(album)
+      and album == entry.album
+  }
+}
+
 // The first entry for an original decides its place and its version.
 fn Sequence.add(edit self, library: Library, entry: Entry, frame: Frame) {
+  claim (old @notes).is_prefix_of(@notes)
+  claim if file_for(library, entry) is some(file) and not (old self).shows(file) {
+    @slides.last() is some(added)
+      and @slides == old @slides + [added]
+      and added.file == file
+      and presents(added, @notes, library, entry, frame)
+  } else {
+    @slides == old @slides and is_reported_skipped(@notes, entry)
+  }
+
   photo = library.photo_for(entry.item)
     else return @notes.push(Note { id: entry.item, omission: :unknown_item(entry.album) })
 
@@ -50,13 +104,51 @@ pub fn build(library: Library, entries: [Entry], frame: Frame) -> Sequence {
     }
   }
 
+  // The slides are those of each original's first entry, in order. Every other entry is reported.
+  claim result.slides.size == firsts(library, entries).size
+  claim every at, entry in firsts(library, entries) {
+    presents(result.slides[at], result.notes, library, entry, frame)
+  }
+
+  claim every at, entry in entries {
+    is_first(library, entries[..at], entry) or is_reported_skipped(result.notes, entry)
+  }
+
   var sequence = Sequence {}
-  for entry in entries { sequence.add(library, entry, frame) }
+  for done, entry in entries {
+    invariant every other in entries[..done] {
+      if file_for(library, other) is some(file) { sequence.shows(file) }
+    }
+
+    invariant every shown in sequence.slides {
+      any other in entries[..done] { file_for(library, other) == shown.file }
+    }
+
+    invariant sequence.slides.size == firsts(library, entries[..done]).size
+    invariant every at, first in firsts(library, entries[..done]) {
+      presents(sequence.slides[at], sequence.notes, library, first, frame)
+    }
+
+    invariant every at in 0..done {
+      is_first(library, entries[..at], entries[at])
+        or is_reported_skipped(sequence.notes, entries[at])
+    }
+
+    sequence.add(library, entry, frame)
+  }
+
   sequence
 }
 
 // Returns a note for each photo that no entry asks for, given the entries of all the albums.
 pub fn photos_in_no_album(library: Library, entries: [Entry]) -> List<Note> {
+  claim every note: Note {
+    result.has(note)
+      == (note.omission is :in_no_album
+        and (any photo in library.photos { photo.id == note.id })
+        and every entry in entries { library.photo_for(entry.item)?.id != note.id })
+  }
+
   in_albums = Set.of(entries.filter_map(entry => library.photo_for(entry.item)?.id))
   library.photos.filter_map(photo => {
     if in_albums.has(photo.id) { none } else { Note { id: photo.id, omission: :in_no_album } }
