@@ -15,6 +15,20 @@ pub data Conversion { frame_catalog: Text, report: List<Text> }
 
 // With no album names, it converts every album.
 pub fn convert(source: [u8], album_names: [Text], frame: Frame) -> Conversion uses nothing {
+  // What's written is the sequence of the chosen albums, and each of its notes has a line.
+  claim if succeeds {
+    given = catalog.parse(source)
+    photos = Library(given.photos)
+    chosen = albums.flatten(given.albums, album_names)
+    wanted = sequence.build(photos, chosen, frame)
+    unused = sequence.photos_in_no_album(photos, chosen)
+    json.means(result.frame_catalog, FrameCatalog { shape: frame.shape, slides: wanted.slides })
+      and (every note in wanted.notes { result.report.has(note.line()) })
+      and if album_names.is_empty() {
+        every note in unused { result.report.has(note.line()) }
+      }
+  }
+
   parsed = catalog.parse(source)
   library = Library(parsed.photos)
   entries = albums.flatten(parsed.albums, album_names)
