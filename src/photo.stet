@@ -62,9 +62,58 @@ fn crop_within(view: View, area: catalog.Area, version_id: Str) -> Rect {
   }
 }
 
+// What the version with this id shows. It's none if the version is tilted or there's no such id.
+pub spec fn Photo.view_of(self, id: Str) -> View? { (try @versions.get(id)).view }
+
+// Whether `label` is the one that was drawn on this view, trimmed and carried back to the original.
+spec fn is_carried(label: Label, drawn: catalog.Label, view: View?) -> Bool {
+  view is some(drawn_on)
+    and drawn.box.within(drawn_on.bounds()) is some(shown)
+    and label.name == drawn.name
+    and label.box == drawn_on.to_original(shown)
+}
+
+// Whether each label that was drawn on this version is kept, or else can't be and is reported.
+spec fn Photo.accounts_for(self, id: Str, labels: [catalog.Label]) -> Bool {
+  every drawn in labels {
+    match @view_of(id) {
+      none => @ignored_labels.has(:box_not_carried(drawn.name, id))
+      some(view) if drawn.box.within(view.bounds()) is none =>
+        @ignored_labels.has(:box_outside_picture(drawn.name, id))
+      some(view) => any label in @labels { is_carried(label, drawn, view) }
+    }
+  }
+}
+
+spec fn Photo.is_drawn_on(self, label: Label, id: Str, labels: [catalog.Label]) -> Bool {
+  any drawn in labels { is_carried(label, drawn, @view_of(id)) }
+}
+
 fn Photo.add_version(edit self, id: Str, take version: Version, labels: [catalog.Label]) {
+  claim identical(self, Photo {
+    ..old self,
+    labels: @labels,
+    ignored_labels: @ignored_labels,
+    versions: @versions,
+  })
+
+  claim (old @labels).is_prefix_of(@labels) and (old @ignored_labels).is_prefix_of(@ignored_labels)
+  claim fails == (old self).has_id(id)
+  claim if succeeds {
+    @versions.get(id) == old version
+      and (every other: Text {
+        other == id or @versions.get(other) == (old @versions).get(other)
+      })
+      and @accounts_for(id, labels)
+      and every label in @labels { (old @labels).has(label) or @is_drawn_on(label, id, labels) }
+  }
+
   if @versions.has(id) { fail Invalid { message: "the id {id} is used twice" } }
   for label in labels {
+    invariant every kept in @labels {
+      (old @labels).has(kept) or any drawn in labels { is_carried(kept, drawn, version.view) }
+    }
+
     view = version.view else {
       @ignored_labels.push(:box_not_carried(label.name, id))
       continue
@@ -80,6 +129,26 @@ fn Photo.add_version(edit self, id: Str, take version: Version, labels: [catalog
 }
 
 pub fn Photo.new(entry: catalog.Photo) -> Photo {
+  claim if succeeds { result.id == entry.id and result.file == entry.file }
+  claim if succeeds {
+    every id: Text {
+      result.has_id(id) == (id == entry.id or any version in entry.versions { version.id == id })
+    }
+  }
+
+  // No label is lost, whichever version it was drawn on, and none is made up.
+  claim if succeeds {
+    result.accounts_for(entry.id, entry.labels)
+      and every version in entry.versions { result.accounts_for(version.id, version.labels) }
+  }
+
+  claim if succeeds {
+    every label in result.labels {
+      result.is_drawn_on(label, entry.id, entry.labels)
+        or any version in entry.versions { result.is_drawn_on(label, version.id, version.labels) }
+    }
+  }
+
   preferred = entry.preferred else entry.versions.last()?.id else entry.id
   detail_names = entry.details.map((name, _) => Text(name))
   var photo = Photo { id: entry.id, file: entry.file, detail_names, preferred }
@@ -90,7 +159,18 @@ pub fn Photo.new(entry: catalog.Photo) -> Photo {
     entry.labels,
   )
 
-  for version in entry.versions {
+  for at, version in entry.versions {
+    invariant every id: Text {
+      photo.has_id(id) == (id == entry.id or any done in entry.versions[..at] { done.id == id })
+    }
+
+    invariant photo.accounts_for(entry.id, entry.labels)
+    invariant every done in entry.versions[..at] { photo.accounts_for(done.id, done.labels) }
+    invariant every label in photo.labels {
+      photo.is_drawn_on(label, entry.id, entry.labels)
+        or any done in entry.versions[..at] { photo.is_drawn_on(label, done.id, done.labels) }
+    }
+
     parent_id = version.based_on else entry.id
     parent = photo.versions.get(parent_id) else fail Invalid {
       message: "{version.id}: it's based on {parent_id}, which isn't an earlier version of {entry.id}",
