@@ -65,6 +65,8 @@ fn crop_within(view: View, area: catalog.Area, version_id: Str) -> Rect {
 // What the version with this id shows. It's none if the version is tilted or there's no such id.
 pub spec fn Photo.view_of(self, id: Str) -> View? { (try @versions.get(id)).view }
 
+spec fn Photo.parent_of(self, id: Str) -> Text? { (try @versions.get(id)).parent }
+
 // Whether `label` is the one that was drawn on this view, trimmed and carried back to the original.
 spec fn is_carried(label: Label, drawn: catalog.Label, view: View?) -> Bool {
   view is some(drawn_on)
@@ -87,6 +89,16 @@ spec fn Photo.accounts_for(self, id: Str, labels: [catalog.Label]) -> Bool {
 
 spec fn Photo.is_drawn_on(self, label: Label, id: Str, labels: [catalog.Label]) -> Bool {
   any drawn in labels { is_carried(label, drawn, @view_of(id)) }
+}
+
+spec fn Photo.derives(self, version: catalog.Version) -> Bool {
+  @parent_of(version.id) is some(parent)
+    and parent == (version.based_on else @id)
+    and @has_id(parent)
+    and match @view_of(parent) {
+      some(start) => apply_edits(start, version) returns view and @view_of(version.id) == view
+      none => @view_of(version.id) is none
+    }
 }
 
 fn Photo.add_version(edit self, id: Str, take version: Version, labels: [catalog.Label]) {
@@ -136,6 +148,22 @@ pub fn Photo.new(entry: catalog.Photo) -> Photo {
     }
   }
 
+  claim if succeeds {
+    result.preferred == match entry.preferred {
+      some(id) => id
+      none => if entry.versions.last() is some(newest) { newest.id } else { entry.id }
+    }
+  }
+
+  // The original is shown whole, and each version starts from the one that it's based on.
+  claim if succeeds {
+    result.view_of(entry.id) == View { region: Rect(0, 0, entry.width, entry.height) }
+  }
+
+  claim if succeeds {
+    every version in entry.versions { result.derives(version) }
+  }
+
   // No label is lost, whichever version it was drawn on, and none is made up.
   claim if succeeds {
     result.accounts_for(entry.id, entry.labels)
@@ -164,6 +192,8 @@ pub fn Photo.new(entry: catalog.Photo) -> Photo {
       photo.has_id(id) == (id == entry.id or any done in entry.versions[..at] { done.id == id })
     }
 
+    invariant photo.id == entry.id and photo.view_of(entry.id) == original
+    invariant every done in entry.versions[..at] { photo.derives(done) }
     invariant photo.accounts_for(entry.id, entry.labels)
     invariant every done in entry.versions[..at] { photo.accounts_for(done.id, done.labels) }
     invariant every label in photo.labels {
@@ -202,6 +232,9 @@ pub data Choice { version: Text, view: View, omissions: List<Omission> }
 
 // Returns the version with this id and those that it's based on, back to the original.
 fn Photo.ancestry(self, id: Str) -> List<Text> {
+  claim result.first() == id
+  claim every at in 1..result.size { @parent_of(result[at - 1]) == result[at] }
+
   var ids: List<Text> = [id]
   while @versions[ids[ids.size - 1]].parent is some(parent) { ids.push(parent) }
   ids
@@ -211,6 +244,15 @@ fn Photo.ancestry(self, id: Str) -> List<Text> {
 // item that names the photo asks for its preferred version. A tilted version gives way to the
 // nearest one that it's based on and that the frame can show.
 pub fn Photo.choose(self, item: Str) -> Choice {
+  spec asked = if item == @id { @preferred[..] } else { item }
+  claim @view_of(result.version) == result.view
+  claim @ancestry(asked).first_where(id => @view_of(id) is not none) == result.version
+  claim if @view_of(asked) is none {
+    result.omissions.has(:tilted_version(asked, result.version))
+  } else {
+    result.version == asked
+  }
+
   wanted = if item == @id { @preferred[..] } else { item }
   ancestry = @ancestry(wanted)
   var omissions = List<Omission>()
