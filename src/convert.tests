@@ -65,15 +65,29 @@ fn Mark.middle(self, grid: Grid) -> (F64, F64) {
   (F64(columns) / count, F64(rows) / count)
 }
 
-fn expected_names(grid: Grid, marks: [Mark]) -> List<Text> {
-  var named = List<Mark>()
-  for mark in marks.filter(mark => mark.is_visible(pixels(grid))) {
-    if not named.any(other => other.name == mark.name and other.pixels.has_any(mark.pixels)) {
-      named.push(mark)
+// Returns the first mark of each person.
+fn distinct(marks: [Mark]) -> List<Mark> {
+  var people = List<Mark>()
+  for mark in marks {
+    if not people.any(other => other.name == mark.name and other.pixels.has_any(mark.pixels)) {
+      people.push(mark)
     }
   }
 
-  named.sorted_by(mark => mark.middle(grid)).map(mark => mark.name)
+  people
+}
+
+fn visible_people(grid: Grid, marks: [Mark]) -> List<Mark> {
+  distinct(marks.filter(mark => mark.is_visible(pixels(grid))))
+}
+
+fn expected_names(grid: Grid, marks: [Mark]) -> List<Text> {
+  visible_people(grid, marks).sorted_by(mark => mark.middle(grid)).map(mark => mark.name)
+}
+
+fn unnamed_people(grid: Grid, marks: [Mark]) -> List<Mark> {
+  named = visible_people(grid, marks)
+  copy distinct(named + marks)[named.size..]
 }
 
 // Whether taking less than a pixel off one side would give the exact shape.
@@ -126,26 +140,46 @@ fn display(original: Grid, shown: Slide) -> Grid {
   if shown.mirror { mirror(grid) } else { grid }
 }
 
-// A random photo, as a catalog has it and as pixels. `grids` has the original and then each
-// version.
-data Sample { entry: catalog.Photo, grids: List<Grid>, marks: List<Mark> }
+// The original or one of its versions.
+data Stage {
+  id: Text,
+  grid: Grid?,                   // none if it's tilted
+  parent: Int? = none,           // its position among the stages
+  adjustments: List<Text> = [],  // its own and those of the stages that it's based on
+}
 
-fn random_labels(edit rng: Rng, grid: Grid, edit marks: List<Mark>) -> List<catalog.Label> {
+// A random photo, as a catalog has it and as pixels.
+data Sample {
+  entry: catalog.Photo,
+  stages: List<Stage> = [],  // the original comes first
+  marks: List<Mark> = [],
+  ignored: List<Text> = [],  // what the report says of the labels that have no mark
+}
+
+// Adds the stage, and returns the random labels that were drawn on it.
+fn Sample.add_stage(edit self, edit rng: Rng, stage: Stage) -> List<catalog.Label> {
+  (width, height) = if stage.grid is some(grid) { (grid[0].size, grid.size) } else { (5, 5) }
   var labels = List<catalog.Label>()
   for _ in 0..rng.below(3) {
     name = ["Ann", "Bob", "Cy", "Di"][rng.below(4)]
     box = Area {
-      left: rng.below(grid[0].size + 1) - 1,
-      top: rng.below(grid.size + 1) - 1,
+      left: rng.below(width + 1) - 1,
+      top: rng.below(height + 1) - 1,
       width: 1 + rng.below(5),
       height: 1 + rng.below(5),
     }
 
     labels.push(catalog.Label { name, box })
-    covered = pixels(cut_out(grid, box))
-    if not covered.is_empty() { marks.push(Mark { name, pixels: covered }) }
+    is_ignored = "the label for {name} is ignored"
+    match stage.grid.map(grid => pixels(cut_out(grid, box))) {
+      none => @ignored.push("{is_ignored}: it was drawn on {stage.id}, which is tilted")
+      some(covered) if covered.is_empty() =>
+        @ignored.push("{is_ignored}: its box is outside the picture of {stage.id}")
+      some(covered) => @marks.push(Mark { name, pixels: covered })
+    }
   }
 
+  @stages.push(stage)
   labels
 }
 
@@ -176,62 +210,145 @@ fn random_edit(edit rng: Rng, edit grid: Grid) -> catalog.Edit {
   }
 }
 
-fn random_sample(edit rng: Rng) -> Sample {
+fn Sample.add_version(edit self, edit rng: Rng) {
+  parent = rng.below(@stages.size)
+  id = "{@entry.id}-v{@stages.size}"
+  var stage = Stage { ..@stages[parent], id, parent }, edits = List<catalog.Edit>()
+  for _ in 0..rng.below(5) {
+    match rng.below(16) {
+      0 => {
+        edits.push(:rotate([1.5, -45.0, 90.25][rng.below(3)]))
+        stage.grid = none
+      }
+      1 | 2 => {
+        name = ["sepia", "brighter"][rng.below(2)]
+        edits.push(:adjust(name))
+        stage.adjustments.push(name)
+      }
+      else => if edit stage.grid is some(grid) {
+        edits.push(random_edit(edit rng, edit grid))
+      } else {
+        edits.push(:mirror)
+      }
+    }
+  }
+
+  var version = catalog.Version { id, edits, labels: @add_stage(edit rng, stage) }
+  if parent > 0 or rng.below(2) == 0 { version.based_on = catalog.Name(@stages[parent].id) }
+  @entry.versions.push(version)
+}
+
+fn Sample.random_id(self, edit rng: Rng) -> catalog.Name { @stages[rng.below(@stages.size)].id }
+
+fn random_sample(edit rng: Rng, id: Str, file: Str) -> Sample {
   width = 1 + rng.below(10)
   height = 1 + rng.below(10)
-  var grids: List<Grid> = [numbered_grid(width, height)], marks = List<Mark>()
-  labels = random_labels(edit rng, grids[0], edit marks)
-
-  var versions = List<catalog.Version>()
-  for number in 1..=rng.below(4) {
-    parent = rng.below(number)
-    var grid = grids[parent], edits = List<catalog.Edit>()
-    for _ in 0..rng.below(4) { edits.push(random_edit(edit rng, edit grid)) }
-    drawn = random_labels(edit rng, grid, edit marks)
-    versions.push(catalog.Version { id: "v{number}", based_on: "v{parent}", edits, labels: drawn })
-    grids.push(grid)
+  var sample = Sample { entry: catalog.Photo { id, file, width, height } }
+  labels = sample.add_stage(edit rng, Stage { id, grid: numbered_grid(width, height) })
+  sample.entry.labels = labels
+  for _ in 0..rng.below(4) { sample.add_version(edit rng) }
+  if rng.below(3) == 0 { sample.entry.preferred = sample.random_id(edit rng) }
+  for name in ["title", "date"] {
+    if rng.below(4) == 0 { sample.entry.details[name] = "Picnic with Max" }
   }
 
-  Sample {
-    entry: catalog.Photo { id: "v0", file: "p.jpg", width, height, labels, versions },
-    grids,
-    marks,
+  sample
+}
+
+fn random_frame(edit rng: Rng) -> Frame {
+  shape = Shape { width: 1 + rng.below(4), height: 1 + rng.below(4) }
+  Frame { shape, caption_length: 1 + rng.below(15) }
+}
+
+// The stage that an album's item asks for.
+fn Sample.wanted(self, item: Str) -> Stage {
+  if item == @entry.id and @entry.preferred is none { return @stages[@stages.size - 1] }
+  id = if item == @entry.id and @entry.preferred is some(preferred) { preferred[..] } else { item }
+  @stages.first_where(stage => stage.id == id) else panic("the item is one of this photo's")
+}
+
+// The stage that is shown for an item, and its pixels.
+fn Sample.used(self, item: Str) -> (Stage, Grid) {
+  var stage = @wanted(item)
+  loop {
+    if stage.grid is some(grid) { return (stage, grid) }
+    stage = @stages[stage.parent else panic("an original isn't tilted")]
   }
+}
+
+// The report's lines about the slide for an item.
+fn Sample.expected_report(self, item: Str, frame: Frame) -> List<Text> {
+  wanted = @wanted(item)
+  (used, grid) = @used(item)
+  var lines = List<Text>()
+  if used.id != wanted.id {
+    lines.push(
+      "{used.id} is shown instead of {wanted.id}, which is tilted: the frame only makes quarter turns"
+    )
+  }
+
+  lines += used.adjustments.map(name => "the adjustment \"{name}\" is left out") + @ignored
+  lines += unnamed_people(grid, @marks)
+    .map(mark => "{mark.name} isn't named: cropped out of {used.id}")
+
+  length = expected_names(grid, @marks).join(", ").size
+  if length > frame.caption_length {
+    lines.push(
+      "the caption takes {length} characters to name everyone, and the frame shows {frame.caption_length}"
+    )
+  }
+
+  if not @entry.details.is_empty() {
+    lines.push("these details are left out: {@entry.details.keys().join(", ")}")
+  }
+
+  lines.map(line => "{@entry.id}: {line}")
+}
+
+// Checks the slide for an item, and returns what kind of slide it was.
+fn Sample.check_slide(self, item: Str, shape: Shape, actual: Slide) -> Text {
+  (used, version) = @used(item)
+  expect actual.photo == @entry.id and actual.file == @entry.file and actual.version == used.id
+
+  shown = display(numbered_grid(@entry.width, @entry.height), actual)
+  expect actual.names == expected_names(shown, @marks)
+  expect actual.caption == expected_names(version, @marks).join(", ")
+
+  Borders { left, top, right, bottom } = actual.borders
+  expect has_shape(left + shown[0].size + right, top + shown.size + bottom, shape)
+
+  allowed = allowed_crops(version, @marks, shape)
+  if allowed.is_empty() {
+    expect shown == version
+    expect right - left is 0 | 1 and bottom - top is 0 | 1 and min(right, bottom) == 0
+    return "bordered"
+  }
+
+  expect actual.borders == Borders {}
+  expect allowed.has(shown)
+  expect allowed.all(other => pixels(other).size <= pixels(shown).size)
+  for other in allowed.filter(other => pixels(other).size == pixels(shown).size) {
+    expect off_center(shown, version, @marks) <= off_center(other, version, @marks)
+  }
+
+  if shown.size < version.size and shown[0].size < version[0].size { "shrunk" } else { "cropped" }
 }
 
 // Returns what kind of slide it was.
 fn check_random_photo(edit rng: Rng) -> Text {
-  sample = random_sample(edit rng)
-  shape = Shape { width: 1 + rng.below(4), height: 1 + rng.below(4) }
-  asked = rng.below(sample.grids.size)
-  album = catalog.Album { name: "All", items: ["v{asked}", "v{rng.below(sample.grids.size)}"] }
+  sample = random_sample(edit rng, "p", "p.jpg")
+  frame = random_frame(edit rng)
+  (asked, again) = (sample.random_id(edit rng), sample.random_id(edit rng))
+  album = catalog.Album { name: "All", items: [asked, again] }
   source = json.encode_deep(catalog.Catalog { photos: [sample.entry], albums: [album] })
-  output = convert(source, [], Frame { shape, caption_length: 60 }).frame_catalog
-  slides = json.decode<FrameCatalog>(output).slides
+  conversion = convert(source, [], frame)
+  expect conversion.report
+    == sample.expected_report(asked, frame)
+      + ["{again}: skipped in the album All: its original is already slide 1"]
+
+  slides = json.decode<FrameCatalog>(conversion.frame_catalog).slides
   expect slides.size == 1
-
-  version = sample.grids[if asked == 0 { sample.grids.size - 1 } else { asked }]
-  shown = display(sample.grids[0], slides[0])
-  expect slides[0].names == expected_names(shown, sample.marks)
-  expect slides[0].caption == expected_names(version, sample.marks).join(", ")
-
-  Borders { left, top, right, bottom } = slides[0].borders
-  expect has_shape(left + shown[0].size + right, top + shown.size + bottom, shape)
-
-  allowed = allowed_crops(version, sample.marks, shape)
-  if allowed.is_empty() {
-    expect shown == version
-    return "bordered"
-  }
-
-  expect slides[0].borders == Borders {}
-  expect allowed.has(shown)
-  expect allowed.all(other => pixels(other).size <= pixels(shown).size)
-  for other in allowed.filter(other => pixels(other).size == pixels(shown).size) {
-    expect off_center(shown, version, sample.marks) <= off_center(other, version, sample.marks)
-  }
-
-  if shown.size < version.size and shown[0].size < version[0].size { "shrunk" } else { "cropped" }
+  sample.check_slide(asked, frame.shape, slides[0])
 }
 
 test "matches the model" (seed: u32) {
