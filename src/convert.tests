@@ -364,3 +364,142 @@ test "matches the model on a long run that has every kind of slide" {
   for _ in 0..10_000 { kinds.increment(check_random_photo(edit rng)) }
   expect kinds.size == 3 and kinds.all((_, count) => count >= 10)
 }
+
+const album_names: List<Text> = ["Family", "Trips", "Summer"]
+
+// An item, with the names of the albums around it from the outermost in.
+data Mention { item: Text, path: List<Text> }
+
+// Adds each item to `mentions` as it's drawn, which is the order that the frame should have.
+fn random_albums(
+  edit rng: Rng,
+  samples: [Sample],
+  outer: [Text],
+  edit mentions: List<Mention>,
+) -> List<catalog.Album> {
+  var shelf = List<catalog.Album>()
+  for _ in 0..rng.below(4 - outer.size) {
+    name = album_names[rng.below(album_names.size)]
+    path: List<Text> = outer + [name]
+    var items = List<catalog.Name>()
+    for _ in 0..rng.below(3) {
+      item: catalog.Name = if samples.get(rng.below(samples.size + 1)) is some(sample) {
+        sample.random_id(edit rng)
+      } else {
+        "gone"
+      }
+
+      items.push(item)
+      mentions.push(Mention { item, path })
+    }
+
+    shelf.push(catalog.Album {
+      name,
+      items,
+      albums: random_albums(edit rng, samples, path, edit mentions),
+    })
+  }
+
+  shelf
+}
+
+fn has_album(shelf: [catalog.Album], name: Str) -> Bool {
+  shelf.any(album => album.name == name or has_album(album.albums, name))
+}
+
+fn Sample.has_id(self, id: Str) -> Bool { @stages.any(stage => stage.id == id) }
+
+// Checks every slide and the whole report, given the mentions in the chosen albums.
+fn check_sequence(
+  conversion: Conversion,
+  samples: [Sample],
+  mentions: [Mention],
+  is_every_album: Bool,
+  frame: Frame,
+) {
+  written = json.decode<FrameCatalog>(conversion.frame_catalog)
+  expect written.shape == frame.shape
+
+  var files = List<Text>(), lines = List<Text>()
+  for mention in mentions {
+    skipped = "{mention.item}: skipped in the album {mention.path[mention.path.size - 1]}"
+    sample = samples.first_where(sample => sample.has_id(mention.item)) else {
+      lines.push("{skipped}: the catalog has no such photo or version")
+      continue
+    }
+
+    if files.find(sample.entry.file) is some(at) {
+      lines.push("{skipped}: its original is already slide {at + 1}")
+      continue
+    }
+
+    expect files.size < written.slides.size
+    _ = sample.check_slide(mention.item, frame.shape, written.slides[files.size])
+    files.push(sample.entry.file)
+    lines += sample.expected_report(mention.item, frame)
+  }
+
+  for sample in samples {
+    if is_every_album and not mentions.any(mention => sample.has_id(mention.item)) {
+      lines.push("{sample.entry.id}: left out: it isn't in any album")
+    }
+  }
+
+  expect written.slides.size == files.size
+  expect conversion.report == lines
+}
+
+// Returns the report, which is empty if the command was refused.
+fn check_random_catalog(edit rng: Rng) -> List<Text> {
+  // With four files among up to five photos, two often share one.
+  var samples = List<Sample>(), mentions = List<Mention>(), chosen = List<Text>()
+  for number in 0..rng.below(6) {
+    samples.push(random_sample(edit rng, "p{number}", "{rng.below(4)}.jpg"))
+  }
+
+  shelf = random_albums(edit rng, samples, [], edit mentions)
+  for _ in 0..rng.below(3) { chosen.push(album_names[rng.below(album_names.size)]) }
+  frame = random_frame(edit rng)
+
+  source =
+    json.encode_deep(catalog.Catalog { photos: samples.map(sample => sample.entry), albums: shelf })
+  if chosen.first_where(name => not has_album(shelf, name)) is some(name) {
+    expect convert(source, chosen, frame) fails albums.NoSuchAlbum { name: missing }
+      and missing == name
+    return []
+  }
+
+  if not chosen.is_empty() {
+    mentions = chosen.flat_map(name => mentions.filter(mention => mention.path.has(name)))
+  }
+
+  conversion = convert(source, chosen, frame)
+  check_sequence(conversion, samples, mentions, chosen.is_empty(), frame)
+  conversion.report
+}
+
+test "a whole catalog matches the model" (seed: u32) {
+  var rng = random.new(seed)
+  _ = check_random_catalog(edit rng)
+}
+
+test "whole catalogs match the model on a long run that has every kind of report line" {
+  set_time_limit(120s)
+
+  var rng = random.new(1), lines = List<Text>()
+  for _ in 0..2000 { lines += check_random_catalog(edit rng) }
+  for phrase in [
+    "outside the picture",
+    "was drawn on",
+    "is shown instead",
+    "the adjustment",
+    "these details",
+    "cropped out",
+    "the caption takes",
+    "already slide",
+    "no such photo",
+    "in any album",
+  ] {
+    expect lines.count(line => line.contains(phrase)) >= 20
+  }
+}
