@@ -46,6 +46,11 @@ fn overwrites_catalog(options: Options) -> Bool {
 fn run(options: Options) {
   // The library's catalog is never written over.
   claim before io.save_or_print(_, _) { overwrites_catalog returned false }
+  claim before io.save_or_print(target, _) {
+    if target is some(path) { io.is_same_file(options.catalog.path(), path) returned false }
+  }
+
+  claim never uses files except [io.reader, io.Reader.read_all, io.is_same_file, io.save_or_print]
 
   source = io.reader(options.catalog.path()).read_all() catch e { fail Failure.bad_request("{e}") }
 

@@ -32,6 +32,8 @@ diff "$examples/family-16x10.json" frame.json
 ln -s catalog.json link.json
 expect_exit 2 "$PROGRAM" catalog.json --shape 16:10 --out link.json
 expect_text err "the library's own catalog"
+ln catalog.json hard-link.json
+expect_exit 2 "$PROGRAM" catalog.json --shape 16:10 --out hard-link.json
 diff "$examples/family.json" catalog.json
 
 expect_exit 1 "$PROGRAM" frame.json --shape 16:10
