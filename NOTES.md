@@ -15,6 +15,12 @@ SPEC.md leaves these to the owner. Each says what the program does today.
   frame can't show it or any version based on it. The nearest untilted version that it's based on is
   used, even though that may show more. Labels drawn on a tilted version can't be placed, so rules 1
   and 3 don't cover them. Both are reported.
+- **Should two photos with the same `file` pool their labels?** They don't. Only the first to appear
+  is used, so rules 1 and 3 don't cover someone who is labeled only on the second. The second is
+  reported as skipped, without its names.
+- **What if one box overlaps two that are apart, and all three have the same name?** A box is dropped
+  if it overlaps one that's already named. So the name appears once if the middle box comes first in
+  the catalog, and otherwise twice.
 
 ## Rules that must always hold
 1. A caption names everyone who is labeled and still visible, and nobody else.
@@ -43,4 +49,5 @@ SPEC.md leaves these to the owner. Each says what the program does today.
   that of the rectangle around what's left of their boxes.
 - With borders, the whole version is shown in the middle. An odd pixel goes right or below.
 - A catalog is invalid if an id is used twice, `based_on` or `preferred` names the wrong thing, a crop
-  reaches outside its picture, or a name or id is blank or has ASCII control characters.
+  reaches outside its picture, or a name or id is blank or has ASCII control characters. A crop
+  that comes after a tilt isn't checked, since the picture's size isn't known there.

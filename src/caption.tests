@@ -39,3 +39,11 @@ test "someone who is labeled twice is named once, but a namesake is named too" {
   expect names(whole, family + [Label { name: "Ann", box: Rect(12, 72, 33, 88) }]) == "Ann Bob Cy"
   expect names(whole, family + [Label { name: "Ann", box: Rect(90, 0, 99, 9) }]) == "Ann Bob Cy Ann"
 }
+
+test "a box that overlaps two namesakes stands for both only if it comes first" {
+  left = Label { name: "Ann", box: Rect(0, 0, 20, 20) }
+  between = Label { name: "Ann", box: Rect(15, 0, 35, 20) }
+  right = Label { name: "Ann", box: Rect(30, 0, 50, 20) }
+  expect names(whole, [left, between, right]) == "Ann Ann"
+  expect names(whole, [between, left, right]) == "Ann"
+}

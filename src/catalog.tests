@@ -52,3 +52,22 @@ test "a box is trimmed to its picture" {
   expect Area { left: -2, top: 28, width: 5, height: 6 }.within(bounds) == Rect(0, 28, 3, 30)
   expect Area { left: 40, top: 0, width: 5, height: 6 }.within(bounds) is none
 }
+
+test "every name and id is refused if it's blank or has a control character" {
+  spot = each(
+    `"id": "p`,
+    `"file": "p.jpg`,
+    `"title`,
+    `"name": "Zoë`,
+    `"preferred": "v`,
+    `"id": "v`,
+    `"based_on": "p`,
+    `"adjust": "sepia`,
+    `"name": "Summer`,
+    `["v`,
+  )
+  (start, _) = spot.cut_last('"')
+  bad = each("", `\u00a0`, `a\u001f`, `a\u007f`)
+  expect refusal(sample.replace(spot, "{start}\"{bad}"))
+    .ends_with("can't be blank or have control characters")
+}

@@ -72,3 +72,15 @@ test "a photo that contradicts itself is refused" {
   expect refusal(entry_with([turned, too_wide]))
     == "closer: a crop reaches outside the picture, which is 30x40 at that step"
 }
+
+test "a crop may not overhang any edge" {
+  (left, top) = each((-1, 0), (0, -1), (31, 0), (0, 11))
+  version = catalog.Version { id: "v", edits: [:crop(Area { ..corner, left, top })] }
+  expect refusal(entry_with([version]))
+    == "v: a crop reaches outside the picture, which is 40x30 at that step"
+}
+
+test "a crop after a tilt isn't checked, since the picture's size isn't known" {
+  version = catalog.Version { id: "v", edits: [:rotate(45.0), :crop(Area { ..corner, left: 35 })] }
+  expect refusal(entry_with([version])) == "accepted"
+}
