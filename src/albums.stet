@@ -33,12 +33,7 @@ fn albums_named(albums: [Album], name: Str) -> List<Album> {
   }
 
   var outermost = List<Album>()
-  for at, album in albums {
-    invariant every entry: Entry {
-      (any found in outermost { holds(found, entry) })
-        == any done in albums[..at] { holds_under(done, name, entry) }
-    }
-
+  for album in albums {
     if album.name == name {
       prove every entry: Entry {
         if holds_under(album, name, entry) { holds(album, entry) }

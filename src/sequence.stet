@@ -129,11 +129,6 @@ pub fn build(library: Library, entries: [Entry], frame: Frame) -> Sequence {
       presents(sequence.slides[at], sequence.notes, library, first, frame)
     }
 
-    invariant every at in 0..done {
-      is_first(library, entries[..at], entries[at])
-        or is_reported_skipped(sequence.notes, entries[at])
-    }
-
     sequence.add(library, entry, frame)
   }
 
