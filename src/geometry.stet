@@ -95,6 +95,8 @@ pub fn Rect.joined(self, other: Rect) -> Rect {
 
 // The square of the distance between the two middles, in half pixels so that it's exact.
 pub fn Rect.off_center(self, other: Rect) -> Int {
+  claim result == @offset_across(other).power(2) + @offset_down(other).power(2)
+
   across = (@left + @right) - (other.left + other.right)
   down = (@top + @bottom) - (other.top + other.bottom)
   across * across + down * down
