@@ -54,20 +54,44 @@ pixels. `names` lists the people in viewing order, and `caption` joins them with
 `version` are the library's ids.
 
 ## What's proved, and what's tested
-Proved, for any version, name boxes and frame shape:
+The proofs start from the catalog as it was parsed and end at the text of the frame's JSON. They're
+about the runs that end with a sequence: that a valid catalog is accepted is only tested.
+
+Proved of crops and captions, for any version, name boxes and frame shape:
 - Each quarter turn, mirroring and crop carries a box to just the pixels that it marked.
-- The people found for a caption are exactly those who are visible in the final picture, each once,
-  from left to right by the middles of their boxes.
+- The people found for a caption are exactly those with at least half of their box in the final
+  picture, each once, from left to right by the middles of their boxes, and then from top to bottom.
 - A new crop never cuts what's left of a name box, never changes who is visible, and brings back
   nothing that the version had cropped away.
 - With its borders, a picture has the frame's shape to within a pixel. It has borders only if no crop
-  of any size would do, and otherwise it has the largest crop that would.
-- No original's file is in the sequence twice. Each original that's found for an album's item is in
-  it, and no other is.
+  of any size would do, and then the whole version is in the middle.
+- Otherwise it has the largest crop that would do, and none of that size is better centered on the
+  visible people, or on the picture if there are none.
 
-Only tested: reading the catalog, flattening albums, looking up ids, choosing a version, applying its
-list of edits, gathering its labels, centering the crop, writing the slides and captions as JSON, and
-the report. Thousands of random photos go from JSON to JSON, and are compared with a model that moves
-real pixels and tries every crop. A script runs 100,000 photos, which take about a second and 260 MB.
+Proved of the way from the catalog to the frame:
+- Every item of a chosen album is taken, at any depth, and no other is. Each id finds its photo.
+- Each original that those items ask for has exactly one slide, which is made for its first item.
+- That item gets the version that it names, or the preferred, the newest or the original. A tilted
+  one gives way to the nearest untilted one that it's based on.
+- Every label of that photo is used, whichever version it was drawn on, unless it's outside its
+  picture or on a tilted version. No label is made up.
+- A slide's crop, rotation, mirroring, borders, names and caption are those of the picture that was
+  fitted with that version and all of those labels. The JSON holds just those slides.
+- The report has a line for each skipped item and, without `--album`, each photo in no album. For
+  each slide it has one for a tilted version, an ignored label, someone who isn't named, a caption
+  that's too long, and the photo's details.
+- The only file that's saved is one that was first found not to be the library's catalog. That
+  comparison is made on every run that has `--out`.
 
-Checked on every run: `--out` isn't the library's own catalog.
+Only tested:
+- Reading the options and the catalog, refusing an invalid one, printing, saving and exit codes.
+- The order of the albums' items, and going through a version's list of edits, which includes telling
+  whether it's tilted.
+- Which of someone's overlapping boxes places them, and the order of people with the same middle.
+- Finding the adjustments and the details to report. The report's wording, order and slide numbers,
+  and that it has no other lines.
+- Running time. A script runs 100,000 photos, which take about a second and 260 MB.
+
+10,000 random photos and 2,000 random catalogs go from JSON to JSON, and are compared with a model
+that moves real pixels and tries every crop. They have tilted and preferred versions, shared files,
+nested and chosen albums and unknown items. Every slide and every line of the report has to match.
