@@ -1,3 +1,5 @@
+import ./geometry { Length }
+
 const square = Frame { shape: Shape { width: 1, height: 1 }, caption_length: 8 }
 
 fn label(name: catalog.Name, left: u8) -> catalog.Label {
@@ -44,4 +46,16 @@ test "a caption that's too long still names everyone, and is reported" {
   (slide, omissions) = prepare(picnic(), "whole", square)
   expect slide.caption == "Zoe\u{308}, Bob, Max"
   expect omissions == [:long_caption(13, 8), :details(["title"])]
+}
+
+fn straightened(width: Length) -> Photo {
+  tilted = catalog.Version { id: "level", edits: [:rotate(0.5)], labels: [label("Ann", 45)] }
+  Photo(catalog.Photo { id: "beach", file: "beach.jpg", width, height: 100, versions: [tilted] })
+}
+
+test "a box that was drawn on a tilted version isn't cut" {
+  // A crop to the middle would start at 50, halfway through Ann.
+  (slide, _) = prepare(straightened(200), "beach", square)
+  expect slide.crop == Area { left: 0, top: 0, width: 200, height: 100 }
+  expect slide.borders == Borders { top: 50, bottom: 50 }
 }
