@@ -154,6 +154,7 @@ data Sample {
   stages: List<Stage> = [],  // the original comes first
   marks: List<Mark> = [],
   ignored: List<Text> = [],  // what the report says of the labels that have no mark
+  has_unplaced_box: Bool = false,
 }
 
 // Adds the stage, and returns the random labels that were drawn on it.
@@ -172,7 +173,10 @@ fn Sample.add_stage(edit self, edit rng: Rng, stage: Stage) -> List<catalog.Labe
     labels.push(catalog.Label { name, box })
     is_ignored = "the label for {name} is ignored"
     match stage.grid.map(grid => pixels(cut_out(grid, box))) {
-      none => @ignored.push("{is_ignored}: it was drawn on {stage.id}, which is tilted")
+      none => {
+        @ignored.push("{is_ignored}: it was drawn on {stage.id}, which is tilted")
+        @has_unplaced_box = true
+      }
       some(covered) if covered.is_empty() =>
         @ignored.push("{is_ignored}: its box is outside the picture of {stage.id}")
       some(covered) => @marks.push(Mark { name, pixels: covered })
@@ -317,7 +321,9 @@ fn Sample.check_slide(self, item: Str, shape: Shape, actual: Slide) -> Text {
   Borders { left, top, right, bottom } = actual.borders
   expect has_shape(left + shown[0].size + right, top + shown.size + bottom, shape)
 
+  // Any pixel may belong to a box that has no known place.
   allowed = allowed_crops(version, @marks, shape)
+    .filter(window => not @has_unplaced_box or window == version)
   if allowed.is_empty() {
     expect shown == version
     expect right - left is 0 | 1 and bottom - top is 0 | 1 and min(right, bottom) == 0

@@ -108,6 +108,11 @@ pub fn prepare(photo: Photo, item: Str, frame: Frame) -> (Slide, List<Omission>)
   claim result.0.photo == photo.id and result.0.file == photo.file
   claim result.0.version == chosen.version and result.0.shows(shown)
 
+  // A box that couldn't be placed isn't cut either, wherever it is.
+  claim if photo.ignored_labels.any(omission => omission.is_unplaced_box()) {
+    every label: Label { picture.spares(shown.view.region, chosen.view.region, label) }
+  }
+
   // Whoever isn't named is reported.
   claim every label in photo.labels {
     (any person in shown.people { person.label.is_same_person(label) })
