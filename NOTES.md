@@ -13,8 +13,10 @@ SPEC.md leaves these to the owner. Each says what the program does today.
 - **May a caption have a photo's title?** No, since a title may name someone who was cropped out.
 - **What about a version that's tilted, by a rotation that isn't a multiple of 90 degrees?** A simple
   frame can't show it or any version based on it. The nearest untilted version that it's based on is
-  used, even though that may show more. Labels drawn on a tilted version can't be placed, so rules 1
-  and 3 don't cover them. Both are reported.
+  used, even though that may show more. That's reported.
+- **Where does a tilt put the picture?** The catalog doesn't say whether the canvas grows, stays or
+  is trimmed, so a label that's drawn on a tilted version can't be placed. That person is reported
+  and isn't named, which falls short of rule 1.
 - **Should two photos with the same `file` pool their labels?** They don't. Only the first to appear
   is used, so rules 1 and 3 don't cover someone who is labeled only on the second. The second is
   reported as skipped, without its names.
@@ -27,7 +29,7 @@ SPEC.md leaves these to the owner. Each says what the program does today.
 2. The names read from left to right as the picture is shown, after any rotation or mirroring.
 3. A new crop never cuts through a name box, and never loses someone who was visible.
 4. A new crop never brings back what the chosen version had cropped away.
-5. Every picture has the frame's shape, and has borders only if no crop fits.
+5. Every picture has the frame's shape, and has borders only if no crop is known to fit.
 6. No original photo appears twice, and no photo in a chosen album is lost.
 7. The library's catalog is never changed.
 
@@ -47,6 +49,7 @@ SPEC.md leaves these to the owner. Each says what the program does today.
 - A crop is centered on the group of visible people, or else on the picture, as nearly as it can be.
   Size comes first: of the largest crops, it's one whose middle is nearest, in a straight line, to
   that of the rectangle around what's left of their boxes.
+- A photo with a name box that can't be placed gets no new crop, since any crop might cut the box.
 - With borders, the whole version is shown in the middle. An odd pixel goes right or below.
 - A catalog is invalid if an id is used twice, `based_on` or `preferred` names the wrong thing, a crop
   reaches outside its picture, or a name or id is blank or has ASCII control characters. A crop

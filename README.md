@@ -67,6 +67,8 @@ Proved of crops and captions, for any version, name boxes and frame shape:
   of any size would do, and then the whole version is in the middle.
 - Otherwise it has the largest crop that would do, and none of that size is better centered on the
   visible people, or on the picture if there are none.
+- The exception to those two is a photo with a name box that can't be placed. Its version is shown
+  whole, so that the box isn't cut wherever it is, with borders unless it has the frame's shape.
 
 Proved of the way from the catalog to the frame:
 - Every item of a chosen album is taken, at any depth, and no other is. Each id finds its photo.

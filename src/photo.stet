@@ -228,6 +228,11 @@ pub fn Photo.ids(self) -> List<Text> {
 
 pub spec fn Photo.has_id(self, id: Str) -> Bool { @versions.has(id) }
 
+// Whether someone is labeled who may be anywhere in the picture.
+pub fn Photo.has_unplaced_box(self) -> Bool {
+  @ignored_labels.any(omission => omission is :box_not_carried(_, _))
+}
+
 pub data Choice { version: Text, view: View, omissions: List<Omission> }
 
 // Returns the version with this id and those that it's based on, back to the original.

@@ -11,6 +11,13 @@ pub data Picture {
   people: List<Sighting>,  // in viewing order
 }
 
+spec fn Picture.fills(self, frame: Shape) -> Bool {
+  frame.matches(
+    @borders.left + @view.width() + @borders.right,
+    @borders.top + @view.height() + @borders.bottom,
+  )
+}
+
 // Whether cropping `region` down to `crop` leaves a label as it was: it doesn't cut what's left of
 // the box, and it keeps the box of anyone who is visible.
 pub spec fn spares(crop: Rect, region: Rect, label: Label) -> Bool {
@@ -62,6 +69,20 @@ fn scene_of(version: View, labels: [Label], frame: Shape) -> Scene {
   Scene { picture: version.region, shape, people, remnants }
 }
 
+// Shows all of the version, with borders unless it has the frame's shape already.
+pub fn uncropped(version: View, labels: [Label], frame: Shape) -> Picture {
+  claim result.view == version
+  claim caption.is_right_caption(result.people, version, labels)
+  claim result.fills(frame) and result.borders.are_even()
+  claim result.borders.are_empty() == frame.matches(version.width(), version.height())
+
+  Picture {
+    view: version,
+    borders: frame.borders_around(version.width(), version.height()),
+    people: caption.people_in(version, labels),
+  }
+}
+
 pub fn fit(version: View, labels: [Label], frame: Shape) -> Picture {
   // Only the crop changes, and it brings nothing back.
   claim result.view.rotation == version.rotation and result.view.is_mirrored == version.is_mirrored
@@ -75,11 +96,7 @@ pub fn fit(version: View, labels: [Label], frame: Shape) -> Picture {
 
   claim caption.is_right_caption(result.people, result.view, labels)
 
-  claim frame.matches(
-    result.borders.left + result.view.width() + result.borders.right,
-    result.borders.top + result.view.height() + result.borders.bottom,
-  )
-
+  claim result.fills(frame)
   claim result.borders.are_even()
 
   // Borders are the last resort, and no more is cropped than has to be.
@@ -101,10 +118,8 @@ pub fn fit(version: View, labels: [Label], frame: Shape) -> Picture {
     }
   }
 
-  (view, borders) = match scene_of(version, labels, frame).best_crop() {
-    some(region) => (View { ..version, region }, Borders {})
-    none => (version, frame.borders_around(version.width(), version.height()))
-  }
-
-  Picture { view, borders, people: caption.people_in(view, labels) }
+  region =
+    scene_of(version, labels, frame).best_crop() else return uncropped(version, labels, frame)
+  view = View { ..version, region }
+  Picture { view, borders: Borders {}, people: caption.people_in(view, labels) }
 }

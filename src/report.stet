@@ -12,9 +12,6 @@ pub type Omission =
   | unknown_item(album: Text)
   | in_no_album
 
-// Whether it's about a name box that may be anywhere in the picture.
-pub fn Omission.is_unplaced_box(self) -> Bool { self is :box_not_carried(_, _) }
-
 fn Omission.message(self) -> Text {
   match self {
     :box_outside_picture(name, drawn_on) =>

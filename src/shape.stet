@@ -45,9 +45,10 @@ pub spec fn Borders.are_even(self) -> Bool {
 // Returns the borders that bring a picture to this shape, with the picture in the middle.
 pub fn Shape.borders_around(self, width: Length, height: Length) -> Borders {
   claim @matches(result.left + width + result.right, result.top + height + result.bottom)
-  claim if not @matches(width, height) { not result.are_empty() }
+  claim result.are_empty() == @matches(width, height)
   claim result.are_even()
 
+  if @largest_within(width, height) == (width, height) { return Borders {} }
   extra_width = max((height * @width).ceil_div(@height) - width, 0)
   extra_height = max((width * @height).ceil_div(@width) - height, 0)
   Borders {

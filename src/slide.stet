@@ -7,6 +7,7 @@ import ./photo { Photo }
 import ./picture { Picture }
 import ./report { Omission }
 import ./shape { Borders, Shape }
+import ./view { View }
 
 pub type CaptionLength = Int where it >= 1
 pub data Frame { shape: Shape, caption_length: CaptionLength }
@@ -101,17 +102,26 @@ fn missing_people(photo: Photo, picture: Picture) -> List<Label> {
   missing
 }
 
+// A photo isn't cropped if one of its name boxes has no known place, since any crop might cut it.
+fn picture_of(photo: Photo, version: View, shape: Shape) -> Picture {
+  // Such a box isn't cut, wherever it is.
+  claim if photo.has_unplaced_box() {
+    result == picture.uncropped(version, photo.labels, shape)
+      and every label: Label { picture.spares(result.view.region, version.region, label) }
+  } else {
+    result == picture.fit(version, photo.labels, shape)
+  }
+
+  if photo.has_unplaced_box() { return picture.uncropped(version, photo.labels, shape) }
+  picture.fit(version, photo.labels, shape)
+}
+
 // `item` is the id by which an album asks for the photo.
 pub fn prepare(photo: Photo, item: Str, frame: Frame) -> (Slide, List<Omission>) {
   spec chosen = photo.choose(item)
-  spec shown = picture.fit(chosen.view, photo.labels, frame.shape)
+  spec shown = picture_of(photo, chosen.view, frame.shape)
   claim result.0.photo == photo.id and result.0.file == photo.file
   claim result.0.version == chosen.version and result.0.shows(shown)
-
-  // A box that couldn't be placed isn't cut either, wherever it is.
-  claim if photo.ignored_labels.any(omission => omission.is_unplaced_box()) {
-    every label: Label { picture.spares(shown.view.region, chosen.view.region, label) }
-  }
 
   // Whoever isn't named is reported.
   claim every label in photo.labels {
@@ -141,7 +151,7 @@ pub fn prepare(photo: Photo, item: Str, frame: Frame) -> (Slide, List<Omission>)
   }
 
   choice = photo.choose(item)
-  fitted = picture.fit(choice.view, photo.labels, frame.shape)
+  fitted = picture_of(photo, choice.view, frame.shape)
   slide = Slide.of(photo, choice.version, fitted)
 
   var omissions = choice.omissions + photo.ignored_labels

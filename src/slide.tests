@@ -59,3 +59,9 @@ test "a box that was drawn on a tilted version isn't cut" {
   expect slide.crop == Area { left: 0, top: 0, width: 200, height: 100 }
   expect slide.borders == Borders { top: 50, bottom: 50 }
 }
+
+test "a photo that can't be cropped needs no borders if it's within a pixel of the frame's shape" {
+  frame = Frame { ..square, shape: Shape { width: 4, height: 3 } }
+  (slide, _) = prepare(straightened(each(133, 134)), "beach", frame)
+  expect slide.borders == Borders {}
+}
