@@ -36,3 +36,12 @@ test "a photo is in an album if any of its versions is" {
   expect photos_in_no_album(photos(), entries(["b1", "a-again"]))
     == [Note { id: "a", omission: :in_no_album }]
 }
+
+test "someone who is labeled only on a second import of the file is named, and isn't cut" {
+  ann = catalog.Label { name: "Ann", box: catalog.Area { left: 5, top: 5, width: 10, height: 10 } }
+  first = catalog.Photo { id: "a", file: "a.jpg", width: 60, height: 30 }
+  library = Library([first, catalog.Photo { ..first, id: "a-again", labels: [ann] }])
+  shown = build(library, entries(["a", "a-again"].first_items(each(2, 1))), frame).slides[0]
+  expect shown.crop.left == 0
+  expect shown.caption == "Ann"
+}
