@@ -244,9 +244,10 @@ fn Sample.add_version(edit self, edit rng: Rng) {
 
 fn Sample.random_id(self, edit rng: Rng) -> catalog.Name { @stages[rng.below(@stages.size)].id }
 
-fn random_sample(edit rng: Rng, id: Str, file: Str) -> Sample {
-  width = 1 + rng.below(10)
-  height = 1 + rng.below(10)
+fn random_size(edit rng: Rng) -> (Int, Int) { (1 + rng.below(10), 1 + rng.below(10)) }
+
+fn random_sample(edit rng: Rng, id: Str, file: Str, size: (Int, Int)) -> Sample {
+  (width, height) = size
   var sample = Sample { entry: catalog.Photo { id, file, width, height } }
   labels = sample.add_stage(edit rng, Stage { id, grid: numbered_grid(width, height) })
   sample.entry.labels = labels
@@ -342,7 +343,8 @@ fn Sample.check_slide(self, item: Str, shape: Shape, actual: Slide) -> Text {
 
 // Returns what kind of slide it was.
 fn check_random_photo(edit rng: Rng) -> Text {
-  sample = random_sample(edit rng, "p", "p.jpg")
+  size = random_size(edit rng)
+  sample = random_sample(edit rng, "p", "p.jpg", size)
   frame = random_frame(edit rng)
   (asked, again) = (sample.random_id(edit rng), sample.random_id(edit rng))
   album = catalog.Album { name: "All", items: [asked, again] }
@@ -415,6 +417,29 @@ fn has_album(shelf: [catalog.Album], name: Str) -> Bool {
 
 fn Sample.has_id(self, id: Str) -> Bool { @stages.any(stage => stage.id == id) }
 
+// Adds everyone who is labeled on another photo of the same file.
+fn Sample.among(self, samples: [Sample]) -> Sample {
+  var pooled = self
+  for other in samples {
+    if other.entry.file != @entry.file or other.entry.id == @entry.id { continue }
+    if other.stages[0].grid == @stages[0].grid {
+      pooled.marks += other.marks
+    } else {
+      for mark in other.marks {
+        pooled.has_unplaced_box = true
+        pooled.ignored.push(
+          "the label for {mark.name} is ignored: it belongs to {other.entry.id}, which gives the file another size"
+        )
+      }
+    }
+
+    pooled.ignored += other.ignored
+    if other.has_unplaced_box { pooled.has_unplaced_box = true }
+  }
+
+  pooled
+}
+
 // Checks every slide and the whole report, given the mentions in the chosen albums.
 fn check_sequence(
   conversion: Conversion,
@@ -440,9 +465,10 @@ fn check_sequence(
     }
 
     expect files.size < written.slides.size
-    _ = sample.check_slide(mention.item, frame.shape, written.slides[files.size])
+    pooled = sample.among(samples)
+    _ = pooled.check_slide(mention.item, frame.shape, written.slides[files.size])
     files.push(sample.entry.file)
-    lines += sample.expected_report(mention.item, frame)
+    lines += pooled.expected_report(mention.item, frame)
   }
 
   for sample in samples {
@@ -457,10 +483,13 @@ fn check_sequence(
 
 // Returns the report, which is empty if the command was refused.
 fn check_random_catalog(edit rng: Rng) -> List<Text> {
-  // With four files among up to five photos, two often share one.
+  // With four files among up to five photos, two often share one. Some disagree about its size.
+  sizes = List.filled_by(4, _ => random_size(edit rng))
   var samples = List<Sample>(), mentions = List<Mention>(), chosen = List<Text>()
   for number in 0..rng.below(6) {
-    samples.push(random_sample(edit rng, "p{number}", "{rng.below(4)}.jpg"))
+    file = rng.below(sizes.size)
+    size = if rng.below(4) == 0 { random_size(edit rng) } else { sizes[file] }
+    samples.push(random_sample(edit rng, "p{number}", "{file}.jpg", size))
   }
 
   shelf = random_albums(edit rng, samples, [], edit mentions)
@@ -497,6 +526,7 @@ test "whole catalogs match the model on a long run that has every kind of report
   for phrase in [
     "outside the picture",
     "was drawn on",
+    "another size",
     "is shown instead",
     "the adjustment",
     "these details",
