@@ -44,8 +44,9 @@ is refused.
 | album | `name`, [`items`: ids of photos and versions], [`albums` inside it] |
 
 An item that names a version gets that version. One that names a photo gets its `preferred` version,
-or else its newest, or else the original. A label counts on every version of its photo, and someone
-is visible if at least half of their box is left. [NOTES.md](NOTES.md) has the finer rules.
+or else its newest, or else the original. A label counts on every version of every photo that has the
+same file, and someone is visible if at least half of their box is left. [NOTES.md](NOTES.md) has the
+finer rules.
 
 ## The frame's catalog
 It has the `shape` and a list of `slides`. To show a slide, open the original `file`, take the `crop`,
@@ -75,8 +76,9 @@ Proved of the way from the catalog to the frame:
 - Each original that those items ask for has exactly one slide, which is made for its first item.
 - That item gets the version that it names, or the preferred, the newest or the original. A tilted
   one gives way to the nearest untilted one that it's based on.
-- Every label of that photo is used, whichever version it was drawn on, unless it's outside its
-  picture or on a tilted version. No label is made up.
+- Every label of that original is used, whichever photo or version it was drawn on, unless it's
+  outside its picture or can't be placed: it's on a tilted version, or on a photo that gives the
+  file another size. No label is made up.
 - A slide's crop, rotation, mirroring, borders, names and caption are those of the picture that was
   fitted with that version and all of those labels. The JSON holds just those slides.
 - The report has a line for each skipped item and, without `--album`, each photo in no album. For

@@ -1,9 +1,15 @@
 // All the catalog's photos, found by their own ids or by those of their versions.
+import ./caption { Label }
 import ./catalog { Invalid }
 import ./photo { Photo }
 
-pub type Library { pub readonly photos: List<Photo>, positions: Map<Text, Size> }
+pub type Library {
+  pub readonly photos: List<Photo>,
+  positions: Map<Text, Size>,
+  imports: Map<Text, List<Size>>,  // the positions of the photos that have each file
+}
   claim is_index_of(@positions, @photos)
+  claim are_imports_of(@imports, @photos)
 
 // Whether each id leads to the photo that has it. So no two photos share one.
 spec fn is_index_of(positions: Map<Text, Size>, photos: [Photo]) -> Bool {
@@ -13,6 +19,26 @@ spec fn is_index_of(positions: Map<Text, Size>, photos: [Photo]) -> Bool {
         if photo.has_id(id) { positions.get(id) == at }
       }
     }
+}
+
+spec fn are_imports_of(imports: Map<Text, List<Size>>, photos: [Photo]) -> Bool {
+  (every at, photo in photos { imports.get(photo.file) is some(found) and found.has(at) })
+    and every file, found in imports {
+      every at in found { at < photos.size and photos[at].file == file }
+    }
+}
+
+fn imports_of(photos: [Photo]) -> Map<Text, List<Size>> {
+  claim are_imports_of(result, photos)
+
+  var imports = Map<Text, List<Size>>()
+  for at, photo in photos {
+    invariant are_imports_of(imports, photos[..at])
+
+    imports.get_or_insert(photo.file, []).push(at)
+  }
+
+  imports
 }
 
 pub fn Library.new(entries: [catalog.Photo]) -> Library {
@@ -42,7 +68,8 @@ pub fn Library.new(entries: [catalog.Photo]) -> Library {
     photos.push(photo)
   }
 
-  Library { photos, positions }
+  imports = imports_of(photos)
+  Library { photos, positions, imports }
 }
 
 pub fn Library.photo_for(self, id: Str) -> read Photo? {
@@ -53,6 +80,41 @@ pub fn Library.photo_for(self, id: Str) -> read Photo? {
   }
 
   @photos[try @positions.get(id)]
+}
+
+// Returns the photo with the labels of every import of its file, its own first.
+pub fn Library.with_all_labels(self, photo: Photo) -> Photo {
+  claim result.differs_only_in_labels(photo) and result.has_labels_of(photo)
+  claim every other in @photos {
+    if is_other_import(other, photo) { result.has_labels_of(other) }
+  }
+
+  claim every label in result.labels { @is_label_of(label, photo) }
+
+  var pooled = photo
+  found = @imports[photo.file]
+  for done, at in found {
+    invariant pooled.differs_only_in_labels(photo) and pooled.has_labels_of(photo)
+    invariant every earlier in found[..done] {
+      @photos[earlier].id == photo.id or pooled.has_labels_of(@photos[earlier])
+    }
+
+    invariant every label in pooled.labels { @is_label_of(label, photo) }
+
+    if @photos[at].id != photo.id { pooled.add_labels_of(@photos[at]) }
+  }
+
+  pooled
+}
+
+spec fn is_other_import(other: Photo, photo: Photo) -> Bool {
+  other.file == photo.file and other.id != photo.id
+}
+
+spec fn Library.is_label_of(self, label: Label, photo: Photo) -> Bool {
+  photo.labels.has(label) or any other in @photos {
+    is_other_import(other, photo) and other.bounds == photo.bounds and other.labels.has(label)
+  }
 }
 
 test "no id may belong to two photos" {

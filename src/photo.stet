@@ -15,6 +15,7 @@ type Version {
 pub type Photo {
   pub readonly id: Text,
   pub readonly file: Text,
+  pub readonly bounds: Rect,  // of the original
   pub readonly detail_names: List<Text>,
 
   // From every version, since a box that's drawn on one marks the same person on all of them.
@@ -142,6 +143,7 @@ fn Photo.add_version(edit self, id: Str, take version: Version, labels: [catalog
 
 pub fn Photo.new(entry: catalog.Photo) -> Photo {
   claim if succeeds { result.id == entry.id and result.file == entry.file }
+  claim if succeeds { result.bounds == Rect(0, 0, entry.width, entry.height) }
   claim if succeeds {
     every id: Text {
       result.has_id(id) == (id == entry.id or any version in entry.versions { version.id == id })
@@ -179,8 +181,9 @@ pub fn Photo.new(entry: catalog.Photo) -> Photo {
 
   preferred = entry.preferred else entry.versions.last()?.id else entry.id
   detail_names = entry.details.map((name, _) => Text(name))
-  var photo = Photo { id: entry.id, file: entry.file, detail_names, preferred }
-  original = View { region: Rect(0, 0, entry.width, entry.height) }
+  bounds = Rect(0, 0, entry.width, entry.height)
+  var photo = Photo { id: entry.id, file: entry.file, bounds, detail_names, preferred }
+  original = View { region: bounds }
   photo.add_version(
     entry.id,
     Version { parent: none, view: original, adjustments: [] },
@@ -228,9 +231,44 @@ pub fn Photo.ids(self) -> List<Text> {
 
 pub spec fn Photo.has_id(self, id: Str) -> Bool { @versions.has(id) }
 
+// Whether each label of `other` is used, or else can't be and is reported.
+pub spec fn Photo.has_labels_of(self, other: Photo) -> Bool {
+  (every omission in other.ignored_labels { @ignored_labels.has(omission) })
+    and every label in other.labels {
+      if other.bounds == @bounds {
+        @labels.has(label)
+      } else {
+        @ignored_labels.has(:box_of_other_size(label.name, other.id))
+      }
+    }
+}
+
+pub spec fn Photo.differs_only_in_labels(self, other: Photo) -> Bool {
+  identical(self, Photo { ..other, labels: @labels, ignored_labels: @ignored_labels })
+}
+
+// `other` is another import of the same file.
+pub fn Photo.add_labels_of(edit self, other: Photo) {
+  claim @differs_only_in_labels(old self) and @has_labels_of(other)
+  claim (old @labels).is_prefix_of(@labels) and (old @ignored_labels).is_prefix_of(@ignored_labels)
+  claim every label in @labels {
+    (old @labels).has(label) or (other.bounds == @bounds and other.labels.has(label))
+  }
+
+  if other.bounds == @bounds {
+    @labels += other.labels
+  } else {
+    for label in other.labels {
+      @ignored_labels.push(:box_of_other_size(label.name, other.id))
+    }
+  }
+
+  @ignored_labels += other.ignored_labels
+}
+
 // Whether someone is labeled who may be anywhere in the picture.
 pub fn Photo.has_unplaced_box(self) -> Bool {
-  @ignored_labels.any(omission => omission is :box_not_carried(_, _))
+  @ignored_labels.any(omission => omission is :box_not_carried(_, _) | :box_of_other_size(_, _))
 }
 
 pub data Choice { version: Text, view: View, omissions: List<Omission> }

@@ -3,6 +3,7 @@
 pub type Omission =
   | box_outside_picture(name: Text, drawn_on: Text)
   | box_not_carried(name: Text, drawn_on: Text)
+  | box_of_other_size(name: Text, photo: Text)
   | tilted_version(wanted: Text, used: Text)
   | adjustment(Text)
   | details(List<Text>)
@@ -18,6 +19,8 @@ fn Omission.message(self) -> Text {
       "the label for {name} is ignored: its box is outside the picture of {drawn_on}"
     :box_not_carried(name, drawn_on) =>
       "the label for {name} is ignored: it was drawn on {drawn_on}, which is tilted"
+    :box_of_other_size(name, photo) =>
+      "the label for {name} is ignored: it belongs to {photo}, which gives the file another size"
     :tilted_version(wanted, used) =>
       "{used} is shown instead of {wanted}, which is tilted: the frame only makes quarter turns"
     :adjustment(name) => "the adjustment \"{name}\" is left out"

@@ -52,9 +52,10 @@ pub spec fn presents(
   frame: Frame,
 ) -> Bool {
   library.photo_for(entry.item) is some(photo)
-    and slide.prepare(photo, entry.item, frame) returns _
-    and shown == slide.prepare(photo, entry.item, frame).0
-    and every omission in slide.prepare(photo, entry.item, frame).1 {
+    and library.with_all_labels(photo) returns _
+    and slide.prepare(library.with_all_labels(photo), entry.item, frame) returns _
+    and shown == slide.prepare(library.with_all_labels(photo), entry.item, frame).0
+    and every omission in slide.prepare(library.with_all_labels(photo), entry.item, frame).1 {
       notes.has(Note { id: photo.id, omission })
     }
 }
@@ -86,7 +87,7 @@ fn Sequence.add(edit self, library: Library, entry: Entry, frame: Frame) {
     return @notes.push(Note { id: entry.item, omission: :repeat(entry.album, at + 1) })
   }
 
-  (prepared, omissions) = slide.prepare(photo, entry.item, frame)
+  (prepared, omissions) = slide.prepare(library.with_all_labels(photo), entry.item, frame)
   @positions[photo.file] = @slides.size
   @slides.push(prepared)
   for omission in omissions { @notes.push(Note { id: photo.id, omission }) }

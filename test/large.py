@@ -22,7 +22,7 @@ def photo(id, width, height, labels=(), versions=()):
             "labels": list(labels), "versions": list(versions)}
 
 
-def convert(title, photos, shape="16:10"):
+def convert(title, photos, shape="16:10", shown=None):
     """Puts every photo in two albums, and returns the slides."""
     ids = [entry["id"] for entry in photos]
     albums = [{"name": "First", "items": ids}, {"name": "Second", "items": ids}]
@@ -35,7 +35,7 @@ def convert(title, photos, shape="16:10"):
     print(f"{title}: {time.monotonic() - start:.2f} s")
     assert run.returncode == 0, run.stderr[-500:]
     slides = json.loads(run.stdout)["slides"]
-    assert [slide["photo"] for slide in slides] == ids
+    assert [slide["photo"] for slide in slides] == (shown or ids)
     return slides
 
 
@@ -82,6 +82,13 @@ def many_crops_of_one_size():
     assert slide["crop"] == area(120_008, 30, 159_984, 99_990)
 
 
+def many_imports_of_one_file():
+    imports = [dict(photo(f"p{number}", 4000, 3000, [label("Ann", 0, 0, 400, 400)]), file="p.jpg")
+               for number in range(50_000)]
+    [slide] = convert("50,000 imports of one file", imports, shown=["p0"])
+    assert slide["caption"] == "Ann"
+
+
 def a_long_history():
     versions = [{"id": f"v{number}", "based_on": f"v{number - 1}", "edits": [{"rotate": 90}]}
                 for number in range(1, 100_002)]
@@ -103,5 +110,6 @@ a_lifetime_of_photos()
 a_crowd()
 remnants_on_every_edge()
 many_crops_of_one_size()
+many_imports_of_one_file()
 a_long_history()
 the_largest_numbers()
