@@ -45,3 +45,10 @@ test "someone who is labeled only on a second import of the file is named, and i
   expect shown.crop.left == 0
   expect shown.caption == "Ann"
 }
+
+test "an original appears once, however its path is spelled" {
+  first = catalog.Photo { id: "a", file: "2019/a.jpg", width: 40, height: 30 }
+  second = catalog.Photo { ..first, id: "b", file: each("./2019/a.jpg", "2019//a.jpg") }
+  sequence = build(Library([first, second]), entries(["a", "b"]), frame)
+  expect sequence.slides.map(shown => shown.file) == ["2019/a.jpg"]
+}
