@@ -151,6 +151,7 @@ data Stage {
 // A random photo, as a catalog has it and as pixels.
 data Sample {
   entry: catalog.Photo,
+  file: Int = 0,             // which one it really is, however the entry spells it
   stages: List<Stage> = [],  // the original comes first
   marks: List<Mark> = [],
   ignored: List<Text> = [],  // what the report says of the labels that have no mark
@@ -373,6 +374,15 @@ test "matches the model on a long run that has every kind of slide" {
   expect kinds.size == 3 and kinds.all((_, count) => count >= 10)
 }
 
+// These are four different files.
+const file_paths: List<Text> = ["old/a.jpg", "/old/a.jpg", "../old/a.jpg", "old/.a.jpg"]
+
+fn random_spelling(edit rng: Rng, path: Str) -> Text {
+  slash = ["/", "//", "/./"][rng.below(3)]
+  start = if not path.starts_with("/") and rng.below(2) == 0 { "./" } else { "" }
+  "{start}{path}".replace("/", slash)
+}
+
 const album_names: List<Text> = ["Family", "Trips", "Summer"]
 
 // An item, with the names of the albums around it from the outermost in.
@@ -421,7 +431,7 @@ fn Sample.has_id(self, id: Str) -> Bool { @stages.any(stage => stage.id == id) }
 fn Sample.among(self, samples: [Sample]) -> Sample {
   var pooled = self
   for other in samples {
-    if other.entry.file != @entry.file or other.entry.id == @entry.id { continue }
+    if other.file != @file or other.entry.id == @entry.id { continue }
     if other.stages[0].grid == @stages[0].grid {
       pooled.marks += other.marks
     } else {
@@ -451,7 +461,7 @@ fn check_sequence(
   written = json.decode<FrameCatalog>(conversion.frame_catalog)
   expect written.shape == frame.shape
 
-  var files = List<Text>(), lines = List<Text>()
+  var files = List<Int>(), lines = List<Text>()
   for mention in mentions {
     skipped = "{mention.item}: skipped in the album {mention.path[mention.path.size - 1]}"
     sample = samples.first_where(sample => sample.has_id(mention.item)) else {
@@ -459,7 +469,7 @@ fn check_sequence(
       continue
     }
 
-    if files.find(sample.entry.file) is some(at) {
+    if files.find(sample.file) is some(at) {
       lines.push("{skipped}: its original is already slide {at + 1}")
       continue
     }
@@ -467,7 +477,7 @@ fn check_sequence(
     expect files.size < written.slides.size
     pooled = sample.among(samples)
     _ = pooled.check_slide(mention.item, frame.shape, written.slides[files.size])
-    files.push(sample.entry.file)
+    files.push(sample.file)
     lines += pooled.expected_report(mention.item, frame)
   }
 
@@ -484,12 +494,13 @@ fn check_sequence(
 // Returns the report, which is empty if the command was refused.
 fn check_random_catalog(edit rng: Rng) -> List<Text> {
   // With four files among up to five photos, two often share one. Some disagree about its size.
-  sizes = List.filled_by(4, _ => random_size(edit rng))
+  sizes = List.filled_by(file_paths.size, _ => random_size(edit rng))
   var samples = List<Sample>(), mentions = List<Mention>(), chosen = List<Text>()
   for number in 0..rng.below(6) {
     file = rng.below(sizes.size)
     size = if rng.below(4) == 0 { random_size(edit rng) } else { sizes[file] }
-    samples.push(random_sample(edit rng, "p{number}", "{file}.jpg", size))
+    spelling = random_spelling(edit rng, file_paths[file])
+    samples.push(Sample { ..random_sample(edit rng, "p{number}", spelling, size), file })
   }
 
   shelf = random_albums(edit rng, samples, [], edit mentions)
