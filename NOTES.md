@@ -17,6 +17,8 @@ SPEC.md leaves these to the owner. Each says what the program does today.
 - **Where does a tilt put the picture?** The catalog doesn't say whether the canvas grows, stays or
   is trimmed, so a label that's drawn on a tilted version can't be placed. That person is reported
   and isn't named, which falls short of rule 1.
+- **Are `A.JPG` and `a.jpg` one file?** No. That depends on the disk, as do links, `..` and `\`.
+  Paths are one file if they differ only in `./` or in repeated slashes.
 - **What if two photos give one file different sizes?** The one that's shown is believed. The other's
   labels can't be placed, so those people are reported and aren't named.
 - **What if one box overlaps two that are apart, and all three have the same name?** A box is dropped
@@ -36,7 +38,7 @@ SPEC.md leaves these to the owner. Each says what the program does today.
 - Albums are read in the catalog's order, or in that of `--album`. An album's own items come before
   the albums inside it. `--album` takes every album with exactly that name.
 - An original's first appearance decides its place and its version. Later ones are reported.
-- Photos whose `file` is spelled the same are one original, and the first to appear is shown. The
+- Photos with the same `file` are one original, and the first to appear is shown. The
   others' labels count too, after its own, even if they're in no chosen album.
 - An item with an unknown id is reported and skipped. A photo that's in no album is left out, and is
   reported unless `--album` was given.

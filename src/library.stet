@@ -1,12 +1,13 @@
 // All the catalog's photos, found by their own ids or by those of their versions.
 import ./caption { Label }
 import ./catalog { Invalid }
+import ./originals { Original, original_of }
 import ./photo { Photo }
 
 pub type Library {
   pub readonly photos: List<Photo>,
   positions: Map<Text, Size>,
-  imports: Map<Text, List<Size>>,  // the positions of the photos that have each file
+  imports: Map<Original, List<Size>>,  // the positions of the photos that have each file
 }
   claim is_index_of(@positions, @photos)
   claim are_imports_of(@imports, @photos)
@@ -21,21 +22,25 @@ spec fn is_index_of(positions: Map<Text, Size>, photos: [Photo]) -> Bool {
     }
 }
 
-spec fn are_imports_of(imports: Map<Text, List<Size>>, photos: [Photo]) -> Bool {
-  (every at, photo in photos { imports.get(photo.file) is some(found) and found.has(at) })
-    and every file, found in imports {
-      every at in found { at < photos.size and photos[at].file == file }
+spec fn are_imports_of(imports: Map<Original, List<Size>>, photos: [Photo]) -> Bool {
+  (every at, photo in photos {
+    imports.get(original_of(photo.file)) is some(found) and found.has(at)
+  })
+    and every original, found in imports {
+      every at in found {
+        at < photos.size and original_of(photos[at].file) == original
+      }
     }
 }
 
-fn imports_of(photos: [Photo]) -> Map<Text, List<Size>> {
+fn imports_of(photos: [Photo]) -> Map<Original, List<Size>> {
   claim are_imports_of(result, photos)
 
-  var imports = Map<Text, List<Size>>()
+  var imports = Map<Original, List<Size>>()
   for at, photo in photos {
     invariant are_imports_of(imports, photos[..at])
 
-    imports.get_or_insert(photo.file, []).push(at)
+    imports.get_or_insert(original_of(photo.file), []).push(at)
   }
 
   imports
@@ -92,7 +97,7 @@ pub fn Library.with_all_labels(self, photo: Photo) -> Photo {
   claim every label in result.labels { @is_label_of(label, photo) }
 
   var pooled = photo
-  found = @imports[photo.file]
+  found = @imports[original_of(photo.file)]
   for done, at in found {
     invariant pooled.differs_only_in_labels(photo) and pooled.has_labels_of(photo)
     invariant every earlier in found[..done] {
@@ -108,7 +113,7 @@ pub fn Library.with_all_labels(self, photo: Photo) -> Photo {
 }
 
 spec fn is_other_import(other: Photo, photo: Photo) -> Bool {
-  other.file == photo.file and other.id != photo.id
+  original_of(other.file) == original_of(photo.file) and other.id != photo.id
 }
 
 spec fn Library.is_label_of(self, label: Label, photo: Photo) -> Bool {

@@ -1,6 +1,7 @@
 // The flat sequence of slides that the frame shows.
 import ./albums { Entry }
 import ./library { Library }
+import ./originals { Original, original_of }
 import ./report { Note }
 import ./slide { Frame, Slide }
 
@@ -9,26 +10,32 @@ import ./slide { Frame, Slide }
 pub type Sequence {
   pub readonly slides: List<Slide> = [],
   pub readonly notes: List<Note> = [],
-  positions: Map<Text, Size> = Map(),  // of each file's slide
+  positions: Map<Original, Size> = Map(),  // of each one's slide
 }
   // No original appears twice.
   claim every later in 0..@slides.size {
-    every earlier in 0..later { @slides[earlier].file != @slides[later].file }
+    every earlier in 0..later {
+      original_of(@slides[earlier].file) != original_of(@slides[later].file)
+    }
   }
 
-  claim every at, slide in @slides { @positions.get(slide.file) == at }
-  claim every file, at in @positions { at < @slides.size and @slides[at].file == file }
+  claim every at, slide in @slides { @positions.get(original_of(slide.file)) == at }
+  claim every original, at in @positions {
+    at < @slides.size and original_of(@slides[at].file) == original
+  }
 
-spec fn Sequence.shows(self, file: Text) -> Bool {
-  any slide in @slides { slide.file == file }
+spec fn Sequence.shows(self, original: Original) -> Bool {
+  any slide in @slides { original_of(slide.file) == original }
 }
 
-spec fn file_for(library: Library, entry: Entry) -> Text? { library.photo_for(entry.item)?.file }
+spec fn original_for(library: Library, entry: Entry) -> Original? {
+  original_of((try library.photo_for(entry.item)).file)
+}
 
 // Whether `entry` asks for an original that no earlier one does.
 spec fn is_first(library: Library, earlier: [Entry], entry: Entry) -> Bool {
-  file_for(library, entry) is some(file)
-    and every other in earlier { file_for(library, other) != file }
+  original_for(library, entry) is some(original)
+    and every other in earlier { original_for(library, other) != original }
 }
 
 // The first entry for each original, in the entries' order.
@@ -51,6 +58,7 @@ pub spec fn presents(
   entry: Entry,
   frame: Frame,
 ) -> Bool {
+  opaque
   library.photo_for(entry.item) is some(photo)
     and library.with_all_labels(photo) returns _
     and slide.prepare(library.with_all_labels(photo), entry.item, frame) returns _
@@ -58,6 +66,19 @@ pub spec fn presents(
     and every omission in slide.prepare(library.with_all_labels(photo), entry.item, frame).1 {
       notes.has(Note { id: photo.id, omission })
     }
+}
+
+proof fn more_notes_still_present(
+  shown: Slide,
+  notes: [Note],
+  more: [Note],
+  library: Library,
+  entry: Entry,
+  frame: Frame,
+) {
+  require presents(shown, notes, library, entry, frame)
+  require every note in notes { more.has(note) }
+  claim presents(shown, more, library, entry, frame)
 }
 
 spec fn is_reported_skipped(notes: [Note], entry: Entry) -> Bool {
@@ -71,10 +92,10 @@ spec fn is_reported_skipped(notes: [Note], entry: Entry) -> Bool {
 // The first entry for an original decides its place and its version.
 fn Sequence.add(edit self, library: Library, entry: Entry, frame: Frame) {
   claim (old @notes).is_prefix_of(@notes)
-  claim if file_for(library, entry) is some(file) and not (old self).shows(file) {
+  claim if original_for(library, entry) is some(original) and not (old self).shows(original) {
     @slides.last() is some(added)
       and @slides == old @slides + [added]
-      and added.file == file
+      and original_of(added.file) == original
       and presents(added, @notes, library, entry, frame)
   } else {
     @slides == old @slides and is_reported_skipped(@notes, entry)
@@ -83,12 +104,13 @@ fn Sequence.add(edit self, library: Library, entry: Entry, frame: Frame) {
   photo = library.photo_for(entry.item)
     else return @notes.push(Note { id: entry.item, omission: :unknown_item(entry.album) })
 
-  if @positions.get(photo.file) is some(at) {
+  original = original_of(photo.file)
+  if @positions.get(original) is some(at) {
     return @notes.push(Note { id: entry.item, omission: :repeat(entry.album, at + 1) })
   }
 
   (prepared, omissions) = slide.prepare(library.with_all_labels(photo), entry.item, frame)
-  @positions[photo.file] = @slides.size
+  @positions[original] = @slides.size
   @slides.push(prepared)
   for omission in omissions { @notes.push(Note { id: photo.id, omission }) }
 }
@@ -96,12 +118,13 @@ fn Sequence.add(edit self, library: Library, entry: Entry, frame: Frame) {
 pub fn build(library: Library, entries: [Entry], frame: Frame) -> Sequence {
   // Every original that an entry asks for appears, and no other does.
   claim every entry in entries {
-    if library.photo_for(entry.item) is some(photo) { result.shows(photo.file) }
+    if library.photo_for(entry.item) is some(photo) { result.shows(original_of(photo.file)) }
   }
 
   claim every shown in result.slides {
     any entry in entries {
-      library.photo_for(entry.item) is some(photo) and photo.file == shown.file
+      library.photo_for(entry.item) is some(photo)
+        and original_of(photo.file) == original_of(shown.file)
     }
   }
 
@@ -118,11 +141,11 @@ pub fn build(library: Library, entries: [Entry], frame: Frame) -> Sequence {
   var sequence = Sequence {}
   for done, entry in entries {
     invariant every other in entries[..done] {
-      if file_for(library, other) is some(file) { sequence.shows(file) }
+      if original_for(library, other) is some(original) { sequence.shows(original) }
     }
 
     invariant every shown in sequence.slides {
-      any other in entries[..done] { file_for(library, other) == shown.file }
+      any other in entries[..done] { original_for(library, other) == original_of(shown.file) }
     }
 
     invariant sequence.slides.size == firsts(library, entries[..done]).size
@@ -130,7 +153,25 @@ pub fn build(library: Library, entries: [Entry], frame: Frame) -> Sequence {
       presents(sequence.slides[at], sequence.notes, library, first, frame)
     }
 
+    prove if original_for(library, entry) is some(original) {
+      sequence.shows(original) != is_first(library, entries[..done], entry)
+    }
+
+    spec before = sequence
     sequence.add(library, entry, frame)
+    prove every note in before.notes { sequence.notes.has(note) }
+    prove every at, first in firsts(library, entries[..done]) {
+      presents(sequence.slides[at], sequence.notes, library, first, frame)
+    } by {
+      more_notes_still_present(
+        before.slides[at],
+        before.notes,
+        sequence.notes,
+        library,
+        first,
+        frame,
+      )
+    }
   }
 
   sequence
