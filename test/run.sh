@@ -28,6 +28,10 @@ expect_text err "picnic: Max isn't named"
 expect_exit 0 "$PROGRAM" catalog.json --shape 16:10 --out frame.json
 diff "$examples/family-16x10.json" frame.json
 
+# A report that can't be written isn't a success.
+expect_exit 3 sh -c '"$PROGRAM" catalog.json --shape 16:10 2> /dev/full'
+diff "$examples/family-16x10.json" out
+
 # The catalog is recognized under another name.
 ln -s catalog.json link.json
 expect_exit 2 "$PROGRAM" catalog.json --shape 16:10 --out link.json
