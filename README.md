@@ -27,7 +27,7 @@ it omitted on standard error:
     receipt: left out: it isn't in any album
 
 It exits with 0 even if something was omitted, 1 for an invalid catalog, 2 for a wrong option or a
-file that can't be read, and 3 if the sequence couldn't be written.
+file that can't be read, and 3 if the sequence, or the report that follows it, couldn't be written.
 
 ## The library's catalog
 It's a JSON object with a list of `photos` and a list of `albums`, as in

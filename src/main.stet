@@ -1,6 +1,7 @@
 // The frame-albums command: its options, its files and its exit codes.
 import cli
 import io
+import printf
 import system
 import ./albums { NoSuchAlbum }
 import ./catalog { Invalid }
@@ -37,7 +38,7 @@ ShapeOption is FromText {
   fn read(text: Str) -> ShapeOption? { ShapeOption { shape: try Shape.parse(text) } }
 }
 
-type Failure = bad_catalog(Text) | bad_request(Text) | write_failed(Text)
+type Failure = bad_catalog(Text) | bad_request(Text) | write_failed(Text) | report_lost
 
 fn overwrites_catalog(options: Options) -> Bool {
   options.out is some(out) and io.is_same_file(options.catalog.path(), out.path())
@@ -71,7 +72,9 @@ fn run(options: Options) {
     fail Failure.write_failed("{e}")
   }
 
-  for line in conversion.report { io.print_error(line) }
+  for line in conversion.report {
+    :done = Stderr.write("{printf.replace_control_chars(line)}\n") else fail Failure.report_lost
+  }
 }
 
 // Prints the message on standard error, with any control characters escaped, and returns the code.
@@ -86,6 +89,7 @@ fn main() -> u8 {
       :bad_catalog(message) => report_error(1, message)
       :bad_request(message) => report_error(2, message)
       :write_failed(message) => report_error(3, "couldn't write the sequence: {message}")
+      :report_lost => report_error(3, "the sequence was written, but its report couldn't be")
     }
   }
 
