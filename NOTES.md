@@ -24,6 +24,14 @@ SPEC.md leaves these to the owner. Each says what the program does today.
 - **What if one box overlaps two that are apart, and all three have the same name?** A box is dropped
   if it overlaps one that's already named. So the name appears once if the middle box comes first in
   the catalog, and otherwise twice.
+- **How small may a crop be before borders are better?** There's no limit, as SPEC.md adds borders
+  only when nothing else fits. Between two remnants, that can be a gap of 20 pixels.
+- **Does the overhang of a box that was drawn on a cropped version count on a wider one?** No. It's
+  trimmed, so a new crop of the wider version may pass through what hung over.
+- **How does the frame lay out a caption?** Names are stored from left to right, as they were typed.
+  A frame that shows Hebrew or Arabic from right to left would reverse them. Direction marks,
+  Unicode's line separators and invisible characters are passed on.
+- **Should `--album` forgive another spelling?** It doesn't, even an accent that's encoded another way.
 
 ## Rules that must always hold
 1. A caption names everyone who is labeled and still visible, and nobody else.

@@ -4,7 +4,7 @@ import scan
 import unicode
 import ./geometry { Length, Rect, max_pixels }
 
-// Names and ids go into captions and report lines, so each has to be one line that can be seen.
+// Names and ids go into captions and report lines, so none is blank or has an ASCII control code.
 pub type Name = Text where is_name(it), "can't be blank or have control characters"
 
 fn is_name(text: Str) -> Bool {
