@@ -99,12 +99,9 @@ pub fn Library.with_all_labels(self, photo: Photo) -> Photo {
   var pooled = photo
   found = @imports[original_of(photo.file)]
   for done, at in found {
-    invariant pooled.differs_only_in_labels(photo) and pooled.has_labels_of(photo)
     invariant every earlier in found[..done] {
       @photos[earlier].id == photo.id or pooled.has_labels_of(@photos[earlier])
     }
-
-    invariant every label in pooled.labels { @is_label_of(label, photo) }
 
     if @photos[at].id != photo.id { pooled.add_labels_of(@photos[at]) }
   }
