@@ -47,3 +47,10 @@ test "a box that overlaps two namesakes stands for both only if it comes first" 
   expect names(whole, [left, between, right]) == "Ann Ann"
   expect names(whole, [between, left, right]) == "Ann"
 }
+
+test "someone is named once even if their second label was typed differently" {
+  first = Label { name: "Zoë", box: Rect(10, 10, 30, 30) }
+  expect names(whole, [first, Label { ..first, name: "Zoe" }]) == "Zoë Zoe"
+  again = Label { ..first, name: each("Zoe\u{308}", "Zoë ", "zoë") }
+  expect names(whole, [first, again]) == "Zoë"
+}
