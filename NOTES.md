@@ -52,8 +52,9 @@ SPEC.md leaves these to the owner. Each says what the program does today.
   reported unless `--album` was given.
 - A name box that overhangs is trimmed to the picture that it was drawn on. One that's wholly outside
   is reported and ignored.
-- Overlapping boxes with exactly the same name are one person, placed by the first that's visible in
-  the catalog's order. Boxes with the same name that are apart are namesakes, and both are named.
+- Overlapping boxes with the same name are one person, placed and spelled by the first that's visible
+  in the catalog's order. Case, spaces at either end and how an accent is encoded don't count. Boxes
+  with the same name that are apart are namesakes, and both are named.
 - People whose middles are equally far left are named from top to bottom, and then in the catalog's
   order. A photo with nobody visible has an empty caption.
 - A crop is centered on the group of visible people, or else on the picture, as nearly as it can be.

@@ -91,7 +91,7 @@ Only tested:
 - Reading the options and the catalog, refusing an invalid one, printing, saving and exit codes.
 - The order of the albums' items, and going through a version's list of edits, which includes telling
   whether it's tilted.
-- Telling whether two paths are spellings of one file.
+- Telling whether two paths are spellings of one file, or two labels mark one person.
 - Which of someone's overlapping boxes places them, and the order of people with the same middle.
 - Finding the adjustments and the details to report. The report's wording, order and slide numbers,
   and that it has no other lines.

@@ -1,10 +1,16 @@
 // Who is visible in a view, and in what order a caption names them.
+import unicode
 import ./geometry { Rect }
 import ./view { View }
 
 pub data Label {
   name: Text,
-  box: Rect,  // in the original's pixels
+  name_key: Text,  // the same however the name was typed
+  box: Rect,       // in the original's pixels
+}
+
+pub fn Label.new(name: Str, box: Rect) -> Label {
+  Label { name, name_key: unicode.name_key(name), box }
 }
 
 // Someone is visible if at least half of their box is. Boxes are drawn by hand, with room to spare,
@@ -24,7 +30,7 @@ spec fn pixel_count(box: Rect) -> Int { (box.right - box.left) * (box.bottom - b
 // Someone may be labeled twice, such as on the original and again on a version. Two relatives may
 // also share a name, but then their boxes are apart.
 pub fn Label.is_same_person(self, other: Label) -> Bool {
-  @name == other.name and @box.overlaps(other.box)
+  @name_key == other.name_key and @box.overlaps(other.box)
 }
 
 pub data Sighting {

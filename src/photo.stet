@@ -133,7 +133,7 @@ fn Photo.add_version(edit self, id: Str, take version: Version, labels: [catalog
     }
 
     match label.box.within(view.bounds()) {
-      some(shown) => @labels.push(Label { name: label.name, box: view.to_original(shown) })
+      some(shown) => @labels.push(Label(label.name, view.to_original(shown)))
       none => @ignored_labels.push(:box_outside_picture(label.name, id))
     }
   }

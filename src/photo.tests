@@ -38,7 +38,7 @@ test "a version has the edits of the one that it's based on" {
 test "a box that's drawn on a version is trimmed to it and carried back to the original" {
   stray = catalog.Label { name: "Bob", box: Area { ..corner, left: 10 } }
   photo = Photo(entry_with([turned, catalog.Version { ..closer, labels: [ann, stray] }]))
-  expect photo.labels == [Label { name: "Ann", box: Rect(0, 28, 3, 30) }]
+  expect photo.labels == [Label("Ann", Rect(0, 28, 3, 30))]
   expect photo.ignored_labels == [:box_outside_picture("Bob", "closer")]
 }
 

@@ -1,7 +1,7 @@
 const frame = Shape { width: 2, height: 1 }
 const original = View { region: Rect(0, 0, 400, 300) }
-const ann = Label { name: "Ann", box: Rect(20, 10, 80, 70) }
-const bob = Label { name: "Bob", box: Rect(300, 220, 360, 280) }
+const ann = Label("Ann", Rect(20, 10, 80, 70))
+const bob = Label("Bob", Rect(300, 220, 360, 280))
 
 fn Picture.names(self) -> Text { @people.map(person => person.label.name).join(" ") }
 
@@ -32,10 +32,7 @@ test "someone who was cropped out isn't named, and doesn't force borders" {
 }
 
 test "a crop that has to avoid a remnant takes the side that is nearer to the people" {
-  labels = [
-    Label { name: "Ann", box: Rect(1900, 200, 2100, 400) },
-    Label { name: "Max", box: Rect(700, 800, 1300, 1500) },
-  ]
+  labels = [Label("Ann", Rect(1900, 200, 2100, 400)), Label("Max", Rect(700, 800, 1300, 1500))]
 
   version = View { region: Rect(0, 0, 4000, 1000) }
   expect fit(version, labels, Shape { width: 16, height: 10 }).view.region

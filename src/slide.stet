@@ -83,7 +83,7 @@ fn Slide.of(photo: Photo, version: Str, picture: Picture) -> Slide {
 fn missing_people(photo: Photo, picture: Picture) -> List<Label> {
   claim every label in photo.labels {
     (any person in picture.people { person.label.is_same_person(label) })
-      or any other in result { other.name == label.name }
+      or any other in result { other.is_same_person(label) }
   }
 
   claim every label in result {
@@ -126,7 +126,9 @@ pub fn prepare(photo: Photo, item: Str, frame: Frame) -> (Slide, List<Omission>)
   // Whoever isn't named is reported.
   claim every label in photo.labels {
     (any person in shown.people { person.label.is_same_person(label) })
-      or result.1.has(:cropped_out(label.name, chosen.version))
+      or any other in photo.labels {
+        other.is_same_person(label) and result.1.has(:cropped_out(other.name, chosen.version))
+      }
   }
 
   // So is everything else that the slide leaves out.
