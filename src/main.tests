@@ -3,6 +3,10 @@ import json
 import server/scenarios {
   CommandResult, check_all_or_nothing, check_concurrent, read_file, run_command, write_file,
 }
+import ./catalog { Area, Label, Name, Offset, Photo, Version }
+import ./geometry { Length }
+import ./shape { Borders }
+import ./slide { Slide }
 
 const family_bytes: [u8] = embed "../examples/family.json"
 const expected_bytes: [u8] = embed "../examples/family-16x10.json"
@@ -99,4 +103,132 @@ test "whatever fails, the saved sequence is the old one or the new one" with sce
 
 test "two runs that save to one file act as if one ran after the other" with scenarios {
   with_tool(() => check_concurrent("in -s 4:3 -o out", "in -s 16:10 -o out"))
+}
+
+fn area(left: Offset, top: Offset, width: Length, height: Length) -> Area {
+  Area { left, top, width, height }
+}
+
+fn label(name: Name, box: Area) -> Label { Label { name, box } }
+
+fn snapshot(id: Name, labels: [Label], versions: [Version] = []) -> Photo {
+  Photo { id, file: "{id}.jpg", width: 4000, height: 3000, labels, versions }
+}
+
+// Runs the command on one album of these photos, for a frame of 16:10.
+fn run_on(photos: [Photo]) -> CommandResult {
+  album = catalog.Album { name: "Family", items: photos.map(photo => photo.id) }
+  write_file("in", json.encode_deep(catalog.Catalog { photos, albums: [album] }))
+  run_command("in --shape 16:10")
+}
+
+fn slide_of(photo: Str, version: Str, crop: Area, names: [Text]) -> Slide {
+  Slide {
+    photo,
+    version,
+    file: "{photo}.jpg",
+    crop,
+    rotate: 0,
+    mirror: false,
+    borders: Borders {},
+    names,
+    caption: names.join(", "),
+  }
+}
+
+fn expect_sequence(photos: [Photo], slides: [Slide], report_lines: [Str]) {
+  outcome = run_on(photos)
+  expect outcome.exit_code == 0
+  expect json.decode<convert.FrameCatalog>(outcome.stdout).slides == slides
+  expect outcome.stderr == report_lines.map(line => "{line}\n").join("")
+}
+
+test "a straightened scan keeps its turn, its crop and its names" with scenarios {
+  straight = Version {
+    id: "scan-straight",
+    edits: [:rotate(90.0), :crop(area(0, 0, 3000, 3600)), :rotate(1.2)],
+    labels: [label("Bob", area(1900, 1301, 400, 500)), label("Ann", area(600, 1100, 400, 500))],
+  }
+
+  shown = slide_of("scan", "scan-straight", area(514, 0, 1875, 3000), ["Ann", "Bob"])
+  with_tool(
+    () => expect_sequence(
+      [snapshot("scan", [], [straight])],
+      [Slide { ..shown, rotate: 90 }],
+      ["scan: the tilt of scan-straight is left out: the frame only makes quarter turns"],
+    )
+  )
+}
+
+test "a version that's based on a tilted one is shown with the edits of both" with scenarios {
+  labels = [label("Max", area(3500, 900, 400, 500)), label("Cy", area(500, 1000, 400, 500))]
+  level = Version { id: "beach-level", edits: [:rotate(-3.0), :crop(area(200, 300, 3000, 2400))] }
+  mirrored = Version {
+    id: "beach-mirrored",
+    based_on: "beach-level",
+    edits: [:mirror],
+    labels: [label("Di", area(300, 700, 400, 500))],
+  }
+
+  shown = slide_of("beach", "beach-mirrored", area(139, 298, 3123, 1952), ["Di", "Cy"])
+  with_tool(
+    () => expect_sequence(
+      [snapshot("beach", labels, [level, mirrored])],
+      [Slide { ..shown, mirror: true }],
+      [
+        "beach: the tilt of beach-mirrored is left out: the frame only makes quarter turns",
+        "beach: Max isn't named: cropped out of beach-mirrored",
+      ],
+    )
+  )
+}
+
+test "the nearest quarter turn is made, and a box in an empty corner is reported" with scenarios {
+  ann = label("Ann", area(200, 1500, 400, 500))
+  near = Version { id: "near-v", edits: [:rotate(268.5)], labels: [ann] }
+  half = Version {
+    id: "half-v",
+    edits: [:rotate(-45.0)],
+    labels: [label("Bob", area(1800, 1001, 400, 500)), label("Ed", area(0, 0, 100, 100))],
+  }
+
+  with_tool(
+    () => expect_sequence(
+      [snapshot("near", [], [near]), snapshot("half", [], [half])],
+      [
+        Slide { ..slide_of("near", "near-v", area(1341, 0, 1875, 3000), ["Ann"]), rotate: 270 },
+        slide_of("half", "half-v", area(0, 74, 4000, 2500), ["Bob"]),
+      ],
+      [
+        "near: the tilt of near-v is left out: the frame only makes quarter turns",
+        "half: the tilt of half-v is left out: the frame only makes quarter turns",
+        "half: the label for Ed is ignored: its box is outside the picture of half-v",
+      ],
+    )
+  )
+}
+
+test "boxes that only fit in a crop while they're tilted get borders" with scenarios {
+  version = Version {
+    id: "steps-v",
+    edits: [:rotate(-2.0)],
+    labels: [label("Ann", area(300, 260, 400, 500)), label("Bob", area(3300, 2240, 400, 500))],
+  }
+
+  shown = slide_of("steps", "steps-v", area(0, 0, 4000, 3000), ["Ann", "Bob"])
+  with_tool(
+    () => expect_sequence(
+      [snapshot("steps", [], [version])],
+      [Slide { ..shown, borders: Borders { left: 400, right: 400 } }],
+      ["steps: the tilt of steps-v is left out: the frame only makes quarter turns"],
+    )
+  )
+}
+
+test "a crop after a tilt is checked like any other" with scenarios {
+  version = Version { id: "wide-v", edits: [:rotate(2.0), :crop(area(0, 0, 4001, 3000))] }
+  with_tool(() => {
+    expect run_on([snapshot("wide", [], [version])])
+      == failure(1, "wide-v: a crop reaches outside the picture, which is 4000x3000 at that step")
+  })
 }
