@@ -107,8 +107,8 @@ fn allowed_crops(grid: Grid, marks: [Mark], shape: Shape) -> List<Grid> {
   })
 }
 
-// The point halfway between the outermost columns and rows that have any of these pixels.
-fn center_of(grid: Grid, chosen: Set<Int>) -> (F64, F64) {
+// The columns and the rows that have any of these pixels, in order.
+fn places_of(grid: Grid, chosen: Set<Int>) -> (List<Int>, List<Int>) {
   var columns = List<Int>(), rows = List<Int>()
   for y, row in grid {
     for x, pixel in row {
@@ -119,7 +119,13 @@ fn center_of(grid: Grid, chosen: Set<Int>) -> (F64, F64) {
     }
   }
 
-  (halfway(columns.sorted()), halfway(rows.sorted()))
+  (columns.sorted(), rows.sorted())
+}
+
+// The point halfway between the outermost columns and rows that have any of these pixels.
+fn center_of(grid: Grid, chosen: Set<Int>) -> (F64, F64) {
+  (columns, rows) = places_of(grid, chosen)
+  (halfway(columns), halfway(rows))
 }
 
 fn halfway(sorted: [Int]) -> F64 { F64(sorted[0] + sorted[sorted.size - 1]) / 2.0 }
@@ -140,12 +146,69 @@ fn display(original: Grid, shown: Slide) -> Grid {
   if shown.mirror { mirror(grid) } else { grid }
 }
 
-// The original or one of its versions.
+// A tilt leaves the grid as it is. After one, a number marks a place, until it's carried back.
+data Tilt { grid: Grid, degrees: F64 }
+
+// Returns the smallest run of whole pixels around these points, as its start and its length.
+fn run_around(points: [F64]) -> (Int, Int) {
+  sorted = points.map(point => point.round_to(9)).sorted_by(point => point)
+  start = sorted[0].floor().to_int_clamped()
+  (start, sorted[sorted.size - 1].ceil().to_int_clamped() - start)
+}
+
+fn Tilt.carry_back(self, box: Set<Int>) -> Set<Int> {
+  if box.is_empty() { return box }
+  (columns, rows) = places_of(@grid, box)
+  (middle_x, middle_y) = (F64(@grid[0].size) / 2.0, F64(@grid.size) / 2.0)
+  var xs = List<F64>(), ys = List<F64>()
+  for x in [columns[0], columns[columns.size - 1] + 1] {
+    for y in [rows[0], rows[rows.size - 1] + 1] {
+      (across, down) = (F64(x) - middle_x, F64(y) - middle_y)
+      bearing = down.atan2(across) - @degrees.to_radians()
+      xs.push(middle_x + across.hypot(down) * bearing.cos())
+      ys.push(middle_y + across.hypot(down) * bearing.sin())
+    }
+  }
+
+  (left, width) = run_around(xs)
+  (top, height) = run_around(ys)
+  pixels(cut_out(@grid, Area { left, top, width, height }))
+}
+
+// The original or one of its versions. Its lists include those of the stages that it's based on.
 data Stage {
   id: Text,
-  grid: Grid?,                   // none if it's tilted
-  parent: Int? = none,           // its position among the stages
-  adjustments: List<Text> = [],  // its own and those of the stages that it's based on
+  grid: Grid,       // what its labels and its next edit are drawn on
+  uncropped: Grid,  // the original, with just the quarter turns and mirrorings
+  tilts: List<Tilt> = [],
+  adjustments: List<Text> = [],
+}
+
+// The original's pixels that a part of the stage's grid stands for.
+fn Stage.carry_back(self, part: Grid) -> Set<Int> {
+  var box = pixels(part)
+  for tilt in reverse @tilts { box = tilt.carry_back(box) }
+  box
+}
+
+fn Stage.shown(self) -> Grid {
+  kept = @carry_back(@grid)
+  @uncropped.map(row => row.filter(pixel => kept.has(pixel))).filter(row => not row.is_empty())
+}
+
+fn Stage.move(edit self, how: fn(Grid) -> Grid) {
+  @grid = how(@grid)
+  @uncropped = how(@uncropped)
+}
+
+fn Stage.rotate(edit self, degrees: F64) -> catalog.Edit {
+  // Of two that are equally near, the first is taken.
+  turns = [0, 1, -1, 2, -2, 3, -3, 4, -4].min_by(turns => (degrees - F64(turns * 90)).abs())
+    else panic("the list isn't empty")
+  for _ in 0..turns + 4 { @move(turn) }
+  rest = degrees - F64(turns * 90)
+  if rest != 0.0 { @tilts.push(Tilt { grid: @grid, degrees: rest }) }
+  :rotate(degrees)
 }
 
 // A random photo, as a catalog has it and as pixels.
@@ -160,7 +223,7 @@ data Sample {
 
 // Adds the stage, and returns the random labels that were drawn on it.
 fn Sample.add_stage(edit self, edit rng: Rng, stage: Stage) -> List<catalog.Label> {
-  (width, height) = if stage.grid is some(grid) { (grid[0].size, grid.size) } else { (5, 5) }
+  (width, height) = (stage.grid[0].size, stage.grid.size)
   var labels = List<catalog.Label>()
   for _ in 0..rng.below(3) {
     name = ["Ann", "Bob", "Cy", "Di"][rng.below(4)]
@@ -172,15 +235,11 @@ fn Sample.add_stage(edit self, edit rng: Rng, stage: Stage) -> List<catalog.Labe
     }
 
     labels.push(catalog.Label { name, box })
-    is_ignored = "the label for {name} is ignored"
-    match stage.grid.map(grid => pixels(cut_out(grid, box))) {
-      none => {
-        @ignored.push("{is_ignored}: it was drawn on {stage.id}, which is tilted")
-        @has_unplaced_box = true
-      }
-      some(covered) if covered.is_empty() =>
-        @ignored.push("{is_ignored}: its box is outside the picture of {stage.id}")
-      some(covered) => @marks.push(Mark { name, pixels: covered })
+    covered = stage.carry_back(cut_out(stage.grid, box))
+    if covered.is_empty() {
+      @ignored.push("the label for {name} is ignored: its box is outside the picture of {stage.id}")
+    } else {
+      @marks.push(Mark { name, pixels: covered })
     }
   }
 
@@ -188,28 +247,32 @@ fn Sample.add_stage(edit self, edit rng: Rng, stage: Stage) -> List<catalog.Labe
   labels
 }
 
-fn random_edit(edit rng: Rng, edit grid: Grid) -> catalog.Edit {
-  match rng.below(5) {
-    0 => {
-      turns = rng.below(9) - 4
-      for _ in 0..turns + 4 { grid = turn(grid) }
-      :rotate(F64(turns * 90))
+fn Stage.random_edit(edit self, edit rng: Rng) -> catalog.Edit {
+  match rng.below(20) {
+    // Multiples of 15 degrees are where ties happen, and where corners land on whole pixels.
+    0 => @rotate(F64(rng.below(49) - 24) * 15.0)
+    1 => @rotate(F64(rng.below(2881) - 1440) / 4.0)
+    2..=4 => @rotate(F64(rng.below(9) - 4) * 90.0)
+    5 | 6 => {
+      name = ["sepia", "brighter"][rng.below(2)]
+      @adjustments.push(name)
+      :adjust(name)
     }
-    1 => {
-      grid = mirror(grid)
+    7..=9 => {
+      @move(mirror)
       :mirror
     }
-    2 => {
-      grid.reverse()
+    10..=12 => {
+      @move(grid => grid.reversed())
       :flip
     }
     else => {
-      left = rng.below(grid[0].size) / 2
-      top = rng.below(grid.size) / 2
-      width = grid[0].size - left - rng.below(grid[0].size - left) / 2
-      height = grid.size - top - rng.below(grid.size - top) / 2
+      left = rng.below(@grid[0].size) / 2
+      top = rng.below(@grid.size) / 2
+      width = @grid[0].size - left - rng.below(@grid[0].size - left) / 2
+      height = @grid.size - top - rng.below(@grid.size - top) / 2
       area = Area { left, top, width, height }
-      grid = cut_out(grid, area)
+      @grid = cut_out(@grid, area)
       :crop(area)
     }
   }
@@ -218,25 +281,8 @@ fn random_edit(edit rng: Rng, edit grid: Grid) -> catalog.Edit {
 fn Sample.add_version(edit self, edit rng: Rng) {
   parent = rng.below(@stages.size)
   id = "{@entry.id}-v{@stages.size}"
-  var stage = Stage { ..@stages[parent], id, parent }, edits = List<catalog.Edit>()
-  for _ in 0..rng.below(5) {
-    match rng.below(16) {
-      0 => {
-        edits.push(:rotate([1.5, -45.0, 90.25][rng.below(3)]))
-        stage.grid = none
-      }
-      1 | 2 => {
-        name = ["sepia", "brighter"][rng.below(2)]
-        edits.push(:adjust(name))
-        stage.adjustments.push(name)
-      }
-      else => if edit stage.grid is some(grid) {
-        edits.push(random_edit(edit rng, edit grid))
-      } else {
-        edits.push(:mirror)
-      }
-    }
-  }
+  var stage = Stage { ..@stages[parent], id }, edits = List<catalog.Edit>()
+  for _ in 0..rng.below(5) { edits.push(stage.random_edit(edit rng)) }
 
   var version = catalog.Version { id, edits, labels: @add_stage(edit rng, stage) }
   if parent > 0 or rng.below(2) == 0 { version.based_on = catalog.Name(@stages[parent].id) }
@@ -250,7 +296,8 @@ fn random_size(edit rng: Rng) -> (Int, Int) { (1 + rng.below(10), 1 + rng.below(
 fn random_sample(edit rng: Rng, id: Str, file: Str, size: (Int, Int)) -> Sample {
   (width, height) = size
   var sample = Sample { entry: catalog.Photo { id, file, width, height } }
-  labels = sample.add_stage(edit rng, Stage { id, grid: numbered_grid(width, height) })
+  grid = numbered_grid(width, height)
+  labels = sample.add_stage(edit rng, Stage { id, grid, uncropped: grid })
   sample.entry.labels = labels
   for _ in 0..rng.below(4) { sample.add_version(edit rng) }
   if rng.below(3) == 0 { sample.entry.preferred = sample.random_id(edit rng) }
@@ -273,24 +320,19 @@ fn Sample.wanted(self, item: Str) -> Stage {
   @stages.first_where(stage => stage.id == id) else panic("the item is one of this photo's")
 }
 
-// The stage that is shown for an item, and its pixels.
-fn Sample.used(self, item: Str) -> (Stage, Grid) {
-  var stage = @wanted(item)
-  loop {
-    if stage.grid is some(grid) { return (stage, grid) }
-    stage = @stages[stage.parent else panic("an original isn't tilted")]
-  }
+// Why the catalog is invalid, if this photo makes it so.
+fn Sample.refusal(self) -> Text? {
+  stage = try @stages.first_where(stage => stage.shown().is_empty())
+  "{stage.id}: it's cropped to a corner that a tilt left empty"
 }
 
 // The report's lines about the slide for an item.
 fn Sample.expected_report(self, item: Str, frame: Frame) -> List<Text> {
-  wanted = @wanted(item)
-  (used, grid) = @used(item)
+  used = @wanted(item)
+  grid = used.shown()
   var lines = List<Text>()
-  if used.id != wanted.id {
-    lines.push(
-      "{used.id} is shown instead of {wanted.id}, which is tilted: the frame only makes quarter turns"
-    )
+  if not used.tilts.is_empty() {
+    lines.push("the tilt of {used.id} is left out: the frame only makes quarter turns")
   }
 
   lines += used.adjustments.map(name => "the adjustment \"{name}\" is left out") + @ignored
@@ -313,7 +355,8 @@ fn Sample.expected_report(self, item: Str, frame: Frame) -> List<Text> {
 
 // Checks the slide for an item, and returns what kind of slide it was.
 fn Sample.check_slide(self, item: Str, shape: Shape, actual: Slide) -> Text {
-  (used, version) = @used(item)
+  used = @wanted(item)
+  version = used.shown()
   expect actual.photo == @entry.id and actual.file == @entry.file and actual.version == used.id
 
   shown = display(numbered_grid(@entry.width, @entry.height), actual)
@@ -350,6 +393,11 @@ fn check_random_photo(edit rng: Rng) -> Text {
   (asked, again) = (sample.random_id(edit rng), sample.random_id(edit rng))
   album = catalog.Album { name: "All", items: [asked, again] }
   source = json.encode_deep(catalog.Catalog { photos: [sample.entry], albums: [album] })
+  if sample.refusal() is some(reason) {
+    expect convert(source, [], frame) fails catalog.Invalid { message } and message == reason
+    return "refused"
+  }
+
   conversion = convert(source, [], frame)
   expect conversion.report
     == sample.expected_report(asked, frame)
@@ -371,7 +419,8 @@ test "matches the model on a long run that has every kind of slide" {
   // A crop that has to shrink past a remnant is rare, so it takes many photos to meet some.
   var rng = random.new(1), kinds = Map<Text, Int>()
   for _ in 0..10_000 { kinds.increment(check_random_photo(edit rng)) }
-  expect kinds.size == 3 and kinds.all((_, count) => count >= 10)
+  for kind in ["bordered", "cropped", "shrunk"] { expect kinds[kind] >= 10 }
+  expect kinds.has("refused")
 }
 
 // These are four different files.
@@ -444,7 +493,6 @@ fn Sample.among(self, samples: [Sample]) -> Sample {
     }
 
     pooled.ignored += other.ignored
-    if other.has_unplaced_box { pooled.has_unplaced_box = true }
   }
 
   pooled
@@ -509,6 +557,11 @@ fn check_random_catalog(edit rng: Rng) -> List<Text> {
 
   source =
     json.encode_deep(catalog.Catalog { photos: samples.map(sample => sample.entry), albums: shelf })
+  if samples.filter_map(sample => sample.refusal()).first() is some(reason) {
+    expect convert(source, chosen, frame) fails catalog.Invalid { message } and message == reason
+    return []
+  }
+
   if chosen.first_where(name => not has_album(shelf, name)) is some(name) {
     expect convert(source, chosen, frame) fails albums.NoSuchAlbum { name: missing }
       and missing == name
@@ -536,9 +589,8 @@ test "whole catalogs match the model on a long run that has every kind of report
   for _ in 0..2000 { lines += check_random_catalog(edit rng) }
   for phrase in [
     "outside the picture",
-    "was drawn on",
     "another size",
-    "is shown instead",
+    "the tilt of",
     "the adjustment",
     "these details",
     "cropped out",

@@ -172,6 +172,11 @@ pub fn Photo.new(entry: catalog.Photo) -> Photo {
       and every version in entry.versions { result.accounts_for(version.id, version.labels) }
   }
 
+  // The only reason to ignore one is that its box is outside the picture.
+  claim if succeeds {
+    every omission in result.ignored_labels { omission is :box_outside_picture(_, _) }
+  }
+
   claim if succeeds {
     every label in result.labels {
       result.is_drawn_on(label, entry.id, entry.labels)
@@ -288,6 +293,7 @@ fn Photo.ancestry(self, id: Str) -> List<Text> {
 // nearest one that it's based on and that the frame can show.
 pub fn Photo.choose(self, item: Str) -> Choice {
   spec asked = if item == @id { @preferred[..] } else { item }
+  claim result.version == asked
   claim @view_of(result.version) == result.view
   claim @ancestry(asked).first_where(id => @view_of(id) is not none) == result.version
   claim if @view_of(asked) is none {
