@@ -1,0 +1,47 @@
+import ./geometry { max_pixels }
+
+test "an angle is its nearest quarter turn, and the rest" {
+  expect split(each(0.0, 360.0, -360.0)) == (0, 0.0)
+  expect split(each(270.0, -90.0)) == (3, 0.0)
+  expect split(90.25) == (1, 0.25)
+  expect split(45.25) == (1, -44.75)
+  expect split(268.5) == (3, -1.5)
+  expect split(-359.0) == (0, 1.0)
+}
+
+test "exactly halfway goes toward zero" {
+  turns = each(0..4)
+  halfway = F64(turns * 90 + 45)
+  expect split(halfway) == (turns, 45.0)
+  expect split(-halfway) == ((4 - turns) % 4, -45.0)
+}
+
+const picture = Rect(0, 0, 4000, 3000)
+
+test "a box to the right of the middle was higher before a clockwise tilt" {
+  box = Rect(3000, 1450, 3100, 1550)
+  expect Tilt(picture, 10.0).carry_back(box) == Rect(2976, 1259, 3092, 1376)
+  expect Tilt(picture, -10.0).carry_back(box) == Rect(2976, 1624, 3092, 1741)
+}
+
+test "a box is trimmed to the picture, and one in an empty corner has nothing left" {
+  expect Tilt(picture, 2.0).carry_back(picture) == picture
+  expect Tilt(picture, 2.0).carry_back(Rect(0, 0, 100, 100)) == Rect(0, 67, 53, 171)
+  expect Tilt(picture, 2.0).carry_back(Rect(0, 0, 10, 10)) is none
+}
+
+test "a corner that lands exactly on a pixel's edge adds no pixel" {
+  // The top left corner is straight below the middle, and then on a diagonal through it.
+  size = each(1..500)
+  below = Rect(2000, 1500 + 2 * size, 2010, 2600)
+  expect Tilt(picture, 30.0).carry_back(below)?.left == 2000 + size
+  diagonal = Rect(2000 - size, 1500 + size, 2010, 2600)
+  expect Tilt(picture, 45.0).carry_back(diagonal)?.left == 2000
+}
+
+test "the slightest tilt adds a pixel all round, even to a box in the largest picture" {
+  vast = Rect(0, 0, max_pixels, max_pixels)
+  expect Tilt(vast, 1e-14).carry_back(Rect(10, 10, max_pixels - 10, max_pixels - 10))
+    == Rect(9, 9, max_pixels - 9, max_pixels - 9)
+  expect Tilt(vast, each(-45.0, 45.0)).carry_back(vast) == vast
+}
