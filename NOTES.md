@@ -11,12 +11,6 @@ SPEC.md leaves these to the owner. Each says what the program does today.
 - **What if the names don't fit in a short caption?** Naming everyone wins, and the caption is
   reported as too long.
 - **May a caption have a photo's title?** No, since a title may name someone who was cropped out.
-- **What about a version that's tilted, by a rotation that isn't a multiple of 90 degrees?** A simple
-  frame can't show it or any version based on it. The nearest untilted version that it's based on is
-  used, even though that may show more. That's reported.
-- **Where does a tilt put the picture?** The catalog doesn't say whether the canvas grows, stays or
-  is trimmed, so a label that's drawn on a tilted version can't be placed. That person is reported
-  and isn't named, which falls short of rule 1.
 - **Are `A.JPG` and `a.jpg` one file?** No. That depends on the disk, as do links, `..` and `\`.
   Paths are one file if they differ only in `./` or in repeated slashes.
 - **What if two photos give one file different sizes?** The one that's shown is believed. The other's
@@ -34,10 +28,12 @@ SPEC.md leaves these to the owner. Each says what the program does today.
 - **Should `--album` forgive another spelling?** It doesn't, even an accent that's encoded another way.
 
 ## Rules that must always hold
-1. A caption names everyone who is labeled and still visible, and nobody else.
+1. A caption names everyone who is labeled and still visible, and nobody else, even if the label was
+   drawn on a tilted version.
 2. The names read from left to right as the picture is shown, after any rotation or mirroring.
 3. A new crop never cuts through a name box, and never loses someone who was visible.
-4. A new crop never brings back what the chosen version had cropped away.
+4. A new crop never brings back what the chosen version had cropped away. The one exception is
+   the slivers that were cropped off around a tilt.
 5. Every picture has the frame's shape, and has borders only if no crop is known to fit.
 6. No original photo appears twice, and no photo in a chosen album is lost.
 7. The library's catalog is never changed.
@@ -52,9 +48,12 @@ SPEC.md leaves these to the owner. Each says what the program does today.
   reported unless `--album` was given.
 - A name box that overhangs is trimmed to the picture that it was drawn on. One that's wholly outside
   is reported and ignored.
+- The report has one line for a tilt, ahead of the slide's adjustments, if the version that's shown
+  is tilted or based on one that is. It names the version that's shown. Tilts that cancel out count.
 - Overlapping boxes with the same name are one person, placed and spelled by the first that's visible
   in the catalog's order. Case, spaces at either end and how an accent is encoded don't count. Boxes
-  with the same name that are apart are namesakes, and both are named.
+  with the same name that are apart are namesakes, and both are named. That's judged on the
+  original, so two that all but touch on a tilted version may be one person once they're carried back.
 - People whose middles are equally far left are named from top to bottom, and then in the catalog's
   order. A photo with nobody visible has an empty caption.
 - A crop is centered on the group of visible people, or else on the picture, as nearly as it can be.
@@ -63,5 +62,5 @@ SPEC.md leaves these to the owner. Each says what the program does today.
 - A photo with a name box that can't be placed gets no new crop, since any crop might cut the box.
 - With borders, the whole version is shown in the middle. An odd pixel goes right or below.
 - A catalog is invalid if an id is used twice, `based_on` or `preferred` names the wrong thing, a crop
-  reaches outside its picture, or a name or id is blank or has ASCII control characters. A crop
-  that comes after a tilt isn't checked, since the picture's size isn't known there.
+  reaches outside its picture, any version has nothing left once it's carried back through its tilts,
+  or a name or id is blank or has ASCII control characters.

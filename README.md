@@ -48,6 +48,24 @@ or else its newest, or else the original. A label counts on every version of eve
 same file, and someone is visible if at least half of their box is left. [NOTES.md](NOTES.md) has the
 finer rules.
 
+### Straightened photos
+A rotation is its nearest quarter turn, where exactly halfway goes toward zero, and then a *tilt* by
+the rest. The frame can't tilt, so it shows the version with its quarter turns and mirrorings alone,
+and the tilt is reported.
+
+The program assumes that **a tilt turns the picture about its middle, and keeps its width and
+height**. If your library enlarges, trims or zooms the picture when it straightens, later crops and
+labels will be misplaced, or refused.
+
+A box is carried back through each tilt, from the last to the first: its four corners are turned
+back, and the smallest upright box of whole pixels around them is trimmed to the picture. A tilted
+version shows its whole picture, carried back in the same way, and that decides who is visible, their
+order and the new crop. If nothing is left of a label, it's reported as outside its picture. If
+nothing is left of a version, the catalog is invalid.
+
+**Limit: slivers that were cropped off around a tilt may come back,** since the upright box is larger
+than the tilted crop inside it. They grow with the angle. Nothing else that was cropped off does.
+
 ## The frame's catalog
 It has the `shape` and a list of `slides`. To show a slide, open the original `file`, take the `crop`,
 `rotate` it clockwise, `mirror` it if that's true, and add the `borders`, which are in the picture's
@@ -60,10 +78,12 @@ about the runs that end with a sequence: that a valid catalog is accepted is onl
 
 Proved of crops and captions, for any version, name boxes and frame shape:
 - Each quarter turn, mirroring and crop carries a box to just the pixels that it marked.
+- A box that's carried back through a tilt is the smallest around its corners, trimmed to the picture,
+  and holds every point of the box that the picture had. That takes the tilt's sine and cosine as given.
 - The people found for a caption are exactly those with at least half of their box in the final
   picture, each once, from left to right by the middles of their boxes, and then from top to bottom.
 - A new crop never cuts what's left of a name box, never changes who is visible, and brings back
-  nothing that the version had cropped away.
+  nothing from outside what the version shows. For a tilted one, that includes the slivers.
 - With its borders, a picture has the frame's shape to within a pixel. It has borders only if no crop
   of any size would do, and then the whole version is in the middle.
 - Otherwise it has the largest crop that would do, and none of that size is better centered on the
@@ -74,23 +94,23 @@ Proved of crops and captions, for any version, name boxes and frame shape:
 Proved of the way from the catalog to the frame:
 - Every item of a chosen album is taken, at any depth, and no other is. Each id finds its photo.
 - Each original that those items ask for has exactly one slide, which is made for its first item.
-- That item gets the version that it names, or the preferred, the newest or the original. A tilted
-  one gives way to the nearest untilted one that it's based on.
+- That item gets the version that it names, or the preferred, the newest or the original.
+  A tilted one shows its whole picture, carried back through every tilt.
 - Every label of that original is used, whichever photo or version it was drawn on, unless it's
-  outside its picture or can't be placed: it's on a tilted version, or on a photo that gives the
-  file another size. No label is made up.
+  outside its picture or can't be placed, as it's on a photo that gives the file another size.
+  No label is made up.
 - A slide's crop, rotation, mirroring, borders, names and caption are those of the picture that was
   fitted with that version and all of those labels. The JSON holds just those slides.
 - The report has a line for each skipped item and, without `--album`, each photo in no album. For
-  each slide it has one for a tilted version, an ignored label, someone who isn't named, a caption
+  each slide it has one for a tilt, an ignored label, someone who isn't named, a caption
   that's too long, and the photo's details.
 - The only file that's saved is one that was first found not to be the library's catalog. That
   comparison is made on every run that has `--out`.
 
 Only tested:
 - Reading the options and the catalog, refusing an invalid one, printing, saving and exit codes.
-- The order of the albums' items, and going through a version's list of edits, which includes telling
-  whether it's tilted.
+- The order of the albums' items, and going through a version's list of edits, which includes splitting
+  a rotation into quarter turns and a tilt, and the tilt's direction, sine and cosine.
 - Telling whether two paths are spellings of one file, or two labels mark one person.
 - Which of someone's overlapping boxes places them, and the order of people with the same middle.
 - Finding the adjustments and the details to report. The report's wording, order and slide numbers,

@@ -266,6 +266,12 @@ fn Stage.random_edit(edit self, edit rng: Rng) -> catalog.Edit {
       @move(grid => grid.reversed())
       :flip
     }
+    13 if not @tilts.is_empty() => {
+      // A tilt may have left this corner empty.
+      corner = Area { left: 0, top: 0, width: 1, height: 1 }
+      @grid = cut_out(@grid, corner)
+      :crop(corner)
+    }
     else => {
       left = rng.below(@grid[0].size) / 2
       top = rng.below(@grid.size) / 2
@@ -419,8 +425,7 @@ test "matches the model on a long run that has every kind of slide" {
   // A crop that has to shrink past a remnant is rare, so it takes many photos to meet some.
   var rng = random.new(1), kinds = Map<Text, Int>()
   for _ in 0..10_000 { kinds.increment(check_random_photo(edit rng)) }
-  for kind in ["bordered", "cropped", "shrunk"] { expect kinds[kind] >= 10 }
-  expect kinds.has("refused")
+  expect kinds.size == 4 and kinds.all((_, count) => count >= 10)
 }
 
 // These are four different files.

@@ -71,9 +71,7 @@ test "a tilted version, a stray box and an unknown item are each reported" with 
         picnic: the adjustment "sepia" is left out
         picnic: the label for Max is ignored: its box is outside the picture of picnic
         picnic: these details are left out: title
-        stairs: stairs is shown instead of stairs-upright, which is tilted: the frame only makes quarter turns
-        stairs: the label for Cy is ignored: it was drawn on stairs-upright, which is tilted
-        stairs: the label for Ann is ignored: it was drawn on stairs-upright, which is tilted
+        stairs: the tilt of stairs-upright is left out: the frame only makes quarter turns
         gone: skipped in the album New house: the catalog has no such photo or version
 
         """,

@@ -1,6 +1,7 @@
 // Works out what each version of a photo shows, and which one the frame gets.
+import ./canvas { Canvas }
 import ./caption { Label }
-import ./catalog { Degrees, Invalid }
+import ./catalog { Invalid }
 import ./geometry { Rect }
 import ./report { Omission }
 import ./view { View }
@@ -8,7 +9,8 @@ import ./view { View }
 // The original counts as a version, and has the photo's id.
 type Version {
   parent: Text?,
-  view: View?,              // none if it or a version that it's based on is tilted
+  canvas: Canvas,
+  view: View,               // what the frame shows for it
   adjustments: List<Text>,  // its own, without its parent's
 }
 
@@ -25,30 +27,19 @@ pub type Photo {
   preferred: Text,
 }
 
-// Returns how many clockwise quarter turns make this angle, or none if it leaves the picture
-// tilted.
-fn quarter_turns(angle: Degrees) -> Int? {
-  for turns in -4..=4 {
-    if F64(turns * 90) == angle { return turns.floor_mod(4) }
-  }
-
-  none
-}
-
-// Returns none if an edit tilts the picture, which a frame can't do.
-fn apply_edits(start: View, version: catalog.Version) -> View? {
-  var view = start
+fn apply_edits(start: Canvas, version: catalog.Version) -> Canvas {
+  var canvas = start
   for step in version.edits {
     match step {
-      :rotate(angle) => for _ in 0..(try quarter_turns(angle)) { view = view.turned() }
-      :mirror => view = view.mirrored()
-      :flip => view = view.flipped()
+      :rotate(angle) => canvas.rotate(angle)
+      :mirror => canvas.view = canvas.view.mirrored()
+      :flip => canvas.view = canvas.view.flipped()
       :adjust(_) => {}
-      :crop(area) => view = view.cropped(crop_within(view, area, version.id))
+      :crop(area) => canvas.view = canvas.view.cropped(crop_within(canvas.view, area, version.id))
     }
   }
 
-  view
+  canvas
 }
 
 // Unlike a name box, a crop that overhangs isn't trimmed. The boxes that were drawn on its result
@@ -63,43 +54,45 @@ fn crop_within(view: View, area: catalog.Area, version_id: Str) -> Rect {
   }
 }
 
-// What the version with this id shows. It's none if the version is tilted or there's no such id.
+// What the version with this id shows. It's none if there's no such id.
 pub spec fn Photo.view_of(self, id: Str) -> View? { (try @versions.get(id)).view }
+
+spec fn Photo.canvas_of(self, id: Str) -> Canvas? { (try @versions.get(id)).canvas }
 
 spec fn Photo.parent_of(self, id: Str) -> Text? { (try @versions.get(id)).parent }
 
-// Whether `label` is the one that was drawn on this view, trimmed and carried back to the original.
-spec fn is_carried(label: Label, drawn: catalog.Label, view: View?) -> Bool {
-  view is some(drawn_on)
-    and drawn.box.within(drawn_on.bounds()) is some(shown)
-    and label.name == drawn.name
-    and label.box == drawn_on.to_original(shown)
+// Where a box that was drawn on this canvas is on the original. It's none if nothing of it is left.
+fn place(box: catalog.Area, canvas: Canvas) -> Rect? {
+  canvas.to_original(try box.within(canvas.view.bounds()))
 }
 
-// Whether each label that was drawn on this version is kept, or else can't be and is reported.
+// Whether `label` is the one that was drawn on this canvas, trimmed and carried back.
+spec fn is_carried(label: Label, drawn: catalog.Label, canvas: Canvas) -> Bool {
+  label.name == drawn.name and place(drawn.box, canvas) == label.box
+}
+
+// Whether each label that was drawn on this version is kept, or else is outside it and is reported.
 spec fn Photo.accounts_for(self, id: Str, labels: [catalog.Label]) -> Bool {
-  every drawn in labels {
-    match @view_of(id) {
-      none => @ignored_labels.has(:box_not_carried(drawn.name, id))
-      some(view) if drawn.box.within(view.bounds()) is none =>
-        @ignored_labels.has(:box_outside_picture(drawn.name, id))
-      some(view) => any label in @labels { is_carried(label, drawn, view) }
+  @canvas_of(id) is some(canvas) and every drawn in labels {
+    if place(drawn.box, canvas) is none {
+      @ignored_labels.has(:box_outside_picture(drawn.name, id))
+    } else {
+      any label in @labels { is_carried(label, drawn, canvas) }
     }
   }
 }
 
 spec fn Photo.is_drawn_on(self, label: Label, id: Str, labels: [catalog.Label]) -> Bool {
-  any drawn in labels { is_carried(label, drawn, @view_of(id)) }
+  @canvas_of(id) is some(canvas) and any drawn in labels { is_carried(label, drawn, canvas) }
 }
 
 spec fn Photo.derives(self, version: catalog.Version) -> Bool {
   @parent_of(version.id) is some(parent)
     and parent == (version.based_on else @id)
-    and @has_id(parent)
-    and match @view_of(parent) {
-      some(start) => apply_edits(start, version) returns view and @view_of(version.id) == view
-      none => @view_of(version.id) is none
-    }
+    and @canvas_of(parent) is some(start)
+    and apply_edits(start, version) returns canvas
+    and @canvas_of(version.id) == canvas
+    and @view_of(version.id) == canvas.shown()
 }
 
 fn Photo.add_version(edit self, id: Str, take version: Version, labels: [catalog.Label]) {
@@ -124,16 +117,11 @@ fn Photo.add_version(edit self, id: Str, take version: Version, labels: [catalog
   if @versions.has(id) { fail Invalid { message: "the id {id} is used twice" } }
   for label in labels {
     invariant every kept in @labels {
-      (old @labels).has(kept) or any drawn in labels { is_carried(kept, drawn, version.view) }
+      (old @labels).has(kept) or any drawn in labels { is_carried(kept, drawn, version.canvas) }
     }
 
-    view = version.view else {
-      @ignored_labels.push(:box_not_carried(label.name, id))
-      continue
-    }
-
-    match label.box.within(view.bounds()) {
-      some(shown) => @labels.push(Label(label.name, view.to_original(shown)))
+    match place(label.box, version.canvas) {
+      some(box) => @labels.push(Label(label.name, box))
       none => @ignored_labels.push(:box_outside_picture(label.name, id))
     }
   }
@@ -159,7 +147,8 @@ pub fn Photo.new(entry: catalog.Photo) -> Photo {
 
   // The original is shown whole, and each version starts from the one that it's based on.
   claim if succeeds {
-    result.view_of(entry.id) == View { region: Rect(0, 0, entry.width, entry.height) }
+    whole = View { region: Rect(0, 0, entry.width, entry.height) }
+    result.view_of(entry.id) == whole and result.canvas_of(entry.id) == Canvas { view: whole }
   }
 
   claim if succeeds {
@@ -191,7 +180,7 @@ pub fn Photo.new(entry: catalog.Photo) -> Photo {
   original = View { region: bounds }
   photo.add_version(
     entry.id,
-    Version { parent: none, view: original, adjustments: [] },
+    Version { parent: none, canvas: Canvas { view: original }, view: original, adjustments: [] },
     entry.labels,
   )
 
@@ -201,6 +190,7 @@ pub fn Photo.new(entry: catalog.Photo) -> Photo {
     }
 
     invariant photo.id == entry.id and photo.view_of(entry.id) == original
+    invariant photo.canvas_of(entry.id) == Canvas { view: original }
     invariant every done in entry.versions[..at] { photo.derives(done) }
     invariant photo.accounts_for(entry.id, entry.labels)
     invariant every done in entry.versions[..at] { photo.accounts_for(done.id, done.labels) }
@@ -214,10 +204,17 @@ pub fn Photo.new(entry: catalog.Photo) -> Photo {
       message: "{version.id}: it's based on {parent_id}, which isn't an earlier version of {entry.id}",
     }
 
-    view = if parent.view is some(start) { apply_edits(start, version) } else { none }
+    canvas = apply_edits(parent.canvas, version)
+    view = canvas.shown()
+      else fail Invalid { message: "{version.id}: it's cropped to a corner that a tilt left empty" }
+
     adjustments =
       version.edits.filter_map(step => if step is :adjust(name) { Text(name) } else { none })
-    photo.add_version(version.id, Version { parent: parent_id, view, adjustments }, version.labels)
+    photo.add_version(
+      version.id,
+      Version { parent: parent_id, canvas, view, adjustments },
+      version.labels,
+    )
   }
 
   if not photo.versions.has(preferred) {
@@ -273,7 +270,7 @@ pub fn Photo.add_labels_of(edit self, other: Photo) {
 
 // Whether someone is labeled who may be anywhere in the picture.
 pub fn Photo.has_unplaced_box(self) -> Bool {
-  @ignored_labels.any(omission => omission is :box_not_carried(_, _) | :box_of_other_size(_, _))
+  @ignored_labels.any(omission => omission is :box_of_other_size(_, _))
 }
 
 pub data Choice { version: Text, view: View, omissions: List<Omission> }
@@ -289,31 +286,23 @@ fn Photo.ancestry(self, id: Str) -> List<Text> {
 }
 
 // Chooses the version for an album's item. An item that names a version asks for that one, and an
-// item that names the photo asks for its preferred version. A tilted version gives way to the
-// nearest one that it's based on and that the frame can show.
+// item that names the photo asks for its preferred version.
 pub fn Photo.choose(self, item: Str) -> Choice {
   spec asked = if item == @id { @preferred[..] } else { item }
   claim result.version == asked
   claim @view_of(result.version) == result.view
-  claim @ancestry(asked).first_where(id => @view_of(id) is not none) == result.version
-  claim if @view_of(asked) is none {
-    result.omissions.has(:tilted_version(asked, result.version))
-  } else {
-    result.version == asked
-  }
+
+  // A tilt is reported, and ahead of the adjustments.
+  claim @canvas_of(asked) is some(canvas)
+    and canvas.is_tilted() == (result.omissions.first() == :tilt(asked))
 
   wanted = if item == @id { @preferred[..] } else { item }
-  ancestry = @ancestry(wanted)
+  version = @versions[wanted]
   var omissions = List<Omission>()
-  for at, id in ancestry {
-    view = @versions[id].view else continue
-    if id != wanted { omissions.push(:tilted_version(wanted, id)) }
-    for ancestor in reverse ancestry[at..] {
-      for name in @versions[ancestor].adjustments { omissions.push(:adjustment(name)) }
-    }
-
-    return Choice { version: id, view, omissions }
+  if version.canvas.is_tilted() { omissions.push(:tilt(wanted)) }
+  for ancestor in reverse @ancestry(wanted) {
+    for name in @versions[ancestor].adjustments { omissions.push(:adjustment(name)) }
   }
 
-  panic("an original is never tilted")
+  Choice { version: wanted, view: version.view, omissions }
 }

@@ -9,14 +9,6 @@ const ann = catalog.Label { name: "Ann", box: Area { left: -5, top: 0, width: 7,
 const turned = catalog.Version { id: "turned", edits: [:rotate(90.0), :adjust("sepia")] }
 const closer = catalog.Version { id: "closer", based_on: "turned", edits: [:crop(corner)] }
 
-test quarter_turns {
-  0.0    => 0
-  270.0  => 3
-  360.0  => 0
-  -90.0  => 3
-  90.001 => none
-}
-
 test "an item gets the version that it names, or else the preferred, the newest or the original" {
   entry = entry_with([turned, closer])
   expect Photo(entry).choose("turned").version == "turned"
@@ -42,16 +34,27 @@ test "a box that's drawn on a version is trimmed to it and carried back to the o
   expect photo.ignored_labels == [:box_outside_picture("Bob", "closer")]
 }
 
-test "a tilted version gives way to the one that it's based on" {
+test "a version that's based on a tilted one is chosen, and its labels are carried back" {
   tilted = catalog.Version { id: "tilted", based_on: "turned", edits: [:rotate(1.5)] }
   photo = Photo(entry_with([
     turned,
     tilted,
     catalog.Version { ..closer, based_on: "tilted", labels: [ann] },
   ]))
-  expect photo.choose("p").version == "turned"
-  expect photo.choose("p").omissions == [:tilted_version("closer", "turned"), :adjustment("sepia")]
-  expect photo.ignored_labels == [:box_not_carried("Ann", "closer")]
+  expect photo.choose("p") == Choice {
+    version: "closer",
+    view: View { region: Rect(0, 19, 21, 30), rotation: :quarter },
+    omissions: [:tilt("closer"), :adjustment("sepia")],
+  }
+
+  expect photo.labels == [Label("Ann", Rect(0, 28, 4, 30))]
+  expect photo.ignored_labels == []
+  expect photo.choose("turned").omissions == [:adjustment("sepia")]
+}
+
+test "a tilt brings back nothing that was cropped off before it" {
+  version = catalog.Version { id: "v", edits: [:crop(corner), :rotate(each(-10.0, 1.5))] }
+  expect Photo(entry_with([version])).choose("v").view == View { region: Rect(0, 0, 10, 20) }
 }
 
 fn refusal(entry: catalog.Photo) -> Text {
@@ -80,7 +83,15 @@ test "a crop may not overhang any edge" {
     == "v: a crop reaches outside the picture, which is 40x30 at that step"
 }
 
-test "a crop after a tilt isn't checked, since the picture's size isn't known" {
+test "a crop after a tilt is checked against the size that the picture had" {
   version = catalog.Version { id: "v", edits: [:rotate(45.0), :crop(Area { ..corner, left: 35 })] }
-  expect refusal(entry_with([version])) == "accepted"
+  expect refusal(entry_with([version]))
+    == "v: a crop reaches outside the picture, which is 40x30 at that step"
+}
+
+test "a version with nothing of the original in it is refused, even if it isn't chosen" {
+  speck = Area { left: 0, top: 0, width: 2, height: 2 }
+  version = catalog.Version { id: "v", edits: [:rotate(45.0), :crop(speck)] }
+  expect refusal(entry_with([version, turned]))
+    == "v: it's cropped to a corner that a tilt left empty"
 }

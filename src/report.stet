@@ -2,9 +2,8 @@
 
 pub type Omission =
   | box_outside_picture(name: Text, drawn_on: Text)
-  | box_not_carried(name: Text, drawn_on: Text)
   | box_of_other_size(name: Text, photo: Text)
-  | tilted_version(wanted: Text, used: Text)
+  | tilt(version: Text)
   | adjustment(Text)
   | details(List<Text>)
   | cropped_out(name: Text, version: Text)
@@ -17,12 +16,9 @@ fn Omission.message(self) -> Text {
   match self {
     :box_outside_picture(name, drawn_on) =>
       "the label for {name} is ignored: its box is outside the picture of {drawn_on}"
-    :box_not_carried(name, drawn_on) =>
-      "the label for {name} is ignored: it was drawn on {drawn_on}, which is tilted"
     :box_of_other_size(name, photo) =>
       "the label for {name} is ignored: it belongs to {photo}, which gives the file another size"
-    :tilted_version(wanted, used) =>
-      "{used} is shown instead of {wanted}, which is tilted: the frame only makes quarter turns"
+    :tilt(version) => "the tilt of {version} is left out: the frame only makes quarter turns"
     :adjustment(name) => "the adjustment \"{name}\" is left out"
     :details(names) => "these details are left out: {names.join(", ")}"
     :cropped_out(name, version) => "{name} isn't named: cropped out of {version}"

@@ -48,20 +48,45 @@ test "a caption that's too long still names everyone, and is reported" {
   expect omissions == [:long_caption(13, 8), :details(["title"])]
 }
 
-fn straightened(width: Length) -> Photo {
+test "a box that was drawn on a tilted version isn't cut" {
   tilted = catalog.Version { id: "level", edits: [:rotate(0.5)], labels: [label("Ann", 45)] }
-  Photo(catalog.Photo { id: "beach", file: "beach.jpg", width, height: 100, versions: [tilted] })
+  entry = catalog.Photo {
+    id: "beach",
+    file: "beach.jpg",
+    width: 200,
+    height: 100,
+    versions: [tilted],
+  }
+
+  // A crop to the middle would start at 50, halfway through Ann.
+  (slide, _) = prepare(Photo(entry), "beach", square)
+  expect slide.crop == Area { left: 0, top: 0, width: 100, height: 100 }
+  expect slide.borders == Borders {}
+  expect slide.caption == "Ann"
 }
 
-test "a box that was drawn on a tilted version isn't cut" {
-  // A crop to the middle would start at 50, halfway through Ann.
-  (slide, _) = prepare(straightened(200), "beach", square)
+// Ann is labeled on another import, which gives the file another size.
+fn with_unplaced_box(width: Length) -> Photo {
+  entry = catalog.Photo { id: "beach", file: "beach.jpg", width, height: 100 }
+  var photo = Photo(entry)
+  photo.add_labels_of(Photo(catalog.Photo {
+    ..entry,
+    id: "small",
+    height: 50,
+    labels: [label("Ann", 45)],
+  }))
+
+  photo
+}
+
+test "a box that has no known place isn't cut" {
+  (slide, _) = prepare(with_unplaced_box(200), "beach", square)
   expect slide.crop == Area { left: 0, top: 0, width: 200, height: 100 }
   expect slide.borders == Borders { top: 50, bottom: 50 }
 }
 
 test "a photo that can't be cropped needs no borders if it's within a pixel of the frame's shape" {
   frame = Frame { ..square, shape: Shape { width: 4, height: 3 } }
-  (slide, _) = prepare(straightened(each(133, 134)), "beach", frame)
+  (slide, _) = prepare(with_unplaced_box(each(133, 134)), "beach", frame)
   expect slide.borders == Borders {}
 }

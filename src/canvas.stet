@@ -1,0 +1,65 @@
+// A version's picture as the library draws it, tilts and all. Boxes and crops are given on this.
+import ./catalog { Degrees }
+import ./geometry { Rect }
+import ./tilt { Tilt }
+import ./view { View }
+
+// A tilt keeps the picture's middle and size, so it can be told in the original's pixels, as a turn
+// of the view's region. The view then goes on as if there had been none.
+pub data Canvas { view: View, tilts: Frozen<Tilts>? = none }
+
+// Versions share their earlier tilts, so a long history takes little memory.
+pub type Tilts { last: Tilt, earlier: Frozen<Tilts>? }
+
+pub fn Canvas.is_tilted(self) -> Bool { @tilts is not none }
+
+pub fn Canvas.rotate(edit self, angle: Degrees) {
+  (turns, slant) = tilt.split(angle)
+  for _ in 0..turns { @view = @view.turned() }
+  if slant == 0.0 { return }
+
+  // Behind a mirror, a clockwise tilt goes the other way.
+  last = Tilt(@view.region, if @view.is_mirrored { -slant } else { slant })
+  @tilts = Frozen.of(Tilts { last, earlier: @tilts })
+}
+
+// What's left of a box once it's carried back through each tilt, from the last to the first.
+spec fn carried_through(tilts: Frozen<Tilts>?, box: Rect) -> Rect? {
+  history = tilts else return box
+  carried_through(history.earlier, try history.last.carry_back(box))
+}
+
+fn carry_back(tilts: Frozen<Tilts>?, box: Rect) -> Rect? {
+  claim result == carried_through(tilts, box)
+
+  var rest = tilts, carried = box
+  while rest is some(history) {
+    invariant carried_through(rest, carried) == carried_through(tilts, box)
+
+    carried = try history.last.carry_back(carried)
+    rest = history.earlier
+  }
+
+  carried
+}
+
+// Carries a box that was drawn on this canvas back to the original. Returns none if it's all in a
+// corner that a tilt left empty.
+pub fn Canvas.to_original(self, drawn: Rect) -> Rect? {
+  require @view.bounds().contains(drawn)
+  claim if not @is_tilted() { result == @view.to_original(drawn) }
+
+  carry_back(@tilts, @view.to_original(drawn))
+}
+
+// What a frame shows for it: the whole picture, carried back as a box is, and with no tilt.
+pub fn Canvas.shown(self) -> View? {
+  claim result?.region == @to_original(@view.bounds())
+  claim if result is some(shown) {
+    shown.rotation == @view.rotation and shown.is_mirrored == @view.is_mirrored
+  }
+
+  claim if not @is_tilted() { result == @view }
+
+  View { ..@view, region: try carry_back(@tilts, @view.region) }
+}
