@@ -9,7 +9,8 @@ import ./view { View }
 pub data Canvas { view: View, tilts: Frozen<Tilts>? = none }
 
 // Versions share their earlier tilts, so a long history takes little memory.
-pub type Tilts { last: Tilt, earlier: Frozen<Tilts>? }
+pub type Tilts { last: Tilt, earlier: Frozen<Tilts>?, shown_before: Rect? }
+  claim @shown_before == carried_through(@earlier, @last.picture)
 
 pub fn Canvas.is_tilted(self) -> Bool { @tilts is not none }
 
@@ -20,7 +21,8 @@ pub fn Canvas.rotate(edit self, angle: Degrees) {
 
   // Behind a mirror, a clockwise tilt goes the other way.
   last = Tilt(@view.region, if @view.is_mirrored { -slant } else { slant })
-  @tilts = Frozen.of(Tilts { last, earlier: @tilts })
+  @tilts =
+    Frozen.of(Tilts { last, earlier: @tilts, shown_before: carry_back(@tilts, @view.region) })
 }
 
 // What's left of a box once it's carried back through each tilt, from the last to the first.
@@ -37,6 +39,10 @@ fn carry_back(tilts: Frozen<Tilts>?, box: Rect) -> Rect? {
     invariant carried_through(rest, carried) == carried_through(tilts, box)
 
     carried = try history.last.carry_back(carried)
+
+    // A box grows at each tilt, and soon fills the picture. Without this shortcut, every version of
+    // a long history would go through all of it.
+    if carried == history.last.picture { return history.shown_before }
     rest = history.earlier
   }
 

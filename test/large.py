@@ -96,6 +96,19 @@ def a_long_history():
     assert slide["rotate"] == 90
 
 
+def a_long_history_of_tilts():
+    """Each version is turned, straightened and trimmed a little further."""
+    def version(number):
+        side = 1_000_000 - 2 * number
+        return {"id": f"v{number}", "based_on": f"v{number - 1}",
+                "edits": [{"rotate": 90.5}, {"crop": area(1, 1, side, side)}]}
+
+    versions = [version(number) for number in range(1, 100_002)]
+    versions[-1]["labels"] = [label("Ann", 1400, 400_000, 200, 200)]
+    [slide] = convert("100,001 tilts", [photo("v0", 1_000_000, 1_000_000, versions=versions)])
+    assert (slide["version"], slide["rotate"], slide["caption"]) == ("v100001", 90, "Ann")
+
+
 def the_largest_numbers():
     everyone = [label("Ann", 0, 0, LIMIT, LIMIT), label("Bob", -LIMIT, LIMIT, LIMIT, LIMIT)]
     photos = [photo("vast", LIMIT, LIMIT, everyone), photo("dot", 1, 1)]
@@ -112,4 +125,5 @@ remnants_on_every_edge()
 many_crops_of_one_size()
 many_imports_of_one_file()
 a_long_history()
+a_long_history_of_tilts()
 the_largest_numbers()
