@@ -80,6 +80,7 @@ Proved of crops and captions, for any version, name boxes and frame shape:
 - Each quarter turn, mirroring and crop carries a box to just the pixels that it marked.
 - A box that's carried back through a tilt is the smallest around its corners, trimmed to the picture,
   and holds every point of the box that the picture had. That takes the tilt's sine and cosine as given.
+- A box that's drawn on a version is wholly in what that version shows, after any number of tilts.
 - The people found for a caption are exactly those with at least half of their box in the final
   picture, each once, from left to right by the middles of their boxes, and then from top to bottom.
 - A new crop never cuts what's left of a name box, never changes who is visible, and brings back

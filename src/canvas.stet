@@ -31,6 +31,21 @@ spec fn carried_through(tilts: Frozen<Tilts>?, box: Rect) -> Rect? {
   carried_through(history.earlier, try history.last.carry_back(box))
 }
 
+proof fn all_keep_inside(tilts: Frozen<Tilts>?, inner: Rect, outer: Rect) {
+  require outer.contains(inner)
+  claim if carried_through(tilts, inner) is some(part) {
+    carried_through(tilts, outer) is some(whole) and whole.contains(part)
+  }
+
+  if tilts is some(history) {
+    tilt.keeps_inside(history.last, inner, outer)
+    if history.last.carry_back(inner) is some(part)
+        and history.last.carry_back(outer) is some(whole) {
+      all_keep_inside(history.earlier, part, whole)
+    }
+  }
+}
+
 fn carry_back(tilts: Frozen<Tilts>?, box: Rect) -> Rect? {
   claim result == carried_through(tilts, box)
 
@@ -68,4 +83,14 @@ pub fn Canvas.shown(self) -> View? {
   claim if not @is_tilted() { result == @view }
 
   View { ..@view, region: try carry_back(@tilts, @view.region) }
+}
+
+// Whoever is labeled on a version is wholly in what the frame shows for it, whatever its tilts.
+pub proof fn shows_what_is_drawn(canvas: Canvas, drawn: Rect) {
+  require canvas.view.bounds().contains(drawn)
+  claim if canvas.to_original(drawn) is some(box) {
+    canvas.shown() is some(view) and view.region.contains(box)
+  }
+
+  all_keep_inside(canvas.tilts, canvas.view.to_original(drawn), canvas.view.region)
 }

@@ -109,4 +109,17 @@ pub fn Tilt.carry_back(self, box: Rect) -> Rect? {
   Rect(Int(left), Int(top), Int(right), Int(bottom))
 }
 
+// A box that's inside another is still inside it once both are carried back.
+pub proof fn keeps_inside(tilt: Tilt, inner: Rect, outer: Rect) {
+  require outer.contains(inner)
+  claim if tilt.carry_back(inner) is some(part) {
+    tilt.carry_back(outer) is some(whole) and whole.contains(part)
+  }
+
+  stays_among_corners(tilt, outer, inner.left, inner.top)
+  stays_among_corners(tilt, outer, inner.right, inner.top)
+  stays_among_corners(tilt, outer, inner.left, inner.bottom)
+  stays_among_corners(tilt, outer, inner.right, inner.bottom)
+}
+
 fn round_up(fractions: i128) -> i128 { (fractions + pixel - 1).floor_div(pixel) }
