@@ -230,3 +230,40 @@ test "a crop after a tilt is checked like any other" with scenarios {
       == failure(1, "wide-v: a crop reaches outside the picture, which is 4000x3000 at that step")
   })
 }
+
+// The version keeps a strip of 1600x3000, and less than half of Ann's and Bob's boxes.
+fn strip_between(id: Name, ann: Area, bob: Area, between: [Label]) -> Photo {
+  version = Version { id: "{id}-v", edits: [:crop(area(1200, 0, 1600, 3000))] }
+  snapshot(id, [label("Ann", ann)] + between + [label("Bob", bob)], [version])
+}
+
+test "a crop under half of the largest gives way to borders, and exactly half doesn't"
+    with scenarios {
+  cy = label("Cy", area(1850, 600, 300, 400))
+  photos = [
+    strip_between("gap", area(0, 0, 1900, 3000), area(1950, 0, 2050, 3000), []),
+    strip_between("half", area(0, 0, 1600, 3000), area(2400, 0, 1600, 3000), [cy]),
+    strip_between("less", area(0, 0, 1600, 3000), area(2399, 0, 1600, 3000), [cy]),
+  ]
+
+  strip = area(1200, 0, 1600, 3000)
+  borders = Borders { left: 1600, right: 1600 }
+  with_tool(
+    () => expect_sequence(
+      photos,
+      [
+        Slide { ..slide_of("gap", "gap-v", strip, []), borders },
+        slide_of("half", "half-v", area(1600, 550, 800, 500), ["Cy"]),
+        Slide { ..slide_of("less", "less-v", strip, ["Cy"]), borders },
+      ],
+      [
+        "gap: Ann isn't named: cropped out of gap-v",
+        "gap: Bob isn't named: cropped out of gap-v",
+        "half: Ann isn't named: cropped out of half-v",
+        "half: Bob isn't named: cropped out of half-v",
+        "less: Ann isn't named: cropped out of less-v",
+        "less: Bob isn't named: cropped out of less-v",
+      ],
+    )
+  )
+}
