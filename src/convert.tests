@@ -97,7 +97,8 @@ fn has_shape(width: Int, height: Int, shape: Shape) -> Bool {
   F64(width) - exact_width < 1.0 and F64(height) - exact_height < 1.0
 }
 
-fn allowed_crops(grid: Grid, marks: [Mark], shape: Shape) -> List<Grid> {
+// The crops of this shape that keep everyone and cut no box, however small they are.
+fn harmless_crops(grid: Grid, marks: [Mark], shape: Shape) -> List<Grid> {
   before = pixels(grid)
   every_window(grid).filter(window => {
     has_shape(window[0].size, window.size, shape) and marks.all(mark => {
@@ -105,6 +106,13 @@ fn allowed_crops(grid: Grid, marks: [Mark], shape: Shape) -> List<Grid> {
       kept == mark.count_in(before) or (kept == 0 and not mark.is_visible(before))
     })
   })
+}
+
+// Those that are at least half as wide and half as high as the largest would be with no boxes.
+fn large_enough(crops: [Grid], grid: Grid, shape: Shape) -> List<Grid> {
+  largest = harmless_crops(grid, [], shape).max_by(window => window[0].size * window.size)
+    else panic("a single pixel has every shape")
+  crops.filter(window => 2 * window[0].size >= largest[0].size and 2 * window.size >= largest.size)
 }
 
 // The columns and the rows that have any of these pixels, in order.
@@ -373,12 +381,13 @@ fn Sample.check_slide(self, item: Str, shape: Shape, actual: Slide) -> Text {
   expect has_shape(left + shown[0].size + right, top + shown.size + bottom, shape)
 
   // Any pixel may belong to a box that has no known place.
-  allowed = allowed_crops(version, @marks, shape)
+  harmless = harmless_crops(version, @marks, shape)
     .filter(window => not @has_unplaced_box or window == version)
+  allowed = large_enough(harmless, version, shape)
   if allowed.is_empty() {
     expect shown == version
     expect right - left is 0 | 1 and bottom - top is 0 | 1 and min(right, bottom) == 0
-    return "bordered"
+    return if harmless.is_empty() { "bordered" } else { "too small" }
   }
 
   expect actual.borders == Borders {}
@@ -425,7 +434,7 @@ test "matches the model on a long run that has every kind of slide" {
   // A crop that has to shrink past a remnant is rare, so it takes many photos to meet some.
   var rng = random.new(1), kinds = Map<Text, Int>()
   for _ in 0..10_000 { kinds.increment(check_random_photo(edit rng)) }
-  expect kinds.size == 4 and kinds.all((_, count) => count >= 10)
+  expect kinds.size == 5 and kinds.all((_, count) => count >= 10)
 }
 
 // These are four different files.

@@ -99,6 +99,13 @@ pub fn fit(version: View, labels: [Label], frame: Shape) -> Picture {
   claim result.fills(frame)
   claim result.borders.are_even()
 
+  // What's shown is at least half as wide and as high as anything of the frame's shape could be.
+  claim every width: Int, height: Int {
+    if width <= version.width() and height <= version.height() and frame.matches(width, height) {
+      2 * result.view.width() >= width and 2 * result.view.height() >= height
+    }
+  }
+
   // Borders are the last resort, and no more is cropped than has to be.
   claim result.borders.are_empty() or result.view == version
   claim every other: Rect {
