@@ -18,8 +18,6 @@ SPEC.md leaves these to the owner. Each says what the program does today.
 - **What if one box overlaps two that are apart, and all three have the same name?** A box is dropped
   if it overlaps one that's already named. So the name appears once if the middle box comes first in
   the catalog, and otherwise twice.
-- **How small may a crop be before borders are better?** There's no limit, as SPEC.md adds borders
-  only when nothing else fits. Between two remnants, that can be a gap of 20 pixels.
 - **Does the overhang of a box that was drawn on a cropped version count on a wider one?** No. It's
   trimmed, so a new crop of the wider version may pass through what hung over.
 - **How does the frame lay out a caption?** Names are stored from left to right, as they were typed.
@@ -34,7 +32,9 @@ SPEC.md leaves these to the owner. Each says what the program does today.
 3. A new crop never cuts through a name box, and never loses someone who was visible.
 4. A new crop never brings back what the chosen version had cropped away. The one exception is
    the slivers that were cropped off around a tilt.
-5. Every picture has the frame's shape, and has borders only if no crop is known to fit.
+5. Every picture has the frame's shape, and has borders only if no crop is known to fit. A crop fits
+   only if it's at least half as wide and half as high as the largest crop of the frame's shape that
+   the version would have with no boxes. Exactly half is enough.
 6. No original photo appears twice, and no photo in a chosen album is lost.
 7. The library's catalog is never changed.
 

@@ -85,8 +85,9 @@ Proved of crops and captions, for any version, name boxes and frame shape:
   picture, each once, from left to right by the middles of their boxes, and then from top to bottom.
 - A new crop never cuts what's left of a name box, never changes who is visible, and brings back
   nothing from outside what the version shows. For a tilted one, that includes the slivers.
+- No new crop is under half the width or half the height of the largest that the frame's shape allows.
 - With its borders, a picture has the frame's shape to within a pixel. It has borders only if no crop
-  of any size would do, and then the whole version is in the middle.
+  of that half size or more would do, and then the whole version is in the middle.
 - Otherwise it has the largest crop that would do, and none of that size is better centered on the
   visible people, or on the picture if there are none.
 - The exception to those two is a photo with a name box that can't be placed. Its version is shown
@@ -118,6 +119,6 @@ Only tested:
   and that it has no other lines.
 - Running time. A script runs 100,000 photos, which take about a second and 260 MB.
 
-10,000 random photos and 2,000 random catalogs go from JSON to JSON, and are compared with a model
+12,000 random photos and 2,000 random catalogs go from JSON to JSON, and are compared with a model
 that moves real pixels and tries every crop. They have tilted and preferred versions, shared files,
 nested and chosen albums and unknown items. Every slide and every line of the report has to match.

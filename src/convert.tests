@@ -230,10 +230,15 @@ data Sample {
 }
 
 // Adds the stage, and returns the random labels that were drawn on it.
-fn Sample.add_stage(edit self, edit rng: Rng, stage: Stage) -> List<catalog.Label> {
+fn Sample.add_stage(
+  edit self,
+  edit rng: Rng,
+  stage: Stage,
+  max_labels: Int = 2,
+) -> List<catalog.Label> {
   (width, height) = (stage.grid[0].size, stage.grid.size)
   var labels = List<catalog.Label>()
-  for _ in 0..rng.below(3) {
+  for _ in 0..rng.below(max_labels + 1) {
     name = ["Ann", "Bob", "Cy", "Di"][rng.below(4)]
     box = Area {
       left: rng.below(width + 1) - 1,
@@ -322,6 +327,19 @@ fn random_sample(edit rng: Rng, id: Str, file: Str, size: (Int, Int)) -> Sample 
   sample
 }
 
+// A crowd that's cropped to its middle, which leaves remnants on every side.
+fn crowded_sample(edit rng: Rng) -> Sample {
+  var sample = Sample { entry: catalog.Photo { id: "p", file: "p.jpg", width: 14, height: 14 } }
+  grid = numbered_grid(14, 14)
+  original = Stage { id: "p", grid, uncropped: grid }
+  labels = sample.add_stage(edit rng, original, max_labels: 12)
+  sample.entry.labels = labels
+  middle = Area { left: 4, top: 4, width: 3 + rng.below(4), height: 3 + rng.below(4) }
+  sample.stages.push(Stage { ..original, id: "p-v1", grid: cut_out(grid, middle) })
+  sample.entry.versions.push(catalog.Version { id: "p-v1", edits: [:crop(middle)] })
+  sample
+}
+
 fn random_frame(edit rng: Rng) -> Frame {
   shape = Shape { width: 1 + rng.below(4), height: 1 + rng.below(4) }
   Frame { shape, caption_length: 1 + rng.below(15) }
@@ -403,7 +421,12 @@ fn Sample.check_slide(self, item: Str, shape: Shape, actual: Slide) -> Text {
 // Returns what kind of slide it was.
 fn check_random_photo(edit rng: Rng) -> Text {
   size = random_size(edit rng)
-  sample = random_sample(edit rng, "p", "p.jpg", size)
+  sample = if rng.below(6) == 0 {
+    crowded_sample(edit rng)
+  } else {
+    random_sample(edit rng, "p", "p.jpg", size)
+  }
+
   frame = random_frame(edit rng)
   (asked, again) = (sample.random_id(edit rng), sample.random_id(edit rng))
   album = catalog.Album { name: "All", items: [asked, again] }
@@ -433,7 +456,7 @@ test "matches the model on a long run that has every kind of slide" {
 
   // A crop that has to shrink past a remnant is rare, so it takes many photos to meet some.
   var rng = random.new(1), kinds = Map<Text, Int>()
-  for _ in 0..10_000 { kinds.increment(check_random_photo(edit rng)) }
+  for _ in 0..12_000 { kinds.increment(check_random_photo(edit rng)) }
   expect kinds.size == 5 and kinds.all((_, count) => count >= 10)
 }
 

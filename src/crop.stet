@@ -1,5 +1,5 @@
 // Finds the largest crop that has the frame's shape, keeps everyone and cuts no name box. Among
-// crops of that size, it finds the best centered.
+// crops of that size, it finds the best centered. One that's too small is no crop at all.
 import ./geometry { Length, Position, Rect }
 import ./shape { Shape }
 
@@ -14,8 +14,16 @@ pub data Scene {
 pub spec fn Scene.accepts(self, crop: Rect) -> Bool {
   @picture.contains(crop)
     and @shape.matches(crop.width(), crop.height())
+    and @is_large_enough(crop)
     and (every person in @people { crop.contains(person) })
     and (every remnant in @remnants { not crop.cuts(remnant) })
+}
+
+// Whether it's at least half as wide and half as high as the largest crop would be with no boxes.
+// Anything smaller would be a blur on the frame.
+fn Scene.is_large_enough(self, crop: Rect) -> Bool {
+  (width, height) = @shape.largest_within(@picture.width(), @picture.height())
+  2 * crop.width() >= width and 2 * crop.height() >= height
 }
 
 // Of two crops with one shape, the one with the greater size is the larger.
@@ -169,6 +177,7 @@ fn Scene.search(self, limits: Limits, focus: Rect, best: Rect?) -> Rect? {
   }
 
   candidate = limits.best_crop(@shape, focus) else return best
+  if not @is_large_enough(candidate) { return best }
   if best is some(crop) and is_as_good(crop, candidate, focus) { return best }
 
   // The largest remnant goes first, because it narrows the limits most.

@@ -45,3 +45,8 @@ test "the crop shrinks if that is the only way past a remnant" {
 test "there is no crop if a remnant can be neither kept nor missed" {
   expect crop_for([Rect(90, 5, 110, 60)], [Rect(0, 0, 200, 10)]) is none
 }
+
+test "a crop shrinks to half of the largest, and no further" {
+  expect crop_for([], [Rect(0, 0, 200, 50)]) == Rect(75, 50, 125, 100)
+  expect crop_for([], [Rect(0, 0, 200, 51)]) is none
+}

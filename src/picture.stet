@@ -29,8 +29,11 @@ pub spec fn spares(crop: Rect, region: Rect, label: Label) -> Bool {
 // Whether `crop`, in the original's pixels, would fill the frame with no harm done.
 pub spec fn would_fit(crop: Rect, version: View, labels: [Label], frame: Shape) -> Bool {
   cropped = View { ..version, region: crop }
+  (full_width, full_height) = frame.largest_within(version.width(), version.height())
   version.region.contains(crop)
     and frame.matches(cropped.width(), cropped.height())
+    and 2 * cropped.width() >= full_width
+    and 2 * cropped.height() >= full_height
     and every label in labels { spares(crop, version.region, label) }
 }
 

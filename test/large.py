@@ -58,20 +58,20 @@ def a_crowd():
     assert slide["names"] == names
 
 
-def remnants_on_every_edge():
+def remnants_on_every_edge(max_depth, has_room):
     """The library's crop leaves a third of each box, and the new crop has to get past them all."""
     side = 100_000
     labels = []
     for number in range(2000):
         along, length = side + random.randrange(side - 2000), random.randrange(1, 2000)
-        depth = random.randrange(1, 40_000)
+        depth = random.randrange(1, max_depth)
         across = side - 2 * depth if number % 2 else 2 * side - depth
         box = (along, across, length, 3 * depth) if number % 4 < 2 else (across, along, 3 * depth, length)
         labels.append(label(f"Person {number}", *box))
 
     version = {"id": "cropped", "edits": [{"crop": area(side, side, side, side)}]}
     [slide] = convert("2,000 remnants", [photo("edges", 3 * side, 3 * side, labels, [version])])
-    assert slide["names"] == [] and not any(slide["borders"].values())
+    assert slide["names"] == [] and any(slide["borders"].values()) != has_room
 
 
 def many_crops_of_one_size():
@@ -121,7 +121,8 @@ def the_largest_numbers():
 random.seed(1)
 a_lifetime_of_photos()
 a_crowd()
-remnants_on_every_edge()
+remnants_on_every_edge(40_000, has_room=False)
+remnants_on_every_edge(24_000, has_room=True)
 many_crops_of_one_size()
 many_imports_of_one_file()
 a_long_history()
