@@ -83,6 +83,8 @@ Proved of crops and captions, for any version, name boxes and frame shape:
 - A box that's drawn on a version is wholly in what that version shows, after any number of tilts.
 - The people found for a caption are exactly those with at least half of their box in the final
   picture, each once, from left to right by the middles of their boxes, and then from top to bottom.
+- Two labels are one person just if their boxes overlap and their whole names have the same
+  `unicode.name_key`, the library function that ignores case, outer spaces and an accent's encoding.
 - A new crop never cuts what's left of a name box, never changes who is visible, and brings back
   nothing from outside what the version shows. For a tilted one, that includes the slivers.
 - No new crop is under half the width or half the height of the largest that the frame's shape allows.
@@ -113,7 +115,7 @@ Only tested:
 - Reading the options and the catalog, refusing an invalid one, printing, saving and exit codes.
 - The order of the albums' items, and going through a version's list of edits, which includes splitting
   a rotation into quarter turns and a tilt, and the tilt's direction, sine and cosine.
-- Telling whether two paths are spellings of one file, or two labels mark one person.
+- Telling whether two paths are spellings of one file.
 - Which of someone's overlapping boxes places them, and the order of people with the same middle.
 - Finding the adjustments and the details to report. The report's wording, order and slide numbers,
   and that it has no other lines.

@@ -3,11 +3,12 @@ import unicode
 import ./geometry { Rect }
 import ./view { View }
 
-pub data Label {
-  name: Text,
-  name_key: Text,  // the same however the name was typed
-  box: Rect,       // in the original's pixels
+pub type Label {
+  pub readonly name: Text,
+  name_key: Text,          // the same however the name was typed
+  pub readonly box: Rect,  // in the original's pixels
 }
+  claim @name_key == unicode.name_key(@name)
 
 pub fn Label.new(name: Str, box: Rect) -> Label {
   Label { name, name_key: unicode.name_key(name), box }
@@ -30,6 +31,10 @@ spec fn pixel_count(box: Rect) -> Int { (box.right - box.left) * (box.bottom - b
 // Someone may be labeled twice, such as on the original and again on a version. Two relatives may
 // also share a name, but then their boxes are apart.
 pub fn Label.is_same_person(self, other: Label) -> Bool {
+  // Different names are different people, even where their boxes overlap.
+  claim result
+    == (unicode.name_key(@name) == unicode.name_key(other.name) and @box.overlaps(other.box))
+
   @name_key == other.name_key and @box.overlaps(other.box)
 }
 

@@ -239,7 +239,7 @@ fn Sample.add_stage(
   (width, height) = (stage.grid[0].size, stage.grid.size)
   var labels = List<catalog.Label>()
   for _ in 0..rng.below(max_labels + 1) {
-    name = ["Ann", "Bob", "Cy", "Di"][rng.below(4)]
+    name = ["Ann", "Ann Lee", "Ann Ward", "Bob Lee"][rng.below(4)]
     box = Area {
       left: rng.below(width + 1) - 1,
       top: rng.below(height + 1) - 1,
@@ -342,7 +342,7 @@ fn crowded_sample(edit rng: Rng) -> Sample {
 
 fn random_frame(edit rng: Rng) -> Frame {
   shape = Shape { width: 1 + rng.below(4), height: 1 + rng.below(4) }
-  Frame { shape, caption_length: 1 + rng.below(15) }
+  Frame { shape, caption_length: 1 + rng.below(25) }
 }
 
 // The stage that an album's item asks for.

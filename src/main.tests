@@ -267,3 +267,12 @@ test "a crop under half of the largest gives way to borders, and exactly half do
     )
   )
 }
+
+test "two people who share a first name are both named, though their boxes overlap" with scenarios {
+  labels = [
+    label("Ann Ward", area(1900, 1200, 500, 600)),
+    label("Ann Lee", area(1500, 1200, 500, 600)),
+  ]
+  shown = slide_of("hug", "hug", area(0, 250, 4000, 2500), ["Ann Lee", "Ann Ward"])
+  with_tool(() => expect_sequence([snapshot("hug", labels)], [shown], []))
+}
