@@ -97,6 +97,8 @@ Proved of crops and captions, for any version, name boxes and frame shape:
 
 Proved of the way from the catalog to the frame:
 - Every item of a chosen album is taken, at any depth, and no other is. Each id finds its photo.
+- Two paths are different originals if they differ in any step that isn't empty or `.`, or if just one
+  begins with a slash.
 - Each original that those items ask for has exactly one slide, which is made for its first item.
 - That item gets the version that it names, or the preferred, the newest or the original.
   A tilted one shows its whole picture, carried back through every tilt.
@@ -115,7 +117,7 @@ Only tested:
 - Reading the options and the catalog, refusing an invalid one, printing, saving and exit codes.
 - The order of the albums' items, and going through a version's list of edits, which includes splitting
   a rotation into quarter turns and a tilt, and the tilt's direction, sine and cosine.
-- Telling whether two paths are spellings of one file.
+- That two spellings of one path are one original.
 - Which of someone's overlapping boxes places them, and the order of people with the same middle.
 - Finding the adjustments and the details to report. The report's wording, order and slide numbers,
   and that it has no other lines.

@@ -276,3 +276,13 @@ test "two people who share a first name are both named, though their boxes overl
   shown = slide_of("hug", "hug", area(0, 250, 4000, 2500), ["Ann Lee", "Ann Ward"])
   with_tool(() => expect_sequence([snapshot("hug", labels)], [shown], []))
 }
+
+test "a photo in a hidden folder isn't its namesake outside" with scenarios {
+  photos = [snapshot("a", []), Photo { ..snapshot("b", []), file: ".old/a.jpg" }]
+  crop = area(0, 250, 4000, 2500)
+  slides = [
+    slide_of("a", "a", crop, []),
+    Slide { ..slide_of("b", "b", crop, []), file: ".old/a.jpg" },
+  ]
+  with_tool(() => expect_sequence(photos, slides, []))
+}
