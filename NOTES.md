@@ -1,29 +1,7 @@
 # Notes
 
 ## Open questions
-SPEC.md leaves these to the owner. Each says what the program does today.
-
-- **Which library does the catalog come from, and which frame reads the result?** None is named, so
-  both are JSON formats of this program's own.
-- **Is someone "still visible" if the library's own crop cuts their name box?** Yes, if at least half
-  of the box is left. Otherwise they aren't named, and a new crop keeps or drops the whole remnant.
-- **May a new crop leave a visible person out altogether?** No. Borders are added instead.
-- **What if the names don't fit in a short caption?** Naming everyone wins, and the caption is
-  reported as too long.
-- **May a caption have a photo's title?** No, since a title may name someone who was cropped out.
-- **Are `A.JPG` and `a.jpg` one file?** No. That depends on the disk, as do links, `..` and `\`.
-  Paths are one file if they differ only in `./` or in repeated slashes.
-- **What if two photos give one file different sizes?** The one that's shown is believed. The other's
-  labels can't be placed, so those people are reported and aren't named.
-- **What if one box overlaps two that are apart, and all three have the same name?** A box is dropped
-  if it overlaps one that's already named. So the name appears once if the middle box comes first in
-  the catalog, and otherwise twice.
-- **Does the overhang of a box that was drawn on a cropped version count on a wider one?** No. It's
-  trimmed, so a new crop of the wider version may pass through what hung over.
-- **How does the frame lay out a caption?** Names are stored from left to right, as they were typed.
-  A frame that shows Hebrew or Arabic from right to left would reverse them. Direction marks,
-  Unicode's line separators and invisible characters are passed on.
-- **Should `--album` forgive another spelling?** It doesn't, even an accent that's encoded another way.
+None.
 
 ## Rules that must always hold
 1. A caption names everyone who is labeled and still visible, and nobody else, even if the label was
@@ -39,23 +17,40 @@ SPEC.md leaves these to the owner. Each says what the program does today.
 7. The library's catalog is never changed.
 
 ## Other rules
+- Both catalogs are JSON formats of this program's own, and not those of any library or frame.
 - Albums are read in the catalog's order, or in that of `--album`. An album's own items come before
-  the albums inside it. `--album` takes every album with exactly that name.
+  the albums inside it. `--album` takes every album with exactly that name, and forgives no other
+  spelling, even an accent that's encoded another way.
 - An original's first appearance decides its place and its version. Later ones are reported.
 - Photos with the same `file` are one original, and the first to appear is shown. The
   others' labels count too, after its own, even if they're in no chosen album.
+- Paths are one file if they differ only in `./`, or in repeated or trailing slashes. `A.JPG` and
+  `a.jpg` are two files. Links, `..` and `\` aren't resolved, since they depend on the disk.
+- If two photos give one file different sizes, the one that's shown is believed. The other's labels
+  can't be placed, so those people are reported and aren't named.
 - An item with an unknown id is reported and skipped. A photo that's in no album is left out, and is
   reported unless `--album` was given.
 - A name box that overhangs is trimmed to the picture that it was drawn on. One that's wholly outside
-  is reported and ignored.
+  is reported and ignored. The overhang doesn't count on a wider version either, so a new crop of
+  that one may pass through it.
+- Someone whose box is cut by the library's own crop is still visible if at least half of it is left.
+  Otherwise they aren't named, and a new crop keeps or drops the whole remnant.
+- A new crop never leaves a visible person out altogether. Borders are added instead.
 - The report has one line for a tilt, ahead of the slide's adjustments, if the version that's shown
   is tilted or based on one that is. It names the version that's shown. Tilts that cancel out count.
 - Overlapping boxes with the same name are one person, placed and spelled by the first that's visible
   in the catalog's order. Case, spaces at either end and how an accent is encoded don't count. Boxes
   with the same name that are apart are namesakes, and both are named. That's judged on the
   original, so two that all but touch on a tilted version may be one person once they're carried back.
+- A box is dropped if it overlaps one with the same name that's already named. So if one box overlaps
+  two namesakes, the name appears once if that box comes first in the catalog, and otherwise twice.
 - People whose middles are equally far left are named from top to bottom, and then in the catalog's
   order. A photo with nobody visible has an empty caption.
+- A caption that's too long still names everyone, and is reported. It never has the photo's title,
+  which may name someone who was cropped out.
+- Names are stored from left to right, as they were typed, so a frame that shows Hebrew or Arabic from
+  right to left would reverse them. Direction marks, Unicode's line separators and invisible
+  characters are passed on.
 - A crop is centered on the group of visible people, or else on the picture, as nearly as it can be.
   Size comes first: of the largest crops, it's one whose middle is nearest, in a straight line, to
   that of the rectangle around what's left of their boxes.
