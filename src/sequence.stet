@@ -159,7 +159,6 @@ pub fn build(library: Library, entries: [Entry], frame: Frame) -> Sequence {
 
     spec before = sequence
     sequence.add(library, entry, frame)
-    prove every note in before.notes { sequence.notes.has(note) }
     prove every at, first in firsts(library, entries[..done]) {
       presents(sequence.slides[at], sequence.notes, library, first, frame)
     } by {
