@@ -68,7 +68,7 @@ fn carry_back(tilts: Frozen<Tilts>?, box: Rect) -> Rect? {
 // corner that a tilt left empty.
 pub fn Canvas.to_original(self, drawn: Rect) -> Rect? {
   require @view.bounds().contains(drawn)
-  claim if not @is_tilted() { result == @view.to_original(drawn) }
+  claim result == carried_through(@tilts, @view.to_original(drawn))
 
   carry_back(@tilts, @view.to_original(drawn))
 }

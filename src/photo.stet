@@ -62,7 +62,7 @@ spec fn Photo.canvas_of(self, id: Str) -> Canvas? { (try @versions.get(id)).canv
 spec fn Photo.parent_of(self, id: Str) -> Text? { (try @versions.get(id)).parent }
 
 // Where a box that was drawn on this canvas is on the original. It's none if nothing of it is left.
-fn place(box: catalog.Area, canvas: Canvas) -> Rect? {
+spec fn place(box: catalog.Area, canvas: Canvas) -> Rect? {
   canvas.to_original(try box.within(canvas.view.bounds()))
 }
 
@@ -120,9 +120,11 @@ fn Photo.add_version(edit self, id: Str, take version: Version, labels: [catalog
       (old @labels).has(kept) or any drawn in labels { is_carried(kept, drawn, version.canvas) }
     }
 
-    match place(label.box, version.canvas) {
-      some(box) => @labels.push(Label(label.name, box))
-      none => @ignored_labels.push(:box_outside_picture(label.name, id))
+    if label.box.within(version.canvas.view.bounds()) is some(part)
+        and version.canvas.to_original(part) is some(box) {
+      @labels.push(Label(label.name, box))
+    } else {
+      @ignored_labels.push(:box_outside_picture(label.name, id))
     }
   }
 
