@@ -64,7 +64,8 @@ order and the new crop. If nothing is left of a label, it's reported as outside 
 nothing is left of a version, the catalog is invalid.
 
 **Limit: slivers that were cropped off around a tilt may come back,** since the upright box is larger
-than the tilted crop inside it. They grow with the angle. Nothing else that was cropped off does.
+than the tilted crop inside it. They grow with the angle. What was cropped off before the first tilt
+never comes back.
 
 ## The frame's catalog
 It has the `shape` and a list of `slides`. To show a slide, open the original `file`, take the `crop`,
@@ -78,15 +79,16 @@ about the runs that end with a sequence: that a valid catalog is accepted is onl
 
 Proved of crops and captions, for any version, name boxes and frame shape:
 - Each quarter turn, mirroring and crop carries a box to just the pixels that it marked.
-- A box that's carried back through a tilt is the smallest around its corners, trimmed to the picture,
-  and holds every point of the box that the picture had. That takes the tilt's sine and cosine as given.
+- A box that's carried back through a tilt is the smallest around its turned corners, trimmed to the
+  picture, and holds every point of the box that the picture had. Where a point turns to is only
+  tested.
 - A box that's drawn on a version is wholly in what that version shows, after any number of tilts.
 - The people found for a caption are exactly those with at least half of their box in the final
   picture, each once, from left to right by the middles of their boxes, and then from top to bottom.
 - Two labels are one person just if their boxes overlap and their whole names have the same
   `unicode.name_key`, the library function that ignores case, outer spaces and an accent's encoding.
 - A new crop never cuts what's left of a name box, never changes who is visible, and brings back
-  nothing from outside what the version shows. For a tilted one, that includes the slivers.
+  nothing from outside what the version shows. A tilted version may itself show cropped-off slivers.
 - No new crop is under half the width or half the height of the largest that the frame's shape allows.
 - With its borders, a picture has the frame's shape to within a pixel. It has borders only if no crop
   of that half size or more would do, and then the whole version is in the middle.
@@ -115,13 +117,14 @@ Proved of the way from the catalog to the frame:
 
 Only tested:
 - Reading the options and the catalog, refusing an invalid one, printing, saving and exit codes.
-- The order of the albums' items, and going through a version's list of edits, which includes splitting
-  a rotation into quarter turns and a tilt, and the tilt's direction, sine and cosine.
+- The order of the albums' items, and going through a version's list of edits, which includes
+  splitting a rotation into quarter turns and a tilt, and the tilt's direction and picture.
 - That two spellings of one path are one original.
 - Which of someone's overlapping boxes places them, and the order of people with the same middle.
 - Finding the adjustments and the details to report. The report's wording, order and slide numbers,
   and that it has no other lines.
-- Running time. A script runs 100,000 photos, which take about a second and 260 MB.
+- Running time. A script runs 100,000 photos, which take about a second and 300 MB, and a
+  history of 100,001 tilts.
 
 12,000 random photos and 2,000 random catalogs go from JSON to JSON, and are compared with a model
 that moves real pixels and tries every crop. They have tilted and preferred versions, shared files,
