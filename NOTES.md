@@ -5,7 +5,8 @@ None.
 
 ## Rules that must always hold
 1. A caption names everyone who is labeled and still visible, and nobody else, even if the label was
-   drawn on a tilted version.
+   drawn on a tilted version. A name inside a relation or a place, as in "Max's garden", doesn't
+   count as naming anyone, here or in rule 2.
 2. The names read from left to right as the picture is shown, after any rotation or mirroring.
 3. A new crop never cuts through a name box, and never loses someone who was visible.
 4. A new crop never brings back what the chosen version had cropped away. The one exception is
@@ -14,7 +15,11 @@ None.
    only if it's at least half as wide and half as high as the largest crop of the frame's shape that
    the version would have with no boxes. Exactly half is enough.
 6. No original photo appears twice, and no photo in a chosen album is lost.
-7. The library's catalog is never changed.
+7. The library's catalog and the resident's file are never changed.
+8. No name is dropped to make room. A caption is too long only if its names alone are, and no
+   relation, year or place is left out that would still fit.
+9. Nobody is given another entry's call or relation.
+10. `--resident` changes only `names`, `caption` and the report.
 
 ## Other rules
 - Both catalogs are JSON formats of this program's own, and not those of any library or frame.
@@ -59,3 +64,27 @@ None.
 - A catalog is invalid if an id is used twice, `based_on` or `preferred` names the wrong thing, a crop
   reaches outside its picture, any version has nothing left once it's carried back through its tilts,
   or a name or id is blank or has ASCII control characters.
+
+### With `--resident`
+- A label matches an entry whatever its case, its outer spaces and its accents' encoding. An entry's
+  labels count as one name in the rules above, so overlapping boxes for "Mum" and "Margaret Lee" are
+  one person, whether they're visible or cropped out. Sharing a call never makes two people one.
+- If a caption would name one entry more than once, those people are named as their labels spell
+  them, with no relation. A box that's cropped out doesn't count toward that.
+- A caption starts with the names alone. Each relation is tried in the file's order, then the year,
+  then the place. Each is kept if the caption then fits, and is otherwise skipped.
+- Calls and relations are shown as they were typed, with any outer spaces.
+- The place and the year come from the photo that's shown, and not from another import of its file.
+  Their details are named exactly `place` and `date`.
+- A tab or a line break at either end of a place is an outer space, so it's trimmed and the place is
+  used. One inside it is a control character.
+- The line on details doesn't list a `place` or `date` that the caption used, and goes if it lists
+  nothing. Just ahead of its position come a line for each entry that's labeled more than once, by
+  its first label, and then one with the calls whose relations didn't fit. Both follow the file's
+  order. The report's other lines spell names as the labels do.
+- The report ends with each named person's label that matches no entry. Each name comes once, in the
+  order and spelling of its first appearance in the captions.
+- The resident's file is invalid if it has an unknown field, an entry with no labels, a text that's
+  blank or has ASCII control characters, or a label that two entries share. One entry may repeat a
+  label, and a `relation` of null is none. It's checked before the catalog is, but after both have
+  been read and compared with `--out`.
