@@ -1,15 +1,11 @@
-// Fits one version of a photo to the frame. The rules about crops and captions meet here.
-import ./caption { Label, Sighting }
+// Fits one version of a photo to the frame. It looks at the labels' boxes, and not their names.
+import ./caption { Label }
 import ./crop { Scene }
 import ./geometry { Rect }
 import ./shape { Borders, Shape }
 import ./view { View }
 
-pub data Picture {
-  view: View,
-  borders: Borders,
-  people: List<Sighting>,  // in viewing order
-}
+pub data Picture { view: View, borders: Borders }
 
 spec fn Picture.fills(self, frame: Shape) -> Bool {
   frame.matches(
@@ -73,17 +69,12 @@ fn scene_of(version: View, labels: [Label], frame: Shape) -> Scene {
 }
 
 // Shows all of the version, with borders unless it has the frame's shape already.
-pub fn uncropped(version: View, labels: [Label], frame: Shape) -> Picture {
+pub fn uncropped(version: View, frame: Shape) -> Picture {
   claim result.view == version
-  claim caption.is_right_caption(result.people, version, labels)
   claim result.fills(frame) and result.borders.are_even()
   claim result.borders.are_empty() == frame.matches(version.width(), version.height())
 
-  Picture {
-    view: version,
-    borders: frame.borders_around(version.width(), version.height()),
-    people: caption.people_in(version, labels),
-  }
+  Picture { view: version, borders: frame.borders_around(version.width(), version.height()) }
 }
 
 pub fn fit(version: View, labels: [Label], frame: Shape) -> Picture {
@@ -96,8 +87,6 @@ pub fn fit(version: View, labels: [Label], frame: Shape) -> Picture {
   claim every label in labels {
     label.is_visible_in(result.view.region) == label.is_visible_in(version.region)
   }
-
-  claim caption.is_right_caption(result.people, result.view, labels)
 
   claim result.fills(frame)
   claim result.borders.are_even()
@@ -128,8 +117,6 @@ pub fn fit(version: View, labels: [Label], frame: Shape) -> Picture {
     }
   }
 
-  region =
-    scene_of(version, labels, frame).best_crop() else return uncropped(version, labels, frame)
-  view = View { ..version, region }
-  Picture { view, borders: Borders {}, people: caption.people_in(view, labels) }
+  region = scene_of(version, labels, frame).best_crop() else return uncropped(version, frame)
+  Picture { view: View { ..version, region }, borders: Borders {} }
 }

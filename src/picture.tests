@@ -3,13 +3,15 @@ const original = View { region: Rect(0, 0, 400, 300) }
 const ann = Label("Ann", Rect(20, 10, 80, 70))
 const bob = Label("Bob", Rect(300, 220, 360, 280))
 
-fn Picture.names(self) -> Text { @people.map(person => person.label.name).join(" ") }
+fn Picture.names(self, labels: [Label]) -> Text {
+  caption.people_in(@view, labels).map(person => person.label.name).join(" ")
+}
 
 test "the crop moves to keep someone near an edge" {
   picture = fit(original, [bob], frame)
   expect picture.view.region == Rect(0, 100, 400, 300)
   expect picture.borders == Borders {}
-  expect picture.names() == "Bob"
+  expect picture.names([bob]) == "Bob"
 }
 
 test "a turned photo is cropped to the shape that it will be shown in" {
@@ -22,13 +24,13 @@ test "people who are too far apart get borders" {
   picture = fit(original.turned(), [ann, bob], frame)
   expect picture.view == original.turned()
   expect picture.borders == Borders { left: 250, right: 250 }
-  expect picture.names() == "Bob Ann"
+  expect picture.names([ann, bob]) == "Bob Ann"
 }
 
 test "someone who was cropped out isn't named, and doesn't force borders" {
   picture = fit(original.cropped(Rect(0, 0, 310, 300)), [ann, bob], frame)
   expect picture.view.region == Rect(0, 0, 310, 155)
-  expect picture.names() == "Ann"
+  expect picture.names([ann, bob]) == "Ann"
 }
 
 test "a crop that has to avoid a remnant takes the side that is nearer to the people" {

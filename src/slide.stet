@@ -1,7 +1,7 @@
 // One entry in the frame's catalog, and what had to be left out of it.
 import json { Json }
 import unicode
-import ./caption { Label }
+import ./caption { Label, Sighting }
 import ./catalog { Area }
 import ./photo { Photo }
 import ./picture { Picture }
@@ -41,26 +41,26 @@ spec fn Slide.source(self, x: Int, y: Int) -> (Int, Int) {
   }
 }
 
-// Whether a frame that follows this slide shows just that picture, and names just its people.
-pub spec fn Slide.shows(self, picture: Picture) -> Bool {
+// Whether a frame that follows this slide shows just that picture, and names just those people.
+pub spec fn Slide.shows(self, picture: Picture, people: [Sighting]) -> Bool {
   view = picture.view
   has_its_pixels = @crop.width == view.region.width()
     and @crop.height == view.region.height()
     and @rotate is 0 | 90 | 180 | 270
     and every x: Int, y: Int { @source(x, y) == view.source(x, y) }
 
-  has_its_people = @names.size == picture.people.size
-    and (every at, person in picture.people { @names[at] == person.label.name })
+  has_its_people = @names.size == people.size
+    and (every at, person in people { @names[at] == person.label.name })
     and @caption == @names.join(", ")
 
   has_its_pixels and @borders == picture.borders and has_its_people
 }
 
-fn Slide.of(photo: Photo, version: Str, picture: Picture) -> Slide {
-  claim result.shows(picture)
+fn Slide.of(photo: Photo, version: Str, picture: Picture, people: [Sighting]) -> Slide {
+  claim result.shows(picture, people)
 
   region = picture.view.region
-  names = picture.people.map(person => person.label.name)
+  names = people.map(person => person.label.name)
   Slide {
     photo: photo.id,
     version,
@@ -79,21 +79,20 @@ fn Slide.of(photo: Photo, version: Str, picture: Picture) -> Slide {
   }
 }
 
-// Returns one label for each person who is labeled in the photo and isn't in the picture.
-fn missing_people(photo: Photo, picture: Picture) -> List<Label> {
-  claim every label in photo.labels {
-    (any person in picture.people { person.label.is_same_person(label) })
+// Returns one label for each person who is labeled and isn't among the people.
+fn missing_people(labels: [Label], people: [Sighting]) -> List<Label> {
+  claim every label in labels {
+    (any person in people { person.label.is_same_person(label) })
       or any other in result { other.is_same_person(label) }
   }
 
   claim every label in result {
-    photo.labels.has(label)
-      and every person in picture.people { not person.label.is_same_person(label) }
+    labels.has(label) and every person in people { not person.label.is_same_person(label) }
   }
 
   var missing = List<Label>()
-  for label in photo.labels {
-    is_named = picture.people.any(person => person.label.is_same_person(label))
+  for label in labels {
+    is_named = people.any(person => person.label.is_same_person(label))
     if not is_named and not missing.any(other => other.is_same_person(label)) {
       missing.push(label)
     }
@@ -106,13 +105,13 @@ fn missing_people(photo: Photo, picture: Picture) -> List<Label> {
 fn picture_of(photo: Photo, version: View, shape: Shape) -> Picture {
   // Such a box isn't cut, wherever it is.
   claim if photo.has_unplaced_box() {
-    result == picture.uncropped(version, photo.labels, shape)
+    result == picture.uncropped(version, shape)
       and every label: Label { picture.spares(result.view.region, version.region, label) }
   } else {
     result == picture.fit(version, photo.labels, shape)
   }
 
-  if photo.has_unplaced_box() { return picture.uncropped(version, photo.labels, shape) }
+  if photo.has_unplaced_box() { return picture.uncropped(version, shape) }
   picture.fit(version, photo.labels, shape)
 }
 
@@ -120,15 +119,16 @@ fn picture_of(photo: Photo, version: View, shape: Shape) -> Picture {
 pub fn prepare(photo: Photo, item: Str, frame: Frame) -> (Slide, List<Omission>) {
   spec chosen = photo.choose(item)
   spec shown = picture_of(photo, chosen.view, frame.shape)
+  spec named = caption.people_in(shown.view, photo.labels)
   claim result.0.photo == photo.id and result.0.file == photo.file
-  claim result.0.version == chosen.version and result.0.shows(shown)
+  claim result.0.version == chosen.version and result.0.shows(shown, named)
+  claim caption.is_right_caption(named, shown.view, photo.labels)
 
   // Whoever isn't named is reported.
   claim every label in photo.labels {
-    (any person in shown.people { person.label.is_same_person(label) })
-      or any other in photo.labels {
-        other.is_same_person(label) and result.1.has(:cropped_out(other.name, chosen.version))
-      }
+    (any person in named { person.label.is_same_person(label) }) or any other in photo.labels {
+      other.is_same_person(label) and result.1.has(:cropped_out(other.name, chosen.version))
+    }
   }
 
   // So is everything else that the slide leaves out.
@@ -154,10 +154,11 @@ pub fn prepare(photo: Photo, item: Str, frame: Frame) -> (Slide, List<Omission>)
 
   choice = photo.choose(item)
   fitted = picture_of(photo, choice.view, frame.shape)
-  slide = Slide.of(photo, choice.version, fitted)
+  people = caption.people_in(fitted.view, photo.labels)
+  slide = Slide.of(photo, choice.version, fitted, people)
 
   var omissions = choice.omissions + photo.ignored_labels
-  for label in missing_people(photo, fitted) {
+  for label in missing_people(photo.labels, people) {
     omissions.push(:cropped_out(label.name, choice.version))
   }
 
