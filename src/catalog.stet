@@ -68,16 +68,18 @@ pub fn Area.within(self, bounds: Rect) -> Rect? {
   if left < right and top < bottom { Rect(left, top, right, bottom) } else { none }
 }
 
-// The catalog is malformed or contradicts itself.
+// The catalog, or the resident's file, is malformed or contradicts itself.
 pub data Invalid { message: Text }
+
+pub fn Invalid.of(error: json.Error, source: [u8]) -> Invalid {
+  at = error.offset else return Invalid { message: error.public_message() }
+  line = "line {scan.position(source.utf8_lossy(), at).line}: "
+
+  // Some of the reader's messages have the line in the middle already.
+  Invalid { message: line + error.public_message().replace(line, "") }
+}
 
 // An unknown field is refused, because a misspelled "labels" would otherwise lose its names unseen.
 pub fn parse(source: [u8]) -> Catalog {
-  json.decode_strict<Catalog>(source) catch e {
-    at = e.offset else fail Invalid { message: e.public_message() }
-    line = "line {scan.position(source.utf8_lossy(), at).line}: "
-
-    // Some of the reader's messages have the line in the middle already.
-    fail Invalid { message: line + e.public_message().replace(line, "") }
-  }
+  json.decode_strict<Catalog>(source) catch e { fail Invalid.of(e, source) }
 }

@@ -6,6 +6,7 @@ import system
 import ./albums { NoSuchAlbum }
 import ./catalog { Invalid }
 import ./convert
+import ./resident { Resident }
 import ./shape { Shape }
 import ./slide { CaptionLength, Frame }
 
@@ -16,6 +17,7 @@ data Options {
   shape: ShapeOption,                  // the frame's shape, such as 16:10 or 1280x800
   albums: List<Text>,                  // use this album and not all of them
   caption_length: CaptionLength = 60,  // report a caption of more characters than this
+  resident: cli.File?,                 // write captions for the resident, from this who's who
   out: cli.File?,                      // save the sequence here instead of printing it
 }
 
@@ -23,6 +25,7 @@ Options is cli.Cli {
   catalog as "CATALOG"
   shape as "-s --shape W:H"
   albums as "-a --album NAME"
+  resident as "--resident PATH"
   out as "-o --out"
 }
 
@@ -38,10 +41,29 @@ ShapeOption is FromText {
   fn read(text: Str) -> ShapeOption? { ShapeOption { shape: try Shape.parse(text) } }
 }
 
-type Failure = bad_catalog(Text) | bad_request(Text) | write_failed(Text) | report_lost
+type Failure =
+  | bad_catalog(Text)
+  | bad_resident(Text)
+  | bad_request(Text)
+  | write_failed(Text)
+  | report_lost
 
 fn overwrites_catalog(options: Options) -> Bool {
   options.out is some(out) and io.is_same_file(options.catalog.path(), out.path())
+}
+
+fn overwrites_resident(options: Options) -> Bool {
+  options.out is some(out)
+    and options.resident is some(file)
+    and io.is_same_file(file.path(), out.path())
+}
+
+fn read_input(path: Path) -> List<u8> {
+  io.reader(path).read_all() catch e { fail Failure.bad_request("{e}") }
+}
+
+fn parse_resident(source: [u8]) -> Resident {
+  resident.parse(source) catch e { fail Failure.bad_resident(e.message) }
 }
 
 fn run(options: Options) {
@@ -51,16 +73,35 @@ fn run(options: Options) {
     if target is some(path) { io.is_same_file(options.catalog.path(), path) returned false }
   }
 
+  // Nor is the resident's file.
+  claim before io.save_or_print(target, _) {
+    if target is some(path) and options.resident is some(file) {
+      io.is_same_file(file.path(), path) returned false
+    }
+  }
+
   claim never uses files except [io.reader, io.Reader.read_all, io.is_same_file, io.save_or_print]
 
-  source = io.reader(options.catalog.path()).read_all() catch e { fail Failure.bad_request("{e}") }
+  source = read_input(options.catalog.path())
+  resident_source = if options.resident is some(file) { read_input(file.path()) } else { none }
 
   is_overwriting = overwrites_catalog(options) catch e { fail Failure.write_failed("{e}") }
   if is_overwriting {
     fail Failure.bad_request("--out is the library's own catalog")
   }
 
-  frame = Frame { shape: options.shape.shape, caption_length: options.caption_length }
+  is_overwriting_resident = overwrites_resident(options) catch e {
+    fail Failure.write_failed("{e}")
+  }
+
+  if is_overwriting_resident { fail Failure.bad_request("--out is the resident's file") }
+
+  frame = Frame {
+    shape: options.shape.shape,
+    caption_length: options.caption_length,
+    resident: resident_source.map(bytes => parse_resident(bytes)),
+  }
+
   conversion = convert.convert(source, options.albums, frame) catch e {
     fail match e {
       Invalid(invalid) => Failure.bad_catalog(invalid.message)
@@ -87,6 +128,7 @@ fn main() -> u8 {
   run(options) catch failure {
     return match failure {
       :bad_catalog(message) => report_error(1, message)
+      :bad_resident(message) => report_error(1, "the resident's file: {message}")
       :bad_request(message) => report_error(2, message)
       :write_failed(message) => report_error(3, "couldn't write the sequence: {message}")
       :report_lost => report_error(3, "the sequence was written, but its report couldn't be")

@@ -286,3 +286,39 @@ test "a photo in a hidden folder isn't its namesake outside" with scenarios {
   ]
   with_tool(() => expect_sequence(photos, slides, []))
 }
+
+const margaret = `{"labels": ["Margaret Lee", "Mum"], "call": "you"}`
+const daughter = `{"labels": ["Ann Ward", "Ann Lee"], "call": "Ann", "relation": "your daughter"}`
+const son = `{"labels": ["Robert Lee"], "call": "Bob", "relation": "your son"}`
+
+// Margaret's file, with any other entries after those of her children.
+fn whos_who(others: [Text] = []) -> Text {
+  entries: List<Text> = [margaret, daughter, son]
+  "\{\"people\": [{(entries + others).join(", ")}]}"
+}
+
+test "a resident's file that's wrong or missing is refused, and nothing is written" with scenarios {
+  with_tool(() => {
+    command = "in -s 16:10 --resident who" + each("", " -o out")
+    expect run_command(command) == failure(2, `"who": no such file or folder`)
+
+    write_file("who", whos_who([`{"labels": ["Joan Hart", "Mum"], "call": "Nan"}`]))
+    expect run_command(command)
+      == failure(1, "the resident's file: these labels are in more than one entry: Mum")
+
+    write_file("who", `{"people": [`)
+    expect run_command(command)
+      == failure(1, "the resident's file: line 1: must be JSON, but ends too soon")
+    expect read_file("out") == "old"
+  })
+}
+
+test "the resident's file is never written over, even if it's invalid" with scenarios {
+  with_tool(() => {
+    contents = each(whos_who(), "notes")
+    write_file("who", contents)
+    expect run_command("in -s 16:10 --resident who --out ./who")
+      == failure(2, "--out is the resident's file")
+    expect read_file("who") == contents
+  })
+}

@@ -6,11 +6,17 @@ import ./catalog { Area }
 import ./photo { Photo }
 import ./picture { Picture }
 import ./report { Omission }
+import ./resident { Resident }
 import ./shape { Borders, Shape }
 import ./view { View }
 
 pub type CaptionLength = Int where it >= 1
-pub data Frame { shape: Shape, caption_length: CaptionLength }
+
+pub data Frame {
+  shape: Shape,
+  caption_length: CaptionLength,
+  resident: Resident? = none,  // who the captions are written for
+}
 
 // The frame opens `file`, and then crops, rotates, mirrors and adds borders, in that order.
 pub data Slide {

@@ -40,6 +40,13 @@ ln catalog.json hard-link.json
 expect_exit 2 "$PROGRAM" catalog.json --shape 16:10 --out hard-link.json
 diff "$examples/family.json" catalog.json
 
+# So is the resident's file.
+cp "$examples/resident.json" resident.json
+ln -s resident.json who.json
+expect_exit 2 "$PROGRAM" catalog.json --shape 16:10 --resident resident.json --out who.json
+expect_text err "--out is the resident's file"
+diff "$examples/resident.json" resident.json
+
 expect_exit 1 "$PROGRAM" frame.json --shape 16:10
 
 expect_exit 2 "$PROGRAM" missing --shape 16:10
