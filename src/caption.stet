@@ -1,17 +1,25 @@
 // Who is visible in a view, and in what order a caption names them.
 import unicode
 import ./geometry { Rect }
+import ./resident { Resident }
 import ./view { View }
 
 pub type Label {
   pub readonly name: Text,
-  name_key: Text,          // the same however the name was typed
-  pub readonly box: Rect,  // in the original's pixels
+  name_key: Text,                    // the same however the name was typed
+  pub readonly box: Rect,            // in the original's pixels
+  pub readonly entry: Size? = none,  // in the resident's file, once it has been matched there
 }
   claim @name_key == unicode.name_key(@name)
 
 pub fn Label.new(name: Str, box: Rect) -> Label {
   Label { name, name_key: unicode.name_key(name), box }
+}
+
+pub fn Label.matched_in(self, resident: Resident) -> Label {
+  claim result.name == @name and result.box == @box and result.entry == resident.entry_for(@name)
+
+  Label { ..self, entry: resident.entry_for(@name) }
 }
 
 // Someone is visible if at least half of their box is. Boxes are drawn by hand, with room to spare,
@@ -31,11 +39,14 @@ spec fn pixel_count(box: Rect) -> Int { (box.right - box.left) * (box.bottom - b
 // Someone may be labeled twice, such as on the original and again on a version. Two relatives may
 // also share a name, but then their boxes are apart.
 pub fn Label.is_same_person(self, other: Label) -> Bool {
-  // Different names are different people, even where their boxes overlap.
-  claim result
-    == (unicode.name_key(@name) == unicode.name_key(other.name) and @box.overlaps(other.box))
+  // Different names are different people, even where their boxes overlap, unless one entry has
+  // both.
+  spec has_same_name = unicode.name_key(@name) == unicode.name_key(other.name)
+  spec has_same_entry = @entry is some(entry) and other.entry == entry
+  claim result == ((has_same_name or has_same_entry) and @box.overlaps(other.box))
 
-  @name_key == other.name_key and @box.overlaps(other.box)
+  @box.overlaps(other.box)
+    and (@name_key == other.name_key or (@entry is not none and @entry == other.entry))
 }
 
 pub data Sighting {

@@ -48,6 +48,16 @@ test "a box that overlaps two namesakes stands for both only if it comes first" 
   expect names(whole, [between, left, right]) == "Ann"
 }
 
+test "an entry's labels are one person where they overlap, and a shared call isn't" {
+  whos_who = Resident([
+    resident.Entry { labels: ["Ann Ward", "Mum"], call: "Ann" },
+    resident.Entry { labels: ["Ann Hart"], call: "Ann" },
+  ])
+
+  labels = ["Mum", "Ann Hart", "Ann Ward", "Ann", "Sue"].map(name => Label(name, Rect(0, 0, 9, 9)))
+  expect names(whole, labels.map(label => label.matched_in(whos_who))) == "Mum Ann Hart Ann Sue"
+}
+
 test "someone is named once even if their second label was typed differently" {
   first = Label("Zoë", Rect(10, 10, 30, 30))
   expect names(whole, [first, Label("Zoe", first.box)]) == "Zoë Zoe"

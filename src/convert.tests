@@ -2,6 +2,7 @@
 // tries every crop. The model uses none of the program's geometry.
 import random { Rng }
 import ./catalog { Area }
+import ./resident { Entry, Resident }
 import ./shape { Borders }
 
 // Rows of pixels. Each pixel holds a number that no other pixel of its original has.
@@ -65,11 +66,27 @@ fn Mark.middle(self, grid: Grid) -> (F64, F64) {
   (F64(columns) / count, F64(rows) / count)
 }
 
+// The model's names are in ASCII.
+fn is_same_name(first: Str, second: Str) -> Bool {
+  first.trim().equals_no_case_ascii(second.trim())
+}
+
+fn lists(entry: Entry, mark: Mark) -> Bool {
+  entry.labels.any(label => is_same_name(label, mark.name))
+}
+
+fn Mark.is_namesake(self, other: Mark, entries: [Entry]) -> Bool {
+  is_same_name(@name, other.name)
+    or entries.any(entry => lists(entry, self) and lists(entry, other))
+}
+
 // Returns the first mark of each person.
-fn distinct(marks: [Mark]) -> List<Mark> {
+fn distinct(marks: [Mark], entries: [Entry]) -> List<Mark> {
   var people = List<Mark>()
   for mark in marks {
-    if not people.any(other => other.name == mark.name and other.pixels.has_any(mark.pixels)) {
+    if not people.any(
+      other => other.is_namesake(mark, entries) and other.pixels.has_any(mark.pixels)
+    ) {
       people.push(mark)
     }
   }
@@ -77,17 +94,19 @@ fn distinct(marks: [Mark]) -> List<Mark> {
   people
 }
 
-fn visible_people(grid: Grid, marks: [Mark]) -> List<Mark> {
-  distinct(marks.filter(mark => mark.is_visible(pixels(grid))))
+// In viewing order.
+fn visible_people(grid: Grid, marks: [Mark], entries: [Entry]) -> List<Mark> {
+  distinct(marks.filter(mark => mark.is_visible(pixels(grid))), entries)
+    .sorted_by(mark => mark.middle(grid))
 }
 
 fn expected_names(grid: Grid, marks: [Mark]) -> List<Text> {
-  visible_people(grid, marks).sorted_by(mark => mark.middle(grid)).map(mark => mark.name)
+  visible_people(grid, marks, []).map(mark => mark.name)
 }
 
-fn unnamed_people(grid: Grid, marks: [Mark]) -> List<Mark> {
-  named = visible_people(grid, marks)
-  copy distinct(named + marks)[named.size..]
+fn unnamed_people(grid: Grid, marks: [Mark], entries: [Entry]) -> List<Mark> {
+  named = visible_people(grid, marks, entries)
+  copy distinct(named + marks, entries)[named.size..]
 }
 
 // Whether taking less than a pixel off one side would give the exact shape.
@@ -219,6 +238,8 @@ fn Stage.rotate(edit self, degrees: F64) -> catalog.Edit {
   :rotate(degrees)
 }
 
+const label_names: List<Text> = ["Ann", "Ann Lee", "Ann Ward", "Bob Lee"]
+
 // A random photo, as a catalog has it and as pixels.
 data Sample {
   entry: catalog.Photo,
@@ -227,6 +248,10 @@ data Sample {
   marks: List<Mark> = [],
   ignored: List<Text> = [],  // what the report says of the labels that have no mark
   has_unplaced_box: Bool = false,
+}
+
+fn random_typing(edit rng: Rng, name: Str) -> catalog.Name {
+  if rng.below(5) == 0 { "{name.upper_ascii()} " } else { Text(name) }
 }
 
 // Adds the stage, and returns the random labels that were drawn on it.
@@ -239,7 +264,7 @@ fn Sample.add_stage(
   (width, height) = (stage.grid[0].size, stage.grid.size)
   var labels = List<catalog.Label>()
   for _ in 0..rng.below(max_labels + 1) {
-    name = ["Ann", "Ann Lee", "Ann Ward", "Bob Lee"][rng.below(4)]
+    name = random_typing(edit rng, label_names[rng.below(label_names.size)])
     box = Area {
       left: rng.below(width + 1) - 1,
       top: rng.below(height + 1) - 1,
@@ -345,6 +370,43 @@ fn random_frame(edit rng: Rng) -> Frame {
   Frame { shape, caption_length: 1 + rng.below(25) }
 }
 
+// Some labels share an entry and some have none. A call may be another entry's, or somebody's
+// label.
+fn with_random_resident(edit rng: Rng, frame: Frame) -> Frame {
+  var names = label_names, entries = List<Entry>()
+  rng.shuffle(edit names)
+  for name in names.first_items(rng.below(8)) {
+    label = random_typing(edit rng, name)
+    if rng.below(4) == 0 and not entries.is_empty() {
+      entries[rng.below(entries.size)].labels.push(label)
+    } else {
+      entries.push(Entry { labels: [label], call: ["you", "Ann", "Bo"][rng.below(3)] })
+    }
+  }
+
+  Frame { ..frame, resident: Resident(entries) }
+}
+
+fn entries_of(frame: Frame) -> List<Entry> { frame.resident?.entries else [] }
+
+// What a slide says, and the report's lines about the resident's file.
+data Words { names: List<Text>, caption: Text, lines: List<Text> }
+
+fn Sample.expected_words(self, item: Str, frame: Frame) -> Words {
+  people = visible_people(@wanted(item).shown(), @marks, entries_of(frame))
+  var names = people.map(mark => mark.name), lines = List<Text>()
+  for entry in entries_of(frame) {
+    at = people.find_where(mark => lists(entry, mark)) else continue
+    if people.find_last_where(mark => lists(entry, mark)) == at {
+      names[at] = entry.call
+    } else {
+      lines.push("{entry.labels[0]} is labeled more than once, so the labels are shown as typed")
+    }
+  }
+
+  Words { names, caption: names.join(", "), lines }
+}
+
 // The stage that an album's item asks for.
 fn Sample.wanted(self, item: Str) -> Stage {
   if item == @entry.id and @entry.preferred is none { return @stages[@stages.size - 1] }
@@ -368,16 +430,18 @@ fn Sample.expected_report(self, item: Str, frame: Frame) -> List<Text> {
   }
 
   lines += used.adjustments.map(name => "the adjustment \"{name}\" is left out") + @ignored
-  lines += unnamed_people(grid, @marks)
+  lines += unnamed_people(grid, @marks, entries_of(frame))
     .map(mark => "{mark.name} isn't named: cropped out of {used.id}")
 
-  length = expected_names(grid, @marks).join(", ").size
+  words = @expected_words(item, frame)
+  length = words.caption.size
   if length > frame.caption_length {
     lines.push(
       "the caption takes {length} characters to name everyone, and the frame shows {frame.caption_length}"
     )
   }
 
+  lines += words.lines
   if not @entry.details.is_empty() {
     lines.push("these details are left out: {@entry.details.keys().join(", ")}")
   }
@@ -418,6 +482,16 @@ fn Sample.check_slide(self, item: Str, shape: Shape, actual: Slide) -> Text {
   if shown.size < version.size and shown[0].size < version[0].size { "shrunk" } else { "cropped" }
 }
 
+// Only its words may differ from those of the slide that's made without the resident's file.
+fn Sample.check_words(self, item: Str, frame: Frame, plain: Slide, actual: Slide) {
+  words = @expected_words(item, frame)
+  expect actual == Slide { ..plain, names: words.names, caption: words.caption }
+}
+
+fn slides_of(conversion: Conversion) -> List<Slide> {
+  json.decode<FrameCatalog>(conversion.frame_catalog).slides
+}
+
 // Returns what kind of slide it was.
 fn check_random_photo(edit rng: Rng) -> Text {
   size = random_size(edit rng)
@@ -437,12 +511,17 @@ fn check_random_photo(edit rng: Rng) -> Text {
   }
 
   conversion = convert(source, [], frame)
-  expect conversion.report
-    == sample.expected_report(asked, frame)
-      + ["{again}: skipped in the album All: its original is already slide 1"]
+  skipped = "{again}: skipped in the album All: its original is already slide 1"
+  expect conversion.report == sample.expected_report(asked, frame) + [skipped]
 
-  slides = json.decode<FrameCatalog>(conversion.frame_catalog).slides
+  slides = slides_of(conversion)
   expect slides.size == 1
+
+  personal = with_random_resident(edit rng, frame)
+  reworded = convert(source, [], personal)
+  expect reworded.report == sample.expected_report(asked, personal) + [skipped]
+  sample.check_words(asked, personal, slides[0], slides_of(reworded)[0])
+
   sample.check_slide(asked, frame.shape, slides[0])
 }
 
@@ -535,9 +614,11 @@ fn Sample.among(self, samples: [Sample]) -> Sample {
   pooled
 }
 
-// Checks every slide and the whole report, given the mentions in the chosen albums.
+// Checks every slide and the whole report, given the mentions in the chosen albums. `plain` has
+// the slides that are made without a resident's file.
 fn check_sequence(
   conversion: Conversion,
+  plain: [Slide],
   samples: [Sample],
   mentions: [Mention],
   is_every_album: Bool,
@@ -561,7 +642,8 @@ fn check_sequence(
 
     expect files.size < written.slides.size
     pooled = sample.among(samples)
-    _ = pooled.check_slide(mention.item, frame.shape, written.slides[files.size])
+    _ = pooled.check_slide(mention.item, frame.shape, plain[files.size])
+    pooled.check_words(mention.item, frame, plain[files.size], written.slides[files.size])
     files.push(sample.file)
     lines += pooled.expected_report(mention.item, frame)
   }
@@ -576,7 +658,8 @@ fn check_sequence(
   expect conversion.report == lines
 }
 
-// Returns the report, which is empty if the command was refused.
+// Returns the reports without and with a resident's file. There are none if the command was
+// refused.
 fn check_random_catalog(edit rng: Rng) -> List<Text> {
   // With four files among up to five photos, two often share one. Some disagree about its size.
   sizes = List.filled_by(file_paths.size, _ => random_size(edit rng))
@@ -610,8 +693,13 @@ fn check_random_catalog(edit rng: Rng) -> List<Text> {
   }
 
   conversion = convert(source, chosen, frame)
-  check_sequence(conversion, samples, mentions, chosen.is_empty(), frame)
-  conversion.report
+  plain = slides_of(conversion)
+  check_sequence(conversion, plain, samples, mentions, chosen.is_empty(), frame)
+
+  personal = with_random_resident(edit rng, frame)
+  reworded = convert(source, chosen, personal)
+  check_sequence(reworded, plain, samples, mentions, chosen.is_empty(), personal)
+  conversion.report + reworded.report
 }
 
 test "a whole catalog matches the model" (seed: u32) {
@@ -635,7 +723,8 @@ test "whole catalogs match the model on a long run that has every kind of report
     "already slide",
     "no such photo",
     "in any album",
+    "more than once",
   ] {
-    expect lines.count(line => line.contains(phrase)) >= 20
+    expect lines.count(line => line.contains(phrase)) >= 40
   }
 }

@@ -9,6 +9,7 @@ import ./report { Omission }
 import ./resident { Resident }
 import ./shape { Borders, Shape }
 import ./view { View }
+import ./wording { Wording }
 
 pub type CaptionLength = Int where it >= 1
 
@@ -47,26 +48,22 @@ spec fn Slide.source(self, x: Int, y: Int) -> (Int, Int) {
   }
 }
 
-// Whether a frame that follows this slide shows just that picture, and names just those people.
-pub spec fn Slide.shows(self, picture: Picture, people: [Sighting]) -> Bool {
+// Whether a frame that follows this slide shows just that picture, with just those words.
+pub spec fn Slide.shows(self, picture: Picture, words: Wording) -> Bool {
   view = picture.view
   has_its_pixels = @crop.width == view.region.width()
     and @crop.height == view.region.height()
     and @rotate is 0 | 90 | 180 | 270
     and every x: Int, y: Int { @source(x, y) == view.source(x, y) }
 
-  has_its_people = @names.size == people.size
-    and (every at, person in people { @names[at] == person.label.name })
-    and @caption == @names.join(", ")
-
-  has_its_pixels and @borders == picture.borders and has_its_people
+  has_its_words = @names == words.names() and @caption == words.caption()
+  has_its_pixels and @borders == picture.borders and has_its_words
 }
 
-fn Slide.of(photo: Photo, version: Str, picture: Picture, people: [Sighting]) -> Slide {
-  claim result.shows(picture, people)
+fn Slide.of(photo: Photo, version: Str, picture: Picture, words: Wording) -> Slide {
+  claim result.shows(picture, words)
 
   region = picture.view.region
-  names = people.map(person => person.label.name)
   Slide {
     photo: photo.id,
     version,
@@ -80,8 +77,8 @@ fn Slide.of(photo: Photo, version: Str, picture: Picture, people: [Sighting]) ->
     rotate: picture.view.rotation.degrees,
     mirror: picture.view.is_mirrored,
     borders: picture.borders,
-    names,
-    caption: names.join(", "),
+    names: words.names(),
+    caption: words.caption(),
   }
 }
 
@@ -121,18 +118,31 @@ fn picture_of(photo: Photo, version: View, shape: Shape) -> Picture {
   picture.fit(version, photo.labels, shape)
 }
 
+// The photo's labels, each with its entry in the resident's file if it has one.
+fn labels_of(photo: Photo, frame: Frame) -> List<Label> {
+  resident = frame.resident else return photo.labels
+  photo.labels.map(label => label.matched_in(resident))
+}
+
+fn words_for(people: [Sighting], frame: Frame) -> Wording {
+  resident = frame.resident else return wording.as_typed(people)
+  wording.for_resident(people, resident)
+}
+
 // `item` is the id by which an album asks for the photo.
 pub fn prepare(photo: Photo, item: Str, frame: Frame) -> (Slide, List<Omission>) {
   spec chosen = photo.choose(item)
   spec shown = picture_of(photo, chosen.view, frame.shape)
-  spec named = caption.people_in(shown.view, photo.labels)
+  spec labeled = labels_of(photo, frame)
+  spec named = caption.people_in(shown.view, labeled)
+  spec worded = words_for(named, frame)
   claim result.0.photo == photo.id and result.0.file == photo.file
-  claim result.0.version == chosen.version and result.0.shows(shown, named)
-  claim caption.is_right_caption(named, shown.view, photo.labels)
+  claim result.0.version == chosen.version and result.0.shows(shown, worded)
+  claim caption.is_right_caption(named, shown.view, labeled)
 
   // Whoever isn't named is reported.
-  claim every label in photo.labels {
-    (any person in named { person.label.is_same_person(label) }) or any other in photo.labels {
+  claim every label in labeled {
+    (any person in named { person.label.is_same_person(label) }) or any other in labeled {
       other.is_same_person(label) and result.1.has(:cropped_out(other.name, chosen.version))
     }
   }
@@ -154,22 +164,27 @@ pub fn prepare(photo: Photo, item: Str, frame: Frame) -> (Slide, List<Omission>)
       :long_caption(length, limit) =>
         length == caption_length and frame.caption_length == limit < length
       :details(names) => names == photo.detail_names and not names.is_empty()
+      :labeled_twice(_) =>
+        frame.resident is some(resident) and wording.omissions(named, resident).has(omission)
       else => false
     }
   }
 
   choice = photo.choose(item)
   fitted = picture_of(photo, choice.view, frame.shape)
-  people = caption.people_in(fitted.view, photo.labels)
-  slide = Slide.of(photo, choice.version, fitted, people)
+  labels = labels_of(photo, frame)
+  people = caption.people_in(fitted.view, labels)
+  words = words_for(people, frame)
+  slide = Slide.of(photo, choice.version, fitted, words)
 
   var omissions = choice.omissions + photo.ignored_labels
-  for label in missing_people(photo.labels, people) {
+  for label in missing_people(labels, people) {
     omissions.push(:cropped_out(label.name, choice.version))
   }
 
   length = unicode.grapheme_count(slide.caption)
   if length > frame.caption_length { omissions.push(:long_caption(length, frame.caption_length)) }
+  if frame.resident is some(resident) { omissions += wording.omissions(people, resident) }
   if not photo.detail_names.is_empty() { omissions.push(:details(photo.detail_names)) }
 
   (slide, omissions)
