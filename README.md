@@ -126,6 +126,6 @@ Only tested:
 - Running time. A script runs 100,000 photos, which take about a second and 300 MB, and a
   history of 100,001 tilts.
 
-12,000 random photos and 2,000 random catalogs go from JSON to JSON, and are compared with a model
+24,000 random photos and 2,000 random catalogs go from JSON to JSON, and are compared with a model
 that moves real pixels and tries every crop. They have tilted and preferred versions, shared files,
 nested and chosen albums and unknown items. Every slide and every line of the report has to match.

@@ -380,11 +380,16 @@ fn with_random_resident(edit rng: Rng, frame: Frame) -> Frame {
     if rng.below(4) == 0 and not entries.is_empty() {
       entries[rng.below(entries.size)].labels.push(label)
     } else {
-      entries.push(Entry { labels: [label], call: ["you", "Ann", "Bo"][rng.below(3)] })
+      var entry = Entry { labels: [label], call: ["you", "Ann", "Bo"][rng.below(3)] }
+      if rng.below(4) > 0 {
+        entry.relation = ["son", "niece", "Ann's aunt"][rng.below(3)]
+      }
+
+      entries.push(entry)
     }
   }
 
-  Frame { ..frame, resident: Resident(entries) }
+  Frame { ..frame, caption_length: 1 + rng.below(40), resident: Resident(entries) }
 }
 
 fn entries_of(frame: Frame) -> List<Entry> { frame.resident?.entries else [] }
@@ -404,7 +409,22 @@ fn Sample.expected_words(self, item: Str, frame: Frame) -> Words {
     }
   }
 
-  Words { names, caption: names.join(", "), lines }
+  var parts = copy names, calls = List<Text>()
+  for entry in entries_of(frame).filter(entry => people.count(mark => lists(entry, mark)) == 1) {
+    relation = entry.relation else continue
+    at = people.find_where(mark => lists(entry, mark)) else panic("it lists one of them")
+    if parts.join(", ").size + relation.size + 3 <= frame.caption_length {
+      parts[at] += " ({relation})"
+    } else {
+      calls.push(entry.call)
+    }
+  }
+
+  if not calls.is_empty() {
+    lines.push("these relations are left out: {calls.join(", ")}")
+  }
+
+  Words { names, caption: parts.join(", "), lines }
 }
 
 // The stage that an album's item asks for.
@@ -535,7 +555,7 @@ test "matches the model on a long run that has every kind of slide" {
 
   // A crop that has to shrink past a remnant is rare, so it takes many photos to meet some.
   var rng = random.new(1), kinds = Map<Text, Int>()
-  for _ in 0..12_000 { kinds.increment(check_random_photo(edit rng)) }
+  for _ in 0..24_000 { kinds.increment(check_random_photo(edit rng)) }
   expect kinds.size == 5 and kinds.all((_, count) => count >= 10)
 }
 
@@ -724,6 +744,7 @@ test "whole catalogs match the model on a long run that has every kind of report
     "no such photo",
     "in any album",
     "more than once",
+    "these relations",
   ] {
     expect lines.count(line => line.contains(phrase)) >= 40
   }

@@ -9,6 +9,7 @@ pub type Omission =
   | cropped_out(name: Text, version: Text)
   | long_caption(length: Int, limit: Int)
   | labeled_twice(name: Text)
+  | relations(calls: List<Text>)
   | repeat(album: Text, slide_number: Int)
   | unknown_item(album: Text)
   | in_no_album
@@ -26,6 +27,7 @@ fn Omission.message(self) -> Text {
     :long_caption(length, limit) =>
       "the caption takes {length} characters to name everyone, and the frame shows {limit}"
     :labeled_twice(name) => "{name} is labeled more than once, so the labels are shown as typed"
+    :relations(calls) => "these relations are left out: {calls.join(", ")}"
     :repeat(album, slide_number) =>
       "skipped in the album {album}: its original is already slide {slide_number}"
     :unknown_item(album) => "skipped in the album {album}: the catalog has no such photo or version"

@@ -126,7 +126,7 @@ fn labels_of(photo: Photo, frame: Frame) -> List<Label> {
 
 fn words_for(people: [Sighting], frame: Frame) -> Wording {
   resident = frame.resident else return wording.as_typed(people)
-  wording.for_resident(people, resident)
+  wording.for_resident(people, resident, frame.caption_length)
 }
 
 // `item` is the id by which an album asks for the photo.
@@ -164,8 +164,8 @@ pub fn prepare(photo: Photo, item: Str, frame: Frame) -> (Slide, List<Omission>)
       :long_caption(length, limit) =>
         length == caption_length and frame.caption_length == limit < length
       :details(names) => names == photo.detail_names and not names.is_empty()
-      :labeled_twice(_) =>
-        frame.resident is some(resident) and wording.omissions(named, resident).has(omission)
+      :labeled_twice(_) | :relations(_) =>
+        frame.resident is some(resident) and worded.omissions(named, resident).has(omission)
       else => false
     }
   }
@@ -184,7 +184,7 @@ pub fn prepare(photo: Photo, item: Str, frame: Frame) -> (Slide, List<Omission>)
 
   length = unicode.grapheme_count(slide.caption)
   if length > frame.caption_length { omissions.push(:long_caption(length, frame.caption_length)) }
-  if frame.resident is some(resident) { omissions += wording.omissions(people, resident) }
+  if frame.resident is some(resident) { omissions += words.omissions(people, resident) }
   if not photo.detail_names.is_empty() { omissions.push(:details(photo.detail_names)) }
 
   (slide, omissions)
