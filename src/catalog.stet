@@ -7,7 +7,7 @@ import ./geometry { Length, Rect, max_pixels }
 // Names and ids go into captions and report lines, so none is blank or has an ASCII control code.
 pub type Name = Text where is_name(it), "can't be blank or have control characters"
 
-fn is_name(text: Str) -> Bool {
+pub fn is_name(text: Str) -> Bool {
   not unicode.trim(text).is_empty() and text.bytes.all(byte => byte >= ' ' and byte != 0x7f)
 }
 
@@ -27,7 +27,7 @@ pub data Photo {
   labels: List<Label> = [],
   versions: List<Version> = [],      // oldest first
   preferred: Name? = none,           // the id of a version, or the photo's own for the original
-  details: Map<Name, Text> = Map(),  // a title, a date or anything else that a frame can't show
+  details: Map<Name, Text> = Map(),  // a title, a place, a date or anything else
 }
 
 pub data Version {

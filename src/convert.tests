@@ -240,6 +240,15 @@ fn Stage.rotate(edit self, degrees: F64) -> catalog.Edit {
 
 const label_names: List<Text> = ["Ann", "Ann Lee", "Ann Ward", "Bob Lee"]
 
+// What a detail may say, with the place and the year that it stands for.
+const detail_texts: List<(Text, Text?, Text?)> = [
+  ("Picnic with Max", "Picnic with Max", none),
+  (" Ayr ", "Ayr", none),
+  ("12/06/1974", "12/06/1974", "1974"),
+  ("00123\n1981", none, "1981"),
+  (" ", none, none),
+]
+
 // A random photo, as a catalog has it and as pixels.
 data Sample {
   entry: catalog.Photo,
@@ -345,8 +354,9 @@ fn random_sample(edit rng: Rng, id: Str, file: Str, size: (Int, Int)) -> Sample 
   sample.entry.labels = labels
   for _ in 0..rng.below(4) { sample.add_version(edit rng) }
   if rng.below(3) == 0 { sample.entry.preferred = sample.random_id(edit rng) }
-  for name in ["title", "date"] {
-    if rng.below(4) == 0 { sample.entry.details[name] = "Picnic with Max" }
+  for name in ["place", "title", "date"] {
+    (text, _, _) = detail_texts[rng.below(detail_texts.size)]
+    if rng.below(3) == 0 { sample.entry.details[name] = text }
   }
 
   sample
@@ -394,7 +404,25 @@ fn with_random_resident(edit rng: Rng, frame: Frame) -> Frame {
 
 fn entries_of(frame: Frame) -> List<Entry> { frame.resident?.entries else [] }
 
-// What a slide says, and the report's lines about the resident's file.
+fn Sample.meaning_of(self, detail: Str) -> (Text?, Text?) {
+  text = @entry.details.get(detail) else return (none, none)
+  (_, place, year) = detail_texts.first_where(row => row.0 == text) else panic("it came from there")
+  (place, year)
+}
+
+// Each part has a separator before it, unless it's the first.
+fn punctuated(names: [Text], place: Text?, year: Text?) -> Text {
+  var caption = names.join(", "), separator = if names.is_empty() { "" } else { " - " }
+  for part in [place, year] {
+    text = part else continue
+    caption += separator + text
+    separator = ", "
+  }
+
+  caption
+}
+
+// What a slide says, and the report's lines about the resident's file and the details.
 data Words { names: List<Text>, caption: Text, lines: List<Text> }
 
 fn Sample.expected_words(self, item: Str, frame: Frame) -> Words {
@@ -424,7 +452,22 @@ fn Sample.expected_words(self, item: Str, frame: Frame) -> Words {
     lines.push("these relations are left out: {calls.join(", ")}")
   }
 
-  Words { names, caption: parts.join(", "), lines }
+  var place: Text? = none, year: Text? = none
+  if frame.resident is not none {
+    year = @meaning_of("date").1
+    if punctuated(parts, none, year).size > frame.caption_length { year = none }
+    place = @meaning_of("place").0
+    if punctuated(parts, place, year).size > frame.caption_length { place = none }
+  }
+
+  var details = @entry.details.keys()
+  if place is not none { details.retain(name => name != "place") }
+  if year is not none { details.retain(name => name != "date") }
+  if not details.is_empty() {
+    lines.push("these details are left out: {details.join(", ")}")
+  }
+
+  Words { names, caption: punctuated(parts, place, year), lines }
 }
 
 // The stage that an album's item asks for.
@@ -461,12 +504,7 @@ fn Sample.expected_report(self, item: Str, frame: Frame) -> List<Text> {
     )
   }
 
-  lines += words.lines
-  if not @entry.details.is_empty() {
-    lines.push("these details are left out: {@entry.details.keys().join(", ")}")
-  }
-
-  lines.map(line => "{@entry.id}: {line}")
+  (lines + words.lines).map(line => "{@entry.id}: {line}")
 }
 
 // Checks the slide for an item, and returns what kind of slide it was.

@@ -3,6 +3,7 @@ import ./canvas { Canvas }
 import ./caption { Label }
 import ./catalog { Invalid }
 import ./geometry { Rect }
+import ./occasion { Occasion }
 import ./report { Omission }
 import ./view { View }
 
@@ -19,6 +20,7 @@ pub type Photo {
   pub readonly file: Text,
   pub readonly bounds: Rect,  // of the original
   pub readonly detail_names: List<Text>,
+  pub readonly occasion: Occasion,
 
   // From every version, since a box that's drawn on one marks the same person on all of them.
   pub readonly labels: List<Label> = [],
@@ -133,6 +135,7 @@ fn Photo.add_version(edit self, id: Str, take version: Version, labels: [catalog
 
 pub fn Photo.new(entry: catalog.Photo) -> Photo {
   claim if succeeds { result.id == entry.id and result.file == entry.file }
+  claim if succeeds { result.occasion == Occasion.of(entry.details) }
   claim if succeeds { result.bounds == Rect(0, 0, entry.width, entry.height) }
   claim if succeeds {
     every id: Text {
@@ -178,7 +181,8 @@ pub fn Photo.new(entry: catalog.Photo) -> Photo {
   preferred = entry.preferred else entry.versions.last()?.id else entry.id
   detail_names = entry.details.map((name, _) => Text(name))
   bounds = Rect(0, 0, entry.width, entry.height)
-  var photo = Photo { id: entry.id, file: entry.file, bounds, detail_names, preferred }
+  occasion = Occasion.of(entry.details)
+  var photo = Photo { id: entry.id, file: entry.file, bounds, detail_names, occasion, preferred }
   original = View { region: bounds }
   photo.add_version(
     entry.id,

@@ -124,9 +124,9 @@ fn labels_of(photo: Photo, frame: Frame) -> List<Label> {
   photo.labels.map(label => label.matched_in(resident))
 }
 
-fn words_for(people: [Sighting], frame: Frame) -> Wording {
+fn words_for(photo: Photo, people: [Sighting], frame: Frame) -> Wording {
   resident = frame.resident else return wording.as_typed(people)
-  wording.for_resident(people, resident, frame.caption_length)
+  wording.for_resident(people, resident, photo.occasion, frame.caption_length)
 }
 
 // `item` is the id by which an album asks for the photo.
@@ -135,7 +135,7 @@ pub fn prepare(photo: Photo, item: Str, frame: Frame) -> (Slide, List<Omission>)
   spec shown = picture_of(photo, chosen.view, frame.shape)
   spec labeled = labels_of(photo, frame)
   spec named = caption.people_in(shown.view, labeled)
-  spec worded = words_for(named, frame)
+  spec worded = words_for(photo, named, frame)
   claim result.0.photo == photo.id and result.0.file == photo.file
   claim result.0.version == chosen.version and result.0.shows(shown, worded)
   claim caption.is_right_caption(named, shown.view, labeled)
@@ -150,7 +150,8 @@ pub fn prepare(photo: Photo, item: Str, frame: Frame) -> (Slide, List<Omission>)
   // So is everything else that the slide leaves out.
   claim every omission in chosen.omissions { result.1.has(omission) }
   claim every omission in photo.ignored_labels { result.1.has(omission) }
-  claim photo.detail_names.is_empty() or result.1.has(:details(photo.detail_names))
+  spec unused = photo.detail_names.filter(name => not worded.occasion.has_detail(name))
+  claim unused.is_empty() or result.1.has(:details(unused))
   spec caption_length = unicode.grapheme_count(result.0.caption)
   claim caption_length <= frame.caption_length
     or result.1.has(:long_caption(caption_length, frame.caption_length))
@@ -163,7 +164,7 @@ pub fn prepare(photo: Photo, item: Str, frame: Frame) -> (Slide, List<Omission>)
       }
       :long_caption(length, limit) =>
         length == caption_length and frame.caption_length == limit < length
-      :details(names) => names == photo.detail_names and not names.is_empty()
+      :details(names) => names == unused and not names.is_empty()
       :labeled_twice(_) | :relations(_) =>
         frame.resident is some(resident) and worded.omissions(named, resident).has(omission)
       else => false
@@ -174,7 +175,7 @@ pub fn prepare(photo: Photo, item: Str, frame: Frame) -> (Slide, List<Omission>)
   fitted = picture_of(photo, choice.view, frame.shape)
   labels = labels_of(photo, frame)
   people = caption.people_in(fitted.view, labels)
-  words = words_for(people, frame)
+  words = words_for(photo, people, frame)
   slide = Slide.of(photo, choice.version, fitted, words)
 
   var omissions = choice.omissions + photo.ignored_labels
@@ -185,7 +186,9 @@ pub fn prepare(photo: Photo, item: Str, frame: Frame) -> (Slide, List<Omission>)
   length = unicode.grapheme_count(slide.caption)
   if length > frame.caption_length { omissions.push(:long_caption(length, frame.caption_length)) }
   if frame.resident is some(resident) { omissions += words.omissions(people, resident) }
-  if not photo.detail_names.is_empty() { omissions.push(:details(photo.detail_names)) }
+
+  details = photo.detail_names.filter(name => not words.occasion.has_detail(name))
+  if not details.is_empty() { omissions.push(:details(details)) }
 
   (slide, omissions)
 }

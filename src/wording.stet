@@ -1,6 +1,7 @@
-// What a caption says about the people in a picture.
+// What a caption says about a picture and the people in it.
 import unicode
 import ./caption { Sighting }
+import ./occasion { Occasion }
 import ./report { Omission }
 import ./resident { Resident }
 
@@ -14,11 +15,15 @@ fn Mention.text(self) -> Text {
   if @relation is some(relation) { "{@name} ({relation})" } else { @name }
 }
 
-pub data Wording { mentions: List<Mention> }
+pub data Wording { mentions: List<Mention>, occasion: Occasion = Occasion {} }
 
 pub fn Wording.names(self) -> List<Text> { @mentions.map(mention => mention.name) }
 
-pub fn Wording.caption(self) -> Text { @mentions.map(mention => mention.text()).join(", ") }
+pub fn Wording.caption(self) -> Text {
+  people = @mentions.map(mention => mention.text()).join(", ")
+  ending = @occasion.text() else return people
+  if @mentions.is_empty() { ending } else { "{people} - {ending}" }
+}
 
 fn Wording.fits(self, limit: Int) -> Bool { unicode.grapheme_count(@caption()) <= limit }
 
@@ -31,7 +36,7 @@ fn Wording.with_relation(self, entry: Size, relation: Str) -> Wording {
     if mention.entry == entry { Mention { ..mention, relation } } else { mention }
   })
 
-  Wording { mentions }
+  Wording { mentions, occasion: @occasion }
 }
 
 // Names everyone as their label spells them.
@@ -60,7 +65,12 @@ fn mention_of(person: Sighting, people: [Sighting], resident: Resident) -> Menti
 }
 
 // The people's labels have been matched in the resident's file.
-pub fn for_resident(people: [Sighting], resident: Resident, limit: Int) -> Wording {
+pub fn for_resident(
+  people: [Sighting],
+  resident: Resident,
+  occasion: Occasion,
+  limit: Int,
+) -> Wording {
   var words = Wording { mentions: people.map(person => mention_of(person, people, resident)) }
 
   // An extra only lengthens a caption, so a crowd's needn't be measured again for each one.
@@ -68,6 +78,15 @@ pub fn for_resident(people: [Sighting], resident: Resident, limit: Int) -> Wordi
   for entry in entries_of(people) {
     relation = resident.entries[entry].relation else continue
     words.keep_if_it_fits(words.with_relation(entry, relation), limit)
+  }
+
+  if occasion.year is some(year) {
+    words.keep_if_it_fits(Wording { ..words, occasion: Occasion { year } }, limit)
+  }
+
+  if occasion.place is some(place) {
+    with_place = Occasion { ..words.occasion, place }
+    words.keep_if_it_fits(Wording { ..words, occasion: with_place }, limit)
   }
 
   words
