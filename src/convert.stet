@@ -33,10 +33,12 @@ pub fn convert(source: [u8], album_names: [Text], frame: Frame) -> Conversion us
   library = Library(parsed.photos)
   entries = albums.flatten(parsed.albums, album_names)
   built = sequence.build(library, entries, frame)
+  unmatched = built.unmatched_labels()
 
   // Someone who names albums means to leave the other photos out, so those aren't reported.
   var notes = built.notes
   if album_names.is_empty() { notes += sequence.photos_in_no_album(library, entries) }
+  notes += unmatched
 
   Conversion {
     frame_catalog: json.pretty(json.encode(FrameCatalog {

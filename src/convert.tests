@@ -483,6 +483,25 @@ fn Sample.refusal(self) -> Text? {
   "{stage.id}: it's cropped to a corner that a tilt left empty"
 }
 
+// The labels of the people who are named for an item, and whom no entry lists.
+fn Sample.strangers(self, item: Str, frame: Frame) -> List<Text> {
+  entries = frame.resident?.entries else return []
+  visible_people(@wanted(item).shown(), @marks, entries)
+    .filter(mark => not entries.any(entry => lists(entry, mark)))
+    .map(mark => mark.name)
+}
+
+fn closing_lines(strangers: [Text]) -> List<Text> {
+  var lines = List<Text>()
+  for at, name in strangers {
+    if not strangers[..at].any(earlier => is_same_name(earlier, name)) {
+      lines.push("{name}: isn't in the resident's file")
+    }
+  }
+
+  lines
+}
+
 // The report's lines about the slide for an item.
 fn Sample.expected_report(self, item: Str, frame: Frame) -> List<Text> {
   used = @wanted(item)
@@ -577,7 +596,10 @@ fn check_random_photo(edit rng: Rng) -> Text {
 
   personal = with_random_resident(edit rng, frame)
   reworded = convert(source, [], personal)
-  expect reworded.report == sample.expected_report(asked, personal) + [skipped]
+  expect reworded.report
+    == sample.expected_report(asked, personal)
+      + [skipped]
+      + closing_lines(sample.strangers(asked, personal))
   sample.check_words(asked, personal, slides[0], slides_of(reworded)[0])
 
   sample.check_slide(asked, frame.shape, slides[0])
@@ -685,7 +707,7 @@ fn check_sequence(
   written = json.decode<FrameCatalog>(conversion.frame_catalog)
   expect written.shape == frame.shape
 
-  var files = List<Int>(), lines = List<Text>()
+  var files = List<Int>(), lines = List<Text>(), strangers = List<Text>()
   for mention in mentions {
     skipped = "{mention.item}: skipped in the album {mention.path[mention.path.size - 1]}"
     sample = samples.first_where(sample => sample.has_id(mention.item)) else {
@@ -704,6 +726,7 @@ fn check_sequence(
     pooled.check_words(mention.item, frame, plain[files.size], written.slides[files.size])
     files.push(sample.file)
     lines += pooled.expected_report(mention.item, frame)
+    strangers += pooled.strangers(mention.item, frame)
   }
 
   for sample in samples {
@@ -713,7 +736,7 @@ fn check_sequence(
   }
 
   expect written.slides.size == files.size
-  expect conversion.report == lines
+  expect conversion.report == lines + closing_lines(strangers)
 }
 
 // Returns the reports without and with a resident's file. There are none if the command was
@@ -783,6 +806,7 @@ test "whole catalogs match the model on a long run that has every kind of report
     "in any album",
     "more than once",
     "these relations",
+    "resident's file",
   ] {
     expect lines.count(line => line.contains(phrase)) >= 40
   }

@@ -13,6 +13,7 @@ pub type Omission =
   | repeat(album: Text, slide_number: Int)
   | unknown_item(album: Text)
   | in_no_album
+  | no_entry
 
 fn Omission.message(self) -> Text {
   match self {
@@ -32,11 +33,12 @@ fn Omission.message(self) -> Text {
       "skipped in the album {album}: its original is already slide {slide_number}"
     :unknown_item(album) => "skipped in the album {album}: the catalog has no such photo or version"
     :in_no_album => "left out: it isn't in any album"
+    :no_entry => "isn't in the resident's file"
   }
 }
 
 pub data Note {
-  id: Text,  // of the photo or version that it's about
+  id: Text,  // of the photo or version that it's about, or else a label's name
   omission: Omission,
 }
 

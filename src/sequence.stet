@@ -1,4 +1,5 @@
 // The flat sequence of slides that the frame shows.
+import unicode
 import ./albums { Entry }
 import ./library { Library }
 import ./originals { Original, original_of }
@@ -11,6 +12,7 @@ pub type Sequence {
   pub readonly slides: List<Slide> = [],
   pub readonly notes: List<Note> = [],
   positions: Map<Original, Size> = Map(),  // of each one's slide
+  unmatched: Map<Text, Text> = Map(),      // each label that has no entry, by its name_key
 }
   // No original appears twice.
   claim every later in 0..@slides.size {
@@ -109,10 +111,17 @@ fn Sequence.add(edit self, library: Library, entry: Entry, frame: Frame) {
     return @notes.push(Note { id: entry.item, omission: :repeat(entry.album, at + 1) })
   }
 
-  (prepared, omissions) = slide.prepare(library.with_all_labels(photo), entry.item, frame)
+  (prepared, omissions, unmatched) =
+    slide.prepare(library.with_all_labels(photo), entry.item, frame)
   @positions[original] = @slides.size
   @slides.push(prepared)
   for omission in omissions { @notes.push(Note { id: photo.id, omission }) }
+  for name in unmatched { _ = @unmatched.get_or_insert(unicode.name_key(name), name) }
+}
+
+// Returns a note for each name in the captions that the resident's file lacks, as it first appears.
+pub fn Sequence.unmatched_labels(self) -> List<Note> {
+  @unmatched.map((_, name) => Note { id: name, omission: :no_entry })
 }
 
 pub fn build(library: Library, entries: [Entry], frame: Frame) -> Sequence {

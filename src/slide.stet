@@ -129,8 +129,14 @@ fn words_for(photo: Photo, people: [Sighting], frame: Frame) -> Wording {
   wording.for_resident(people, resident, photo.occasion, frame.caption_length)
 }
 
-// `item` is the id by which an album asks for the photo.
-pub fn prepare(photo: Photo, item: Str, frame: Frame) -> (Slide, List<Omission>) {
+fn unmatched_labels(people: [Sighting], frame: Frame) -> List<Text> {
+  if frame.resident is none { return [] }
+  people.filter(person => person.label.entry is none).map(person => person.label.name)
+}
+
+// `item` is the id by which an album asks for the photo. Returns its slide, what that leaves out,
+// and the labels in its caption that aren't in the resident's file.
+pub fn prepare(photo: Photo, item: Str, frame: Frame) -> (Slide, List<Omission>, List<Text>) {
   spec chosen = photo.choose(item)
   spec shown = picture_of(photo, chosen.view, frame.shape)
   spec labeled = labels_of(photo, frame)
@@ -190,5 +196,5 @@ pub fn prepare(photo: Photo, item: Str, frame: Frame) -> (Slide, List<Omission>)
   details = photo.detail_names.filter(name => not words.occasion.has_detail(name))
   if not details.is_empty() { omissions.push(:details(details)) }
 
-  (slide, omissions)
+  (slide, omissions, unmatched_labels(people, frame))
 }

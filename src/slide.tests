@@ -25,7 +25,7 @@ fn picnic() -> Photo {
 }
 
 test "a slide says how to show the original, and who is in it" {
-  (slide, omissions) = prepare(picnic(), "picnic", square)
+  (slide, omissions, _) = prepare(picnic(), "picnic", square)
   expect slide == Slide {
     photo: "picnic",
     version: "closer",
@@ -43,7 +43,7 @@ test "a slide says how to show the original, and who is in it" {
 }
 
 test "a caption that's too long still names everyone, and is reported" {
-  (slide, omissions) = prepare(picnic(), "whole", square)
+  (slide, omissions, _) = prepare(picnic(), "whole", square)
   expect slide.caption == "Zoe\u{308}, Bob, Max"
   expect omissions == [:long_caption(13, 8), :details(["title"])]
 }
@@ -59,7 +59,7 @@ test "a box that was drawn on a tilted version isn't cut" {
   }
 
   // A crop to the middle would start at 50, halfway through Ann.
-  (slide, _) = prepare(Photo(entry), "beach", square)
+  (slide, _, _) = prepare(Photo(entry), "beach", square)
   expect slide.crop == Area { left: 0, top: 0, width: 100, height: 100 }
   expect slide.borders == Borders {}
   expect slide.caption == "Ann"
@@ -80,13 +80,13 @@ fn with_unplaced_box(width: Length) -> Photo {
 }
 
 test "a box that has no known place isn't cut" {
-  (slide, _) = prepare(with_unplaced_box(200), "beach", square)
+  (slide, _, _) = prepare(with_unplaced_box(200), "beach", square)
   expect slide.crop == Area { left: 0, top: 0, width: 200, height: 100 }
   expect slide.borders == Borders { top: 50, bottom: 50 }
 }
 
 test "a photo that can't be cropped needs no borders if it's within a pixel of the frame's shape" {
   frame = Frame { ..square, shape: Shape { width: 4, height: 3 } }
-  (slide, _) = prepare(with_unplaced_box(each(133, 134)), "beach", frame)
+  (slide, _, _) = prepare(with_unplaced_box(each(133, 134)), "beach", frame)
   expect slide.borders == Borders {}
 }
