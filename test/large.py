@@ -22,15 +22,21 @@ def photo(id, width, height, labels=(), versions=()):
             "labels": list(labels), "versions": list(versions)}
 
 
-def convert(title, photos, shape="16:10", shown=None):
+def convert(title, photos, shape="16:10", shown=None, people=None, caption_length=60):
     """Puts every photo in two albums, and returns the slides."""
     ids = [entry["id"] for entry in photos]
     albums = [{"name": "First", "items": ids}, {"name": "Second", "items": ids}]
     with open("catalog.json", "w") as file:
         json.dump({"photos": photos, "albums": albums}, file)
 
+    options = ["--shape", shape, "--caption-length", str(caption_length)]
+    if people is not None:
+        options += ["--resident", "resident.json"]
+        with open("resident.json", "w") as file:
+            json.dump({"people": people}, file)
+
     start = time.monotonic()
-    run = subprocess.run([os.environ["PROGRAM"], "catalog.json", "--shape", shape],
+    run = subprocess.run([os.environ["PROGRAM"], "catalog.json", *options],
                          capture_output=True, timeout=120)
     print(f"{title}: {time.monotonic() - start:.2f} s")
     assert run.returncode == 0, run.stderr[-500:]
@@ -56,6 +62,35 @@ def a_crowd():
     random.shuffle(labels)
     [slide] = convert("10,000 people", [photo("crowd", 100_000, 1000, labels)])
     assert slide["names"] == names
+
+
+def relatives(count):
+    return [{"labels": [f"Person {number}"], "call": f"P{number}", "relation": "your cousin"}
+            for number in range(count)]
+
+
+def a_lifetime_for_the_resident():
+    def snapshot(number):
+        labels = [label(f"Person {number}", 300, 900, 400, 400),
+                  label(f"Guest {number}", 900, 900, 400, 400)]
+        return dict(photo(f"p{number}", 4000, 3000, labels),
+                    details={"place": "Whitby", "date": "1974-06-12"})
+
+    slides = convert("100,000 photos and entries", [snapshot(number) for number in range(100_000)],
+                     people=relatives(100_000))
+    assert all(slide["caption"] == f"P{number} (your cousin), Guest {number} - Whitby, 1974"
+               for number, slide in enumerate(slides))
+
+
+def a_crowd_of_relatives(count, relations):
+    """The caption has room for just this many relations."""
+    labels = [label(f"Person {number}", 10 * number, 500, 8, 8) for number in range(count)]
+    random.shuffle(labels)
+    caption = ", ".join(f"P{number}" + " (your cousin)" * (number < relations)
+                        for number in range(count))
+    [slide] = convert(f"{count:,} relatives", [photo("crowd", 100_000, 1000, labels)],
+                      people=relatives(count), caption_length=len(caption) if relations else 60)
+    assert slide["caption"] == caption
 
 
 def remnants_on_every_edge(max_depth, has_room):
@@ -128,3 +163,6 @@ many_imports_of_one_file()
 a_long_history()
 a_long_history_of_tilts()
 the_largest_numbers()
+a_lifetime_for_the_resident()
+a_crowd_of_relatives(10_000, relations=0)
+a_crowd_of_relatives(10_000, relations=5000)
