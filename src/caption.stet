@@ -45,8 +45,8 @@ pub fn Label.is_same_person(self, other: Label) -> Bool {
   spec has_same_entry = @entry is some(entry) and other.entry == entry
   claim result == ((has_same_name or has_same_entry) and @box.overlaps(other.box))
 
-  @box.overlaps(other.box)
-    and (@name_key == other.name_key or (@entry is not none and @entry == other.entry))
+  (@name_key == other.name_key or (@entry is not none and @entry == other.entry))
+    and @box.overlaps(other.box)
 }
 
 pub data Sighting {
