@@ -16,8 +16,14 @@ pub fn Label.new(name: Str, box: Rect) -> Label {
   Label { name, name_key: unicode.name_key(name), box }
 }
 
+// Whether `entry` is the one that has this label, and is none if no entry does.
+pub spec fn Label.is_matched_in(self, resident: Resident) -> Bool {
+  (if @entry is some(at) { at < resident.entries.size })
+    and every at, entry in resident.entries { (@entry == at) == entry.has_label(@name) }
+}
+
 pub fn Label.matched_in(self, resident: Resident) -> Label {
-  claim result.name == @name and result.box == @box and result.entry == resident.entry_for(@name)
+  claim result.name == @name and result.box == @box and result.is_matched_in(resident)
 
   Label { ..self, entry: resident.entry_for(@name) }
 }

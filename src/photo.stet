@@ -70,7 +70,7 @@ spec fn place(box: catalog.Area, canvas: Canvas) -> Rect? {
 
 // Whether `label` is the one that was drawn on this canvas, trimmed and carried back.
 spec fn is_carried(label: Label, drawn: catalog.Label, canvas: Canvas) -> Bool {
-  label.name == drawn.name and place(drawn.box, canvas) == label.box
+  label.name == drawn.name and label.entry is none and place(drawn.box, canvas) == label.box
 }
 
 // Whether each label that was drawn on this version is kept, or else is outside it and is reported.

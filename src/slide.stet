@@ -120,11 +120,29 @@ fn picture_of(photo: Photo, version: View, shape: Shape) -> Picture {
 
 // The photo's labels, each with its entry in the resident's file if it has one.
 fn labels_of(photo: Photo, frame: Frame) -> List<Label> {
+  claim result.size == photo.labels.size
+  claim every at, label in photo.labels {
+    result[at].name == label.name and result[at].box == label.box and match frame.resident {
+      some(resident) => result[at].is_matched_in(resident)
+      none => result[at] == label
+    }
+  }
+
   resident = frame.resident else return photo.labels
   photo.labels.map(label => label.matched_in(resident))
 }
 
 fn words_for(photo: Photo, people: [Sighting], frame: Frame) -> Wording {
+  proved require if frame.resident is some(resident) {
+    every person in people { person.label.is_matched_in(resident) }
+  }
+
+  claim match frame.resident {
+    some(resident) =>
+      result == wording.for_resident(people, resident, photo.occasion, frame.caption_length)
+    none => result == wording.as_typed(people)
+  }
+
   resident = frame.resident else return wording.as_typed(people)
   wording.for_resident(people, resident, photo.occasion, frame.caption_length)
 }
@@ -146,6 +164,16 @@ pub fn prepare(photo: Photo, item: Str, frame: Frame) -> (Slide, List<Omission>,
   claim result.0.version == chosen.version and result.0.shows(shown, worded)
   claim caption.is_right_caption(named, shown.view, labeled)
 
+  // Without a resident's file, the caption is just the labels. With one, it's only too long if its
+  // names alone are, and nobody has another's call or relation.
+  spec caption_length = unicode.grapheme_count(result.0.caption)
+  spec is_just_names = result.0.caption == result.0.names.join(", ")
+  claim match frame.resident {
+    none => is_just_names and result.0.names == named.map(person => person.label.name)
+    some(resident) => worded.is_right_for(named, resident)
+      and (is_just_names or caption_length <= frame.caption_length)
+  }
+
   // Whoever isn't named is reported.
   claim every label in labeled {
     (any person in named { person.label.is_same_person(label) }) or any other in labeled {
@@ -158,7 +186,6 @@ pub fn prepare(photo: Photo, item: Str, frame: Frame) -> (Slide, List<Omission>,
   claim every omission in photo.ignored_labels { result.1.has(omission) }
   spec unused = photo.detail_names.filter(name => not worded.occasion.has_detail(name))
   claim unused.is_empty() or result.1.has(:details(unused))
-  spec caption_length = unicode.grapheme_count(result.0.caption)
   claim caption_length <= frame.caption_length
     or result.1.has(:long_caption(caption_length, frame.caption_length))
 
@@ -185,9 +212,13 @@ pub fn prepare(photo: Photo, item: Str, frame: Frame) -> (Slide, List<Omission>,
   slide = Slide.of(photo, choice.version, fitted, words)
 
   var omissions = choice.omissions + photo.ignored_labels
-  for label in missing_people(labels, people) {
-    omissions.push(:cropped_out(label.name, choice.version))
+  missing = missing_people(labels, people)
+  prove every label in missing {
+    not label.is_visible_in(chosen.view.region)
+      and any drawn in photo.labels { drawn.name == label.name and drawn.box == label.box }
   }
+
+  for label in missing { omissions.push(:cropped_out(label.name, choice.version)) }
 
   length = unicode.grapheme_count(slide.caption)
   if length > frame.caption_length { omissions.push(:long_caption(length, frame.caption_length)) }
@@ -196,5 +227,6 @@ pub fn prepare(photo: Photo, item: Str, frame: Frame) -> (Slide, List<Omission>,
   details = photo.detail_names.filter(name => not words.occasion.has_detail(name))
   if not details.is_empty() { omissions.push(:details(details)) }
 
+  prove every label in missing { omissions.has(:cropped_out(label.name, chosen.version)) }
   (slide, omissions, unmatched_labels(people, frame))
 }

@@ -12,6 +12,8 @@ pub data Mention {
 }
 
 fn Mention.text(self) -> Text {
+  claim result.starts_with(@name)
+
   if @relation is some(relation) { "{@name} ({relation})" } else { @name }
 }
 
@@ -19,7 +21,15 @@ pub data Wording { mentions: List<Mention>, occasion: Occasion = Occasion {} }
 
 pub fn Wording.names(self) -> List<Text> { @mentions.map(mention => mention.name) }
 
+spec fn Wording.has_no_extras(self) -> Bool {
+  @occasion == Occasion {} and every mention in @mentions { mention.relation is none }
+}
+
 pub fn Wording.caption(self) -> Text {
+  // Everyone is in it, in order.
+  claim result.starts_with(@mentions.map(mention => mention.text()).join(", "))
+  claim if @has_no_extras() { result == @names().join(", ") }
+
   people = @mentions.map(mention => mention.text()).join(", ")
   ending = @occasion.text() else return people
   if @mentions.is_empty() { ending } else { "{people} - {ending}" }
@@ -39,13 +49,27 @@ fn Wording.with_relation(self, entry: Size, relation: Str) -> Wording {
   Wording { mentions, occasion: @occasion }
 }
 
+fn Wording.with_occasion(self, place: Text?, year: Text?) -> Wording {
+  Wording { mentions: @mentions, occasion: Occasion { place, year } }
+}
+
 // Names everyone as their label spells them.
 pub fn as_typed(people: [Sighting]) -> Wording {
+  claim result.names() == people.map(person => person.label.name) and result.has_no_extras()
+
   Wording { mentions: people.map(person => Mention { name: person.label.name }) }
 }
 
 // Returns each entry that matches any of the people, in the file's order.
 fn entries_of(people: [Sighting]) -> List<Size> {
+  claim every entry: Size {
+    result.has(entry) == any person in people { person.label.entry == entry }
+  }
+
+  claim every later in 0..result.size {
+    every earlier in 0..later { result[earlier] < result[later] }
+  }
+
   var entries = people.filter_map(person => person.label.entry).sorted()
   entries.dedup()
   entries
@@ -53,6 +77,11 @@ fn entries_of(people: [Sighting]) -> List<Size> {
 
 // If an entry matches several people, there's no telling which of them it means.
 fn is_repeated(entry: Size, people: [Sighting]) -> Bool {
+  claim result == any later in 0..people.size {
+    people[later].label.entry == entry
+      and any earlier in 0..later { people[earlier].label.entry == entry }
+  }
+
   people.count(person => person.label.entry == entry) > 1
 }
 
@@ -64,36 +93,134 @@ fn mention_of(person: Sighting, people: [Sighting], resident: Resident) -> Menti
   Mention { name: person.label.name }
 }
 
-// The people's labels have been matched in the resident's file.
+// Whether the entry has the label of the person at this position, and of none of the others.
+spec fn means_only(entry: resident.Entry, at: Int, people: [Sighting]) -> Bool {
+  every other, person in people { entry.has_label(person.label.name) == (other == at) }
+}
+
+// Whether each person has the call of the entry that means just them, and no relation but its own.
+// Anyone else has their label, and no relation.
+pub spec fn Wording.is_right_for(self, people: [Sighting], resident: Resident) -> Bool {
+  @mentions.size == people.size and every at, mention in @mentions {
+    (every position, entry in resident.entries {
+      if means_only(entry, at, people) {
+        mention.entry == position
+          and mention.name == entry.call
+          and (mention.relation is none or mention.relation == entry.relation)
+      }
+    })
+      and ((any entry in resident.entries { means_only(entry, at, people) })
+        or (mention.name == people[at].label.name and mention.relation is none))
+  }
+}
+
+// The same rule as `is_right_for`, by the entries' positions.
+spec fn Wording.follows(self, people: [Sighting], resident: Resident) -> Bool {
+  @mentions.size == people.size and every at, mention in @mentions {
+    if people[at].label.entry is some(entry) and not is_repeated(entry, people) {
+      entry < resident.entries.size
+        and mention.entry == entry
+        and mention.name == resident.entries[entry].call
+        and (mention.relation is none or mention.relation == resident.entries[entry].relation)
+    } else {
+      mention == Mention { name: people[at].label.name }
+    }
+  }
+}
+
+proof fn positions_stand_for_labels(words: Wording, people: [Sighting], resident: Resident) {
+  require every person in people { person.label.is_matched_in(resident) }
+  require words.follows(people, resident)
+  claim words.is_right_for(people, resident)
+
+  prove every position, entry in resident.entries {
+    every at, person in people {
+      means_only(entry, at, people)
+        == (person.label.entry == position and not is_repeated(position, people))
+    }
+  }
+}
+
+// Whether these are the same names as `mentions`, with no relation that those don't have.
+spec fn Wording.is_part_of(self, mentions: [Mention]) -> Bool {
+  @occasion == Occasion {} and @mentions.size == mentions.size and every at, mention in @mentions {
+    mention == Mention { ..mentions[at], relation: mention.relation }
+      and (mention.relation is none or mention.relation == mentions[at].relation)
+  }
+}
+
+// Whether the relation wouldn't fit, even with no occasion and maybe fewer of the other relations.
+spec fn lack_room(mentions: [Mention], entry: Size, relation: Str, limit: Int) -> Bool {
+  any part: Wording {
+    part.is_part_of(mentions) and not part.with_relation(entry, relation).fits(limit)
+  }
+}
+
 pub fn for_resident(
   people: [Sighting],
   resident: Resident,
   occasion: Occasion,
   limit: Int,
 ) -> Wording {
+  proved require every person in people { person.label.is_matched_in(resident) }
+  claim result.is_right_for(people, resident) by {
+    positions_stand_for_labels(result, people, resident)
+  }
+
+  // A caption is too long only if its names alone are.
+  claim result.fits(limit) or result.has_no_extras()
+
+  // Otherwise, an extra is left out only if there was no room for it in its turn.
+  claim if result.fits(limit) {
+    every mention in result.mentions {
+      if mention.entry is some(entry) and resident.entries[entry].relation is some(relation) {
+        mention.relation == relation or lack_room(result.mentions, entry, relation, limit)
+      }
+    }
+  }
+
+  spec has_room_for_year =
+    result.fits(limit) and result.with_occasion(none, occasion.year).fits(limit)
+  claim result.occasion.year == if has_room_for_year { occasion.year } else { none }
+  spec has_room_for_place =
+    result.fits(limit) and result.with_occasion(occasion.place, result.occasion.year).fits(limit)
+  claim result.occasion.place == if has_room_for_place { occasion.place } else { none }
+
   var words = Wording { mentions: people.map(person => mention_of(person, people, resident)) }
 
   // An extra only lengthens a caption, so a crowd's needn't be measured again for each one.
   if not words.fits(limit) { return words }
-  for entry in entries_of(people) {
+  entries = entries_of(people)
+  for done, entry in entries {
+    invariant words.follows(people, resident)
+      and words.occasion == Occasion {}
+      and words.fits(limit)
+    invariant every mention in words.mentions {
+      if mention.entry is some(tried)
+          and entries[..done].has(tried)
+          and resident.entries[tried].relation is some(relation) {
+        mention.relation == relation or lack_room(words.mentions, tried, relation, limit)
+      }
+    }
+
     relation = resident.entries[entry].relation else continue
+    spec before = words
     words.keep_if_it_fits(words.with_relation(entry, relation), limit)
+    prove before.is_part_of(words.mentions)
+    prove every part: Wording {
+      if part.is_part_of(before.mentions) { part.is_part_of(words.mentions) }
+    }
   }
 
-  if occasion.year is some(year) {
-    words.keep_if_it_fits(Wording { ..words, occasion: Occasion { year } }, limit)
-  }
-
-  if occasion.place is some(place) {
-    with_place = Occasion { ..words.occasion, place }
-    words.keep_if_it_fits(Wording { ..words, occasion: with_place }, limit)
-  }
-
+  words.keep_if_it_fits(words.with_occasion(none, occasion.year), limit)
+  words.keep_if_it_fits(words.with_occasion(occasion.place, words.occasion.year), limit)
   words
 }
 
 // Returns what the resident's file has for these people that their wording doesn't say.
 pub fn Wording.omissions(self, people: [Sighting], resident: Resident) -> List<Omission> {
+  claim every omission in result { omission is :labeled_twice(_) | :relations(_) }
+
   var omissions = List<Omission>(), calls = List<Text>()
   for at in entries_of(people) {
     entry = resident.entries[at]
