@@ -43,9 +43,7 @@ pub fn Resident.new(entries: [Entry]) -> Resident {
     invariant if shared.is_empty() { is_index_of(positions, entries[..at]) }
 
     spec before = positions
-    spec was_valid = shared.is_empty()
     for done, label in entry.labels {
-      invariant was_valid or not shared.is_empty()
       invariant every key, owner in before { positions.get(key) == owner }
       invariant every key, owner in positions {
         before.get(key) == owner

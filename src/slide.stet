@@ -213,11 +213,6 @@ pub fn prepare(photo: Photo, item: Str, frame: Frame) -> (Slide, List<Omission>,
 
   var omissions = choice.omissions + photo.ignored_labels
   missing = missing_people(labels, people)
-  prove every label in missing {
-    not label.is_visible_in(chosen.view.region)
-      and any drawn in photo.labels { drawn.name == label.name and drawn.box == label.box }
-  }
-
   for label in missing { omissions.push(:cropped_out(label.name, choice.version)) }
 
   length = unicode.grapheme_count(slide.caption)

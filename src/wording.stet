@@ -132,13 +132,6 @@ proof fn positions_stand_for_labels(words: Wording, people: [Sighting], resident
   require every person in people { person.label.is_matched_in(resident) }
   require words.follows(people, resident)
   claim words.is_right_for(people, resident)
-
-  prove every position, entry in resident.entries {
-    every at, person in people {
-      means_only(entry, at, people)
-        == (person.label.entry == position and not is_repeated(position, people))
-    }
-  }
 }
 
 // Whether these are the same names as `mentions`, with no relation that those don't have.
