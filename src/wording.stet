@@ -19,7 +19,11 @@ fn Mention.text(self) -> Text {
 
 pub data Wording { mentions: List<Mention>, occasion: Occasion = Occasion {} }
 
-pub fn Wording.names(self) -> List<Text> { @mentions.map(mention => mention.name) }
+pub fn Wording.names(self) -> List<Text> {
+  claim result.size == @mentions.size and every at, name in result { name == @mentions[at].name }
+
+  @mentions.map(mention => mention.name)
+}
 
 spec fn Wording.has_no_extras(self) -> Bool {
   @occasion == Occasion {} and every mention in @mentions { mention.relation is none }
