@@ -50,7 +50,7 @@ None.
 - A box is dropped if it overlaps one with the same name that's already named. So if one box overlaps
   two namesakes, the name appears once if that box comes first in the catalog, and otherwise twice.
 - People whose middles are equally far left are named from top to bottom, and then in the catalog's
-  order. A photo with nobody visible has an empty caption.
+  order. A photo with nobody visible has an empty caption, apart from any place or year.
 - A caption that's too long still names everyone, and is reported. It never has the photo's title,
   which may name someone who was cropped out.
 - Names are stored from left to right, as they were typed, so a frame that shows Hebrew or Arabic from
@@ -85,6 +85,7 @@ None.
 - The report ends with each named person's label that matches no entry. Each name comes once, in the
   order and spelling of its first appearance in the captions.
 - The resident's file is invalid if it has an unknown field, an entry with no labels, a text that's
-  blank or has ASCII control characters, or a label that two entries share. One entry may repeat a
-  label, and a `relation` of null is none. It's checked before the catalog is, but after both have
-  been read and compared with `--out`.
+  blank or has ASCII control characters, or a label that two entries share. The message gives every
+  shared label, as the later entry spells it. One entry may repeat a label, and a `relation` of null
+  is none. It's checked before the catalog is, but after both have been read and compared with
+  `--out`.

@@ -9,12 +9,14 @@ Build it with `stet build`, which writes tmp/main. Then:
 
     tmp/main examples/family.json --shape 16:10
     tmp/main examples/family.json --shape 1280x800 --album "New house" --out tmp/frame.json
+    tmp/main examples/family.json --shape 16:10 --resident examples/resident.json
 
 | Option | Meaning |
 |-|-|
 | `-s`, `--shape W:H` | The frame's shape. Only the proportions matter. Required |
 | `-a`, `--album NAME` | Use this album, with those inside it. May be repeated. By default, all are used |
 | `--caption-length N` | Report any caption of more characters than this. 60 by default |
+| `--resident PATH` | Write [captions for the resident](#captions-for-the-resident), from this file of who's who |
 | `-o`, `--out PATH` | Save the sequence there, all or nothing, instead of printing it |
 
 The first command prints [examples/family-16x10.json](examples/family-16x10.json), and reports what
@@ -26,8 +28,9 @@ it omitted on standard error:
     picnic-closer: skipped in the album New house: its original is already slide 1
     receipt: left out: it isn't in any album
 
-It exits with 0 even if something was omitted, 1 for an invalid catalog, 2 for a wrong option or a
-file that can't be read, and 3 if the sequence, or the report that follows it, couldn't be written.
+It exits with 0 even if something was omitted, 1 for an invalid catalog or resident's file, 2 for a
+wrong option, a file that can't be read or an `--out` that is one of those two, and 3 if the sequence,
+or the report that follows it, couldn't be written.
 
 ## The library's catalog
 It's a JSON object with a list of `photos` and a list of `albums`, as in
@@ -67,15 +70,37 @@ nothing is left of a version, the catalog is invalid.
 than the tilted crop inside it. They grow with the angle. What was cropped off before the first tilt
 never comes back.
 
+## Captions for the resident
+With `--resident`, "Robert Lee, Margaret Lee, Ann Ward" becomes "Bob (your son), you, Ann (your
+daughter) - Whitby, 1974". The file says who's who. `people` may be empty, and `relation` is optional.
+
+    {"people": [
+      {"labels": ["Margaret Lee", "Mum"], "call": "you"},
+      {"labels": ["Ann Ward"], "call": "Ann", "relation": "your daughter"},
+      {"labels": ["Robert Lee"], "call": "Bob", "relation": "your son"}]}
+
+Someone whose label is among an entry's `labels` is named by its `call`. Anyone else is named as their
+label spells it, and is listed at the end of the report, so that you can complete the file.
+
+No name is dropped to make room. Relations, the year and the place are added as far as they fit
+`--caption-length`, so put the people whose relations matter most first. The place is the photo's
+detail `place`, without outer spaces, unless that's blank or has ASCII control characters. No other
+detail is shown, apart from the year.
+
+**Limit: the year is the first run of exactly four digits (0 to 9) in the detail `date`.** So
+"1974-06-12" and "12/06/1974" give 1974, "19740612" and "June 74" give no year, and "roll 0012, 1974"
+gives 0012.
+
 ## The frame's catalog
 It has the `shape` and a list of `slides`. To show a slide, open the original `file`, take the `crop`,
 `rotate` it clockwise, `mirror` it if that's true, and add the `borders`, which are in the picture's
-pixels. `names` lists the people in viewing order, and `caption` joins them with commas. `photo` and
-`version` are the library's ids.
+pixels. `names` lists the people in viewing order, and `caption` joins them with commas, along with
+any relations, place and year. `photo` and `version` are the library's ids.
 
 ## What's proved, and what's tested
-The proofs start from the catalog as it was parsed and end at the text of the frame's JSON. They're
-about the runs that end with a sequence: that a valid catalog is accepted is only tested.
+The proofs start from the catalog and the resident's file as they were parsed, and end at the text of
+the frame's JSON. They're about the runs that end with a sequence: that valid files are accepted is
+only tested.
 
 Proved of crops and captions, for any version, name boxes and frame shape:
 - Each quarter turn, mirroring and crop carries a box to just the pixels that it marked.
@@ -87,6 +112,7 @@ Proved of crops and captions, for any version, name boxes and frame shape:
   picture, each once, from left to right by the middles of their boxes, and then from top to bottom.
 - Two labels are one person just if their boxes overlap and their whole names have the same
   `unicode.name_key`, the library function that ignores case, outer spaces and an accent's encoding.
+  With `--resident`, two names that one entry has count as the same too.
 - A new crop never cuts what's left of a name box, never changes who is visible, and brings back
   nothing from outside what the version shows. A tilted version may itself show cropped-off slivers.
 - No new crop is under half the width or half the height of the largest that the frame's shape allows.
@@ -96,6 +122,18 @@ Proved of crops and captions, for any version, name boxes and frame shape:
   visible people, or on the picture if there are none.
 - The exception to those two is a photo with a name box that can't be placed. Its version is shown
   whole, so that the box isn't cut wherever it is, with borders unless it has the frame's shape.
+
+Proved of captions for the resident:
+- No two entries of an accepted file share a label, and a label finds the entry that has it.
+- Someone is named by an entry's call if it has their label and that of nobody else in the caption.
+  They have that entry's relation or none. Anyone else is named by their label, with no relation.
+- The caption has everyone's name, in order. It's too long only if it's the names alone. Without
+  `--resident`, it's always just the labels, joined with commas.
+- If the names fit, a relation is left out only if the caption would be too long with it, even with no
+  year or place and perhaps fewer of the other relations. The year is kept just if it fits after the
+  relations, and the place just if it fits after those. That what was left out wouldn't fit the
+  finished caption either is only tested, as it depends on how Unicode counts characters.
+- The resident's file has no part in which slides there are, or in their versions and pictures.
 
 Proved of the way from the catalog to the frame:
 - Every item of a chosen album is taken, at any depth, and no other is. Each id finds its photo.
@@ -111,21 +149,25 @@ Proved of the way from the catalog to the frame:
   fitted with that version and all of those labels. The JSON holds just those slides.
 - The report has a line for each skipped item and, without `--album`, each photo in no album. For
   each slide it has one for a tilt, an ignored label, someone who isn't named, a caption
-  that's too long, and the photo's details.
-- The only file that's saved is one that was first found not to be the library's catalog. That
-  comparison is made on every run that has `--out`.
+  that's too long, and the photo's details that the caption didn't use.
+- The only file that's saved is one that was first found not to be the library's catalog or the
+  resident's file. That comparison is made on every run that has `--out`.
 
 Only tested:
-- Reading the options and the catalog, refusing an invalid one, printing, saving and exit codes.
+- Reading the options and both files, refusing an invalid one, printing, saving and exit codes.
 - The order of the albums' items, and going through a version's list of edits, which includes
   splitting a rotation into quarter turns and a tilt, and the tilt's direction and picture.
 - That two spellings of one path are one original.
 - Which of someone's overlapping boxes places them, and the order of people with the same middle.
+- Finding the place and the year, the order in which relations are tried, and how they're all written
+  in a caption. The report's lines on repeated entries, relations and labels that have no entry.
 - Finding the adjustments and the details to report. The report's wording, order and slide numbers,
   and that it has no other lines.
 - Running time. A script runs 100,000 photos, which take about a second and 300 MB, and a
-  history of 100,001 tilts.
+  history of 100,001 tilts. It also runs a resident's file of 100,000 entries. A caption is measured
+  again for each relation, so one with room for 10,000 relatives takes about 3 seconds.
 
 24,000 random photos and 2,000 random catalogs go from JSON to JSON, and are compared with a model
 that moves real pixels and tries every crop. They have tilted and preferred versions, shared files,
-nested and chosen albums and unknown items. Every slide and every line of the report has to match.
+nested and chosen albums and unknown items. Each is run without and with a random resident's file.
+Every slide and every line of the report has to match.
