@@ -56,9 +56,16 @@ None.
 - Names are stored from left to right, as they were typed, so a frame that shows Hebrew or Arabic from
   right to left would reverse them. Direction marks, Unicode's line separators and invisible
   characters are passed on.
-- A crop is centered on the group of visible people, or else on the picture, as nearly as it can be.
-  Size comes first: of the largest crops, it's one whose middle is nearest, in a straight line, to
-  that of the rectangle around what's left of their boxes.
+- A crop is centered on the group of visible people, as nearly as it can be. Size comes first: of the
+  largest crops, it's one whose middle is nearest, in a straight line, to that of the rectangle around
+  what's left of their boxes. With nobody visible, it's centered on the picture, unless that's upright.
+- A picture is upright if its version is taller than it's wide, as it's shown. For a tilted version,
+  that's the picture once it's carried back, with any slivers. If nobody is visible in it, a quarter
+  of the height that its crop loses, rounded down, comes off the top as it's shown, and any lost width
+  is shared between left and right.
+- Rule 3 outranks that quarter. If the crop would cut the remnant of a box there, it keeps its size
+  and takes the nearest place, in a straight line, that cuts none. It stays where centering would put
+  it unless another place is nearer.
 - A photo with a name box that can't be placed gets no new crop, since any crop might cut the box.
 - With borders, the whole version is shown in the middle. An odd pixel goes right or below.
 - A catalog is invalid if an id is used twice, `based_on` or `preferred` names the wrong thing, a crop
