@@ -206,3 +206,8 @@ pub fn Scene.best_crop(self) -> Rect? {
 
   @search(@limits(), @focus(), none)
 }
+
+// Moves the best crop as near to another focus as it may go. It stays unless some place is nearer.
+pub fn Scene.moved_toward(self, best: Rect, focus: Rect) -> Rect {
+  @search(@limits(), focus, best) else panic("a search keeps its crop until it finds a better one")
+}

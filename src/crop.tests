@@ -1,11 +1,10 @@
 // A square frame, and a picture that's twice as wide as it's high.
+fn scene_with(people: [Rect], remnants: [Rect]) -> Scene {
+  Scene { picture: Rect(0, 0, 200, 100), shape: Shape { width: 1, height: 1 }, people, remnants }
+}
+
 fn crop_for(people: [Rect], remnants: [Rect] = []) -> Rect? {
-  Scene {
-    picture: Rect(0, 0, 200, 100),
-    shape: Shape { width: 1, height: 1 },
-    people,
-    remnants,
-  }.best_crop()
+  scene_with(people, remnants).best_crop()
 }
 
 test "a picture with nobody in it is cropped to its middle" {
@@ -49,4 +48,21 @@ test "there is no crop if a remnant can be neither kept nor missed" {
 test "a crop shrinks to half of the largest, and no further" {
   expect crop_for([], [Rect(0, 0, 200, 50)]) == Rect(75, 50, 125, 100)
   expect crop_for([], [Rect(0, 0, 200, 51)]) is none
+}
+
+// The best crop of a picture with nobody in it, once it's moved toward the left.
+fn moved_crop_for(remnants: [Rect]) -> Rect? {
+  scene = scene_with([], remnants)
+  scene.moved_toward(try scene.best_crop(), Rect(25, 0, 125, 100))
+}
+
+test "a crop moves to another focus, or as near as it can without cutting a remnant" {
+  expect moved_crop_for([]) == Rect(25, 0, 125, 100)
+  expect moved_crop_for([Rect(20, 0, 40, 5)]) == Rect(20, 0, 120, 100)
+  expect moved_crop_for([Rect(10, 0, 30, 5)]) == Rect(30, 0, 130, 100)
+}
+
+test "a crop doesn't shrink to get nearer, or move to a place that's only as near" {
+  expect moved_crop_for([Rect(0, 0, 80, 1)]) == Rect(0, 0, 100, 100)
+  expect moved_crop_for([Rect(0, 0, 50, 5)]) == Rect(50, 0, 150, 100)
 }
