@@ -166,6 +166,23 @@ fn off_center(window: Grid, grid: Grid, marks: [Mark]) -> F64 {
   (x - aim_x).powi(2) + (y - aim_y).powi(2)
 }
 
+fn is_upright_with_nobody(grid: Grid, marks: [Mark]) -> Bool {
+  grid.size > grid[0].size and not marks.any(mark => mark.is_visible(pixels(grid)))
+}
+
+// How many more rows a window loses at the top than a quarter of all that it loses, rounded down.
+fn rows_too_low(window: Grid, grid: Grid) -> Int {
+  (_, rows) = places_of(grid, pixels(window))
+  rows[0] - (grid.size - window.size) / 4
+}
+
+// The square of the distance from a window to where it would be if no box were in its way.
+fn out_of_place(window: Grid, grid: Grid, marks: [Mark]) -> F64 {
+  if not is_upright_with_nobody(grid, marks) { return off_center(window, grid, marks) }
+  across = center_of(grid, pixels(window)).0 - center_of(grid, pixels(grid)).0
+  across.powi(2) + F64(rows_too_low(window, grid)).powi(2)
+}
+
 // Does what a frame does with a slide, apart from its borders.
 fn display(original: Grid, shown: Slide) -> Grid {
   var grid = cut_out(original, shown.crop)
@@ -553,7 +570,7 @@ fn Sample.check_slide(self, item: Str, shape: Shape, actual: Slide) -> Text {
   expect allowed.has(shown)
   expect allowed.all(other => pixels(other).size <= pixels(shown).size)
   for other in allowed.filter(other => pixels(other).size == pixels(shown).size) {
-    expect off_center(shown, version, @marks) <= off_center(other, version, @marks)
+    expect out_of_place(shown, version, @marks) <= out_of_place(other, version, @marks)
   }
 
   if shown.size < version.size and shown[0].size < version[0].size { "shrunk" } else { "cropped" }

@@ -46,6 +46,12 @@ spec fn visible_parts(region: Rect, labels: [Label]) -> [Rect] {
     .map(label => region.intersection(label.box) else label.box)
 }
 
+// Whether the version is taller than it's wide as it's shown, and nobody labeled is visible in it.
+spec fn is_upright_with_nobody(version: View, labels: [Label]) -> Bool {
+  version.height() > version.width()
+    and every label in labels { not label.is_visible_in(version.region) }
+}
+
 // The search works in the original's pixels, so it's the frame that is turned.
 fn scene_of(version: View, labels: [Label], frame: Shape) -> Scene {
   claim every crop: Rect {
@@ -66,6 +72,16 @@ fn scene_of(version: View, labels: [Label], frame: Shape) -> Scene {
 
   shape = if version.rotation.is_sideways { frame.sideways() } else { frame }
   Scene { picture: version.region, shape, people, remnants }
+}
+
+// Where a crop of this size should lie in an upright version, if no label says where the heads are.
+// The band has the version's whole width, so a crop that's centered on it shares any lost width.
+fn band_with_heads(version: View, crop: Rect) -> Rect {
+  require version.region.contains(crop)
+
+  height = View { ..version, region: crop }.height()
+  top = (version.height() - height) / 4
+  version.to_original(Rect(0, top, version.width(), top + height))
 }
 
 // Shows all of the version, with borders unless it has the frame's shape already.
@@ -108,15 +124,21 @@ pub fn fit(version: View, labels: [Label], frame: Shape) -> Picture {
     }
   }
 
-  // No crop of that size is better centered.
+  // No crop of that size is better centered, unless the heads have to be guessed at.
   claim every other: Rect, focus: Rect {
-    if would_fit(other, version, labels, frame)
+    if not is_upright_with_nobody(version, labels)
+        and would_fit(other, version, labels, frame)
         and other.has_size_of(result.view.region)
         and is_focus(focus, version.region, labels) {
       result.view.region.off_center(focus) <= other.off_center(focus)
     }
   }
 
-  region = scene_of(version, labels, frame).best_crop() else return uncropped(version, frame)
+  scene = scene_of(version, labels, frame)
+  var region = scene.best_crop() else return uncropped(version, frame)
+  if scene.people.is_empty() and version.height() > version.width() {
+    region = scene.moved_toward(region, band_with_heads(version, region))
+  }
+
   Picture { view: View { ..version, region }, borders: Borders {} }
 }

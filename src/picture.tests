@@ -40,3 +40,22 @@ test "a crop that has to avoid a remnant takes the side that is nearer to the pe
   expect fit(version, labels, Shape { width: 16, height: 10 }).view.region
     == Rect(1300, 0, 2900, 1000)
 }
+
+const portrait = View { region: Rect(0, 0, 200, 500) }
+
+// Where the crop is in the version, as that's shown.
+fn shown_crop(version: View, labels: [Label], shape: Shape = frame) -> Rect {
+  version.to_shown(fit(version, labels, shape).view.region)
+}
+
+test "an upright picture loses a quarter at its top, whichever side of the original that is" {
+  on_its_side = View { region: Rect(7, 3, 510, 203), rotation: each(:quarter, :three_quarters) }
+  standing = each(on_its_side, View { region: Rect(3, 7, 203, 510) })
+  version = each(standing, standing.mirrored(), standing.flipped(), standing.turned().turned())
+  expect shown_crop(version, []) == Rect(0, 100, 200, 200)
+}
+
+test "a label overrides the guess if half of its box is left" {
+  expect shown_crop(portrait, [Label("Ann", Rect(190, 400, 210, 420))]) == Rect(0, 360, 200, 460)
+  expect shown_crop(portrait, [Label("Ann", Rect(190, 400, 211, 420))]) == Rect(0, 100, 200, 200)
+}
