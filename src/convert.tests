@@ -636,6 +636,61 @@ test "matches the model on a long run that has every kind of slide" {
   expect kinds.size == 5 and kinds.all((_, count) => count >= 10)
 }
 
+// An upright strip, with any side of the original at its top. A column or two of each person who
+// stood beside it is left.
+fn upright_sample(edit rng: Rng) -> Sample {
+  var sample = Sample { entry: catalog.Photo { id: "p", file: "p.jpg", width: 14, height: 14 } }
+  grid = numbered_grid(14, 14)
+  original = Stage { id: "p", grid, uncropped: grid }
+  var stage = Stage { ..original, id: "p-v1" }
+  var turned = catalog.Version { id: "p-v1", edits: [stage.rotate(F64(rng.below(4)) * 90.0)] }
+  if rng.below(2) == 0 {
+    stage.move(mirror)
+    turned.edits.push(:mirror)
+  }
+
+  strip = Area { left: 4, top: 1, width: 3 + rng.below(4), height: 7 + rng.below(6) }
+  for name in label_names.first_items(rng.below(5)) {
+    depth = 1 + rng.below(2)
+    left = if rng.below(2) == 0 { strip.left + depth - 5 } else { strip.left + strip.width - depth }
+    box = Area { left, top: rng.below(8), width: 5, height: 1 + rng.below(12) }
+    turned.labels.push(catalog.Label { name, box })
+    sample.marks.push(Mark { name, pixels: pixels(cut_out(stage.grid, box)) })
+  }
+
+  cropped = catalog.Version { id: "p-v2", based_on: "p-v1", edits: [:crop(strip)] }
+  sample.entry.versions = [turned, cropped]
+  sample.stages = [original, stage, Stage { ..stage, id: "p-v2", grid: cut_out(stage.grid, strip) }]
+  sample
+}
+
+test "upright pictures match the model, with and without remnants in the way" {
+  set_time_limit(120s)
+
+  var rng = random.new(1), kinds = Map<(Text, Int), Int>()
+  for _ in 0..3000 {
+    sample = upright_sample(edit rng)
+    frame = random_frame(edit rng)
+    album = catalog.Album { name: "All", items: ["p"] }
+    source = json.encode_deep(catalog.Catalog { photos: [sample.entry], albums: [album] })
+    conversion = convert(source, [], frame)
+    expect conversion.report == sample.expected_report("p", frame)
+
+    actual = slides_of(conversion)[0]
+    kind = sample.check_slide("p", frame.shape, actual)
+    version = sample.wanted("p").shown()
+    if is_upright_with_nobody(version, sample.marks) {
+      shown = display(sample.stages[0].grid, actual)
+      kinds.increment((kind, rows_too_low(shown, version).sign()))
+    }
+  }
+
+  // Crops of the full size and smaller ones each lay above the quarter, at it and below it.
+  for kind in ["cropped", "shrunk"] {
+    for side in -1..=1 { expect (kinds.get((kind, side)) else 0) >= 100 }
+  }
+}
+
 // These are four different files.
 const file_paths: List<Text> = ["old/a.jpg", "/old/a.jpg", "../old/a.jpg", "old/.a.jpg"]
 

@@ -59,3 +59,21 @@ test "a label overrides the guess if half of its box is left" {
   expect shown_crop(portrait, [Label("Ann", Rect(190, 400, 210, 420))]) == Rect(0, 360, 200, 460)
   expect shown_crop(portrait, [Label("Ann", Rect(190, 400, 211, 420))]) == Rect(0, 100, 200, 200)
 }
+
+test "an upright picture's crop keeps or misses a remnant, whichever is nearer" {
+  expect shown_crop(portrait, [Label("Max", Rect(190, 90, 300, 130))]) == Rect(0, 90, 200, 190)
+  expect shown_crop(portrait, [Label("Max", Rect(190, 70, 300, 110))]) == Rect(0, 110, 200, 210)
+}
+
+test "a crop that shrinks past a remnant loses a quarter of that greater height at the top" {
+  expect shown_crop(portrait, [Label("Max", Rect(160, 0, 300, 500))]) == Rect(0, 105, 160, 185)
+}
+
+test "an odd pixel of lost width goes where it does in a picture that isn't upright" {
+  tall = Shape { width: 1, height: 5 }
+  left = each(0, 1)
+  version = View { region: Rect(left, 0, left + 201, 500), is_mirrored: each(false, true) }
+  square = View { ..version, region: Rect(left, 0, left + 201, 201) }
+  expect shown_crop(version, [], tall).left
+    == shown_crop(square, [], Shape { width: 100, height: 201 }).left
+}
