@@ -56,6 +56,11 @@ def a_lifetime_of_photos():
     assert all(slide["caption"] == "Cy, Bob, Ann" for slide in slides)
 
 
+def a_lifetime_of_portraits():
+    slides = convert("100,000 portraits", [photo(f"p{number}", 3000, 4000) for number in range(100_000)])
+    assert all(slide["crop"] == area(0, 531, 3000, 1875) for slide in slides)
+
+
 def a_crowd():
     names = [f"Person {number}" for number in range(10_000)]
     labels = [label(name, 10 * at, 500, 8, 8) for at, name in enumerate(names)]
@@ -93,7 +98,7 @@ def a_crowd_of_relatives(count, relations):
     assert slide["caption"] == caption
 
 
-def remnants_on_every_edge(max_depth, has_room):
+def remnants_on_every_edge(max_depth, has_room, is_upright=False):
     """The library's crop leaves a third of each box, and the new crop has to get past them all."""
     side = 100_000
     labels = []
@@ -104,7 +109,7 @@ def remnants_on_every_edge(max_depth, has_room):
         box = (along, across, length, 3 * depth) if number % 4 < 2 else (across, along, 3 * depth, length)
         labels.append(label(f"Person {number}", *box))
 
-    version = {"id": "cropped", "edits": [{"crop": area(side, side, side, side)}]}
+    version = {"id": "cropped", "edits": [{"crop": area(side, side, side - is_upright, side)}]}
     [slide] = convert("2,000 remnants", [photo("edges", 3 * side, 3 * side, labels, [version])])
     assert slide["names"] == [] and any(slide["borders"].values()) != has_room
 
@@ -115,6 +120,21 @@ def many_crops_of_one_size():
     version = {"id": "cropped", "edits": [{"crop": area(0, 20, 400_000, 100_000)}]}
     [slide] = convert("a chain of remnants", [photo("chain", 400_000, 100_020, labels, [version])])
     assert slide["crop"] == area(120_008, 30, 159_984, 99_990)
+
+
+def many_places_in_an_upright_picture():
+    """A chain of remnants runs down the left, and the crop can pass beside it anywhere."""
+    labels = [label(f"Person {number}", 0, 200 * number, 30, 201) for number in range(1999)]
+    version = {"id": "cropped", "edits": [{"crop": area(20, 0, 100_000, 400_000)}]}
+    [slide] = convert("an upright chain", [photo("chain", 100_020, 400_000, labels, [version])])
+    assert slide["crop"] == area(30, (400_000 - 62_494) // 4, 99_990, 62_494)
+
+
+def the_largest_portrait():
+    version = {"id": "flipped", "edits": ["flip"]}
+    [slide] = convert("the largest portrait", [photo("vast", LIMIT - 1, LIMIT, versions=[version])],
+                      f"{LIMIT}:1")
+    assert slide["crop"] == area(0, LIMIT - 1 - (LIMIT - 1) // 4, LIMIT - 1, 1)
 
 
 def many_imports_of_one_file():
@@ -166,3 +186,7 @@ the_largest_numbers()
 a_lifetime_for_the_resident()
 a_crowd_of_relatives(10_000, relations=0)
 a_crowd_of_relatives(10_000, relations=5000)
+a_lifetime_of_portraits()
+remnants_on_every_edge(24_000, has_room=True, is_upright=True)
+many_places_in_an_upright_picture()
+the_largest_portrait()
