@@ -209,5 +209,19 @@ pub fn Scene.best_crop(self) -> Rect? {
 
 // Moves the best crop as near to another focus as it may go. It stays unless some place is nearer.
 pub fn Scene.moved_toward(self, best: Rect, focus: Rect) -> Rect {
+  proved require @accepts(best)
+  proved require every other: Rect {
+    if @accepts(other) {
+      other.width() <= best.width() and other.height() <= best.height()
+    }
+  }
+
+  claim @accepts(result) and result.has_size_of(best)
+  claim every other: Rect {
+    if @accepts(other) and other.has_size_of(best) {
+      result.off_center(focus) <= other.off_center(focus)
+    }
+  }
+
   @search(@limits(), focus, best) else panic("a search keeps its crop until it finds a better one")
 }

@@ -115,6 +115,15 @@ pub proof fn nearer_on_both_axes(near: Rect, far: Rect, aim: Rect) {
   squares_keep_order(near.offset_down(aim), far.offset_down(aim))
 }
 
+// Turning and mirroring only swap the offsets and their signs, which leaves the distance alone.
+pub proof fn is_as_far_turned(box: Rect, aim: Rect, across: Int, down: Int) {
+  spec offsets = (box.offset_across(aim).abs(), box.offset_down(aim).abs())
+
+  require offsets == (across.abs(), down.abs()) or offsets == (down.abs(), across.abs())
+
+  claim box.off_center(aim) == across * across + down * down
+}
+
 proof fn squares_keep_order(small: Int, large: Int) {
   require small.abs() <= large.abs()
   claim small * small <= large * large

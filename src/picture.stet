@@ -52,6 +52,64 @@ spec fn is_upright_with_nobody(version: View, labels: [Label]) -> Bool {
     and every label in labels { not label.is_visible_in(version.region) }
 }
 
+// What a crop takes off the version's top, and off its top and bottom together, as it's shown.
+spec fn lost_above(version: View, crop: Rect) -> Int {
+  require version.region.contains(crop)
+
+  version.to_shown(crop).top
+}
+
+spec fn lost_height(version: View, crop: Rect) -> Int {
+  version.height() - View { ..version, region: crop }.height()
+}
+
+// How much more it takes off the left than off the right.
+spec fn lean(version: View, crop: Rect) -> Int {
+  require version.region.contains(crop)
+
+  version.to_shown(crop).left - (version.width() - version.to_shown(crop).right)
+}
+
+// The square of the distance, in half pixels, from a crop to where it wouldn't lean, and a quarter
+// of the lost height, rounded down, would come off the top.
+spec fn off_quarter(version: View, crop: Rect) -> Int {
+  require version.region.contains(crop)
+
+  down = 2 * (lost_above(version, crop) - lost_height(version, crop) / 4)
+  lean(version, crop) * lean(version, crop) + down * down
+}
+
+// Whether a crop is as near to that as whole pixels allow.
+spec fn is_at_quarter(version: View, crop: Rect) -> Bool {
+  require version.region.contains(crop)
+  claim result == (off_quarter(version, crop) <= 1)
+
+  lean(version, crop).abs() <= 1 and lost_above(version, crop) == lost_height(version, crop) / 4
+}
+
+// One such crop, of the largest size that the frame's shape allows.
+spec fn largest_at_quarter(version: View, frame: Shape) -> Rect {
+  (width, height) = frame.largest_within(version.width(), version.height())
+  left = (version.width() - width) / 2
+  top = (version.height() - height) / 4
+  version.to_original(Rect(left, top, left + width, top + height))
+}
+
+// Of two crops of one size, one that's as near to the quarter and is worse centered is higher.
+proof fn is_higher(version: View, crop: Rect, other: Rect) {
+  require version.region.contains(crop), version.region.contains(other), other.has_size_of(crop)
+  require off_quarter(version, crop) <= off_quarter(version, other)
+  require other.off_center(version.region) < crop.off_center(version.region)
+  claim lost_above(version, crop) < lost_above(version, other)
+
+  spec lost = lost_height(version, crop)
+  spec top = lost_above(version, crop)
+  spec other_top = lost_above(version, other)
+  geometry.is_as_far_turned(crop, version.region, lean(version, crop), 2 * top - lost)
+  geometry.is_as_far_turned(other, version.region, lean(version, other), 2 * other_top - lost)
+  prove (top - other_top) * (lost - 2 * (lost / 4)) < 0
+}
+
 // The search works in the original's pixels, so it's the frame that is turned.
 fn scene_of(version: View, labels: [Label], frame: Shape) -> Scene {
   claim every crop: Rect {
@@ -61,6 +119,9 @@ fn scene_of(version: View, labels: [Label], frame: Shape) -> Scene {
   claim every focus: Rect {
     result.has_focus(focus) == is_focus(focus, version.region, labels)
   }
+
+  claim result.people.is_empty()
+    == every label in labels { not label.is_visible_in(version.region) }
 
   var people = List<Rect>(), remnants = List<Rect>()
   for at, label in labels {
@@ -78,6 +139,14 @@ fn scene_of(version: View, labels: [Label], frame: Shape) -> Scene {
 // The band has the version's whole width, so a crop that's centered on it shares any lost width.
 fn band_with_heads(version: View, crop: Rect) -> Rect {
   require version.region.contains(crop)
+  claim every other: Rect {
+    if version.region.contains(other) and other.has_size_of(crop) {
+      other.off_center(result) == off_quarter(version, other)
+    }
+  } by {
+    spec down = 2 * (lost_above(version, other) - lost_height(version, other) / 4)
+    geometry.is_as_far_turned(other, result, lean(version, other), down)
+  }
 
   height = View { ..version, region: crop }.height()
   top = (version.height() - height) / 4
@@ -132,6 +201,36 @@ pub fn fit(version: View, labels: [Label], frame: Shape) -> Picture {
         and is_focus(focus, version.region, labels) {
       result.view.region.off_center(focus) <= other.off_center(focus)
     }
+  }
+
+  // If they do, none is nearer to losing a quarter at the top. With no box in the way, it's exact.
+  claim every other: Rect {
+    if is_upright_with_nobody(version, labels)
+        and would_fit(other, version, labels, frame)
+        and other.has_size_of(result.view.region) {
+      off_quarter(version, result.view.region) <= off_quarter(version, other)
+    }
+  }
+
+  claim if version.height() > version.width()
+      and every label in labels { not label.box.overlaps(version.region) } {
+    is_at_quarter(version, result.view.region)
+  } by {
+    spec ideal = largest_at_quarter(version, frame)
+    prove would_fit(ideal, version, labels, frame) and is_at_quarter(version, ideal)
+    prove ideal.has_size_of(result.view.region)
+  }
+
+  // The guess never costs a head. Any crop that's better centered loses more of the top.
+  claim every other: Rect {
+    if is_upright_with_nobody(version, labels)
+        and would_fit(other, version, labels, frame)
+        and other.has_size_of(result.view.region)
+        and other.off_center(version.region) < result.view.region.off_center(version.region) {
+      lost_above(version, result.view.region) < lost_above(version, other)
+    }
+  } by {
+    is_higher(version, result.view.region, other)
   }
 
   scene = scene_of(version, labels, frame)
