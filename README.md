@@ -70,6 +70,21 @@ nothing is left of a version, the catalog is invalid.
 than the tilted crop inside it. They grow with the angle. What was cropped off before the first tilt
 never comes back.
 
+## Upright photos
+A crop is centered on the labeled people who are visible, or else on the picture. But if nobody
+labeled is visible and the picture is *upright*, **a quarter of the height that it loses, rounded
+down, comes off the top, and the rest off the bottom.** So on a 16:10 frame, a portrait of 3000x4000
+loses 2125 pixels, and its crop begins 531 from the top. Any lost width is shared between left and
+right.
+
+A picture is upright if its version is taller than it's wide as it's shown, after the library's crops,
+quarter turns and mirrorings. A square isn't. Its top is the one that's shown, which may be any side of
+the original. If the crop would cut what's left of the box of someone who was cropped out, it takes
+the nearest place that doesn't.
+
+**Limit: this is a guess,** since the program can't see where the heads really are. A name label
+overrides it, so if a photo's crop is wrong, label someone in it.
+
 ## Captions for the resident
 With `--resident`, "Robert Lee, Margaret Lee, Ann Ward" becomes "Bob (your son), you, Ann (your
 daughter) - Whitby, 1974". The file says who's who. `people` may be empty, and `relation` is optional.
@@ -118,9 +133,12 @@ Proved of crops and captions, for any version, name boxes and frame shape:
 - No new crop is under half the width or half the height of the largest that the frame's shape allows.
 - With its borders, a picture has the frame's shape to within a pixel. It has borders only if no crop
   of that half size or more would do, and then the whole version is in the middle.
-- Otherwise it has the largest crop that would do, and none of that size is better centered on the
-  visible people, or on the picture if there are none.
-- The exception to those two is a photo with a name box that can't be placed. Its version is shown
+- Otherwise it has the largest crop that would do. Unless it's upright with nobody visible, none of
+  that size is better centered on the visible people, or on the picture if there are none.
+- If it's upright with nobody visible, none of that size is nearer to losing a quarter at the top and
+  as much on the left as on the right, and any that's better centered would lose more of the top. If no
+  name box reaches into it, the quarter is exact, and the sides differ by a pixel at most.
+- The exception to those three is a photo with a name box that can't be placed. Its version is shown
   whole, so that the box isn't cut wherever it is, with borders unless it has the frame's shape.
 
 Proved of captions for the resident:
@@ -157,6 +175,7 @@ Only tested:
 - Reading the options and both files, refusing an invalid one, printing, saving and exit codes.
 - The order of the albums' items, and going through a version's list of edits, which includes
   splitting a rotation into quarter turns and a tilt, and the tilt's direction and picture.
+- Which of two equally good crops is taken, such as which side loses an odd pixel.
 - That two spellings of one path are one original.
 - Which of someone's overlapping boxes places them, and the order of people with the same middle.
 - Finding the place and the year, the order in which relations are tried, and how they're all written
@@ -170,4 +189,5 @@ Only tested:
 24,000 random photos and 2,000 random catalogs go from JSON to JSON, and are compared with a model
 that moves real pixels and tries every crop. They have tilted and preferred versions, shared files,
 nested and chosen albums and unknown items. Each is run without and with a random resident's file.
-Every slide and every line of the report has to match.
+Every slide and every line of the report has to match, as do those of 3,000 upright pictures with
+nobody visible, most of which have remnants of boxes at their sides.

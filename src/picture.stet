@@ -221,7 +221,7 @@ pub fn fit(version: View, labels: [Label], frame: Shape) -> Picture {
     prove ideal.has_size_of(result.view.region)
   }
 
-  // The guess never costs a head. Any crop that's better centered loses more of the top.
+  // The guess never does the top any harm: a crop that's better centered would lose more of it.
   claim every other: Rect {
     if is_upright_with_nobody(version, labels)
         and would_fit(other, version, labels, frame)
