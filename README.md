@@ -117,40 +117,49 @@ The proofs start from the catalog and the resident's file as they were parsed, a
 the frame's JSON. They're about the runs that end with a sequence: that valid files are accepted is
 only tested.
 
-Proved of crops and captions, for any version, name boxes and frame shape:
+**They take a version's turns, mirrorings, crops and tilts as the program worked them out.** That it
+follows the catalog's list of edits, and so shows the picture the right way round, is only tested.
+
+Proved of who is named:
 - Each quarter turn, mirroring and crop carries a box to just the pixels that it marked.
 - A box that's carried back through a tilt is the smallest around its turned corners, trimmed to the
-  picture, and holds every point of the box that the picture had. Where a point turns to is only
-  tested.
+  picture, so it loses nothing that the picture had. Where a point turns to is only tested.
 - A box that's drawn on a version is wholly in what that version shows, after any number of tilts.
-- The people found for a caption are exactly those with at least half of their box in the final
-  picture, each once, from left to right by the middles of their boxes, and then from top to bottom.
-- Two labels are one person just if their boxes overlap and their whole names have the same
-  `unicode.name_key`, the library function that ignores case, outer spaces and an accent's encoding.
-  With `--resident`, two names that one entry has count as the same too.
-- A new crop never cuts what's left of a name box, never changes who is visible, and brings back
-  nothing from outside what the version shows. A tilted version may itself show cropped-off slivers.
-- No new crop is under half the width or half the height of the largest that the frame's shape allows.
-- With its borders, a picture has the frame's shape to within a pixel. It has borders only if no crop
-  of that half size or more would do, and then the whole version is in the middle.
-- Otherwise it has the largest crop that would do. Unless it's upright with nobody visible, none of
-  that size is better centered on the visible people, or on the picture if there are none.
-- If it's upright with nobody visible, none of that size is nearer to losing a quarter at the top and
-  as much on the left as on the right, and any that's better centered would lose more of the top. If no
-  name box reaches into it, the quarter is exact, and the sides differ by a pixel at most.
-- The exception to those three is a photo with a name box that can't be placed. Its version is shown
-  whole, so that the box isn't cut wherever it is, with borders unless it has the frame's shape.
+- The people who are named are exactly those with at least half of their box in the final picture.
+  Each comes once, from left to right by the middles of their boxes, and then from top to bottom.
+- Two labels are one person just if their boxes overlap and they have the same name, or two names of
+  one entry in the resident's file. Names are compared by the library function `unicode.name_key`. It
+  ignores outer spaces, an accent's encoding and case, though not by Turkish rules: "Yılmaz" and
+  "YILMAZ" are two names.
 
-Proved of captions for the resident:
-- No two entries of an accepted file share a label, and a label finds the entry that has it.
-- Someone is named by an entry's call if it has their label and that of nobody else in the caption.
-  They have that entry's relation or none. Anyone else is named by their label, with no relation.
+Proved of crops and borders, for any version, name boxes and frame shape:
+- A new crop never cuts what's left of a name box, never changes who is visible, and brings back
+  nothing from outside what the version shows. But a tilted version may itself show cropped-off
+  slivers, and whoever is in them.
+- A new crop is at least half as wide and half as high as the largest that the frame's shape allows.
+- With its borders, a picture has the frame's shape to within a pixel.
+- A picture gets the largest crop that keeps those three rules. It has borders only if there's none,
+  and then the whole version is in the middle.
+- No such crop of that size is better centered on the visible people, or on the picture if there are
+  none. The exception is an upright picture with nobody visible.
+- That one's crop is as near as it can be to losing a quarter of its lost height at the top, and as
+  much on the left as on the right. Better centering would always lose more of the top. If no name
+  box reaches into the picture, the quarter is exact, and the sides differ by a pixel at most.
+
+A label *can't be placed* if it's on another import of the file, which gives the file another size.
+Any crop might cut its box, so that photo gets no new crop, whatever the rules above say. Its version
+is shown whole, with borders unless it has the frame's shape. That just those photos are treated in
+this way is only tested.
+
+Proved of captions:
 - The caption has everyone's name, in order. It's too long only if it's the names alone. Without
   `--resident`, it's always just the labels, joined with commas.
-- If the names fit, a relation is left out only if the caption would be too long with it, even with no
-  year or place and perhaps fewer of the other relations. The year is kept just if it fits after the
-  relations, and the place just if it fits after those. That what was left out wouldn't fit the
-  finished caption either is only tested, as it depends on how Unicode counts characters.
+- No two entries in the resident's file share a label, and a label finds the entry that has it.
+- Someone is named by an entry's call if it has their label and that of nobody else in the caption.
+  They have that entry's relation or none. Anyone else is named by their label, with no relation.
+- If the names fit, each relation, then the year and then the place is kept unless the program finds
+  no room for it in its turn. That it finds all the room there is, so that nothing that would fit is
+  left out, is only tested.
 - The resident's file has no part in which slides there are, or in their versions and pictures.
 
 Proved of the way from the catalog to the frame:
@@ -161,27 +170,25 @@ Proved of the way from the catalog to the frame:
 - That item gets the version that it names, or the preferred, the newest or the original.
   A tilted one shows its whole picture, carried back through every tilt.
 - Every label of that original is used, whichever photo or version it was drawn on, unless it's
-  outside its picture or can't be placed, as it's on a photo that gives the file another size.
-  No label is made up.
-- A slide's crop, rotation, mirroring, borders, names and caption are those of the picture that was
-  fitted with that version and all of those labels. The JSON holds just those slides.
+  outside its picture or can't be placed. No label is made up.
+- The JSON holds just those slides. Each has the crop, rotation, mirroring, borders, names and caption
+  that the rules above give for its version and labels.
 - The report has a line for each skipped item and, without `--album`, each photo in no album. For
-  each slide it has one for a tilt, an ignored label, someone who isn't named, a caption
-  that's too long, and the photo's details that the caption didn't use.
+  each slide it has one for a tilt, an ignored label, someone who isn't named and a caption that's too
+  long. It also has the adjustments and unused details that were found. Finding them is only tested.
 - The only file that's saved is one that was first found not to be the library's catalog or the
   resident's file. That comparison is made on every run that has `--out`.
 
-Only tested:
+Also only tested:
 - Reading the options and both files, refusing an invalid one, printing, saving and exit codes.
-- The order of the albums' items, and going through a version's list of edits, which includes
-  splitting a rotation into quarter turns and a tilt, and the tilt's direction and picture.
+- The order of the albums' items.
+- Splitting a rotation into quarter turns and a tilt, and the tilt's direction and picture.
 - Which of two equally good crops is taken, such as which side loses an odd pixel.
 - That two spellings of one path are one original.
 - Which of someone's overlapping boxes places them, and the order of people with the same middle.
 - Finding the place and the year, the order in which relations are tried, and how they're all written
   in a caption. The report's lines on repeated entries, relations and labels that have no entry.
-- Finding the adjustments and the details to report. The report's wording, order and slide numbers,
-  and that it has no other lines.
+- The report's wording, order and slide numbers, and that it has no other lines.
 - Running time. A script runs 100,000 photos, which take about a second and 300 MB, and a
   history of 100,001 tilts. It also runs a resident's file of 100,000 entries. A caption is measured
   again for each relation, so one with room for 10,000 relatives takes about 3 seconds.
