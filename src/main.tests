@@ -661,3 +661,92 @@ test "a file that lists nobody still adds each place and year that can be used" 
     )
   )
 }
+
+// A photo of 3200x1000, whose version keeps the left half and then has any other edits.
+fn left_half(id: Name, labels: [Label], later: [catalog.Edit] = []) -> Photo {
+  first: List<catalog.Edit> = [:crop(area(0, 0, 1600, 1000))]
+  var photo = unlabeled(id, 3200, 1000, first + later)
+  photo.versions[0].labels = labels
+  photo
+}
+
+fn left_slide(id: Str, names: [Text]) -> Slide {
+  slide_of(id, "{id}-v", area(0, 0, 1600, 1000), names)
+}
+
+fn tilt_line(id: Str, version: Str = "v") -> Text {
+  "{id}: the tilt of {id}-{version} is left out: the frame only makes quarter turns"
+}
+
+test "someone who was cropped out isn't named because their label was copied" with scenarios {
+  ann = label("Ann", area(1000, 1000, 500, 575))
+  max = label("Max", area(2990, 1000, 500, 600))
+  closer = Version { id: "party-closer", edits: [:crop(area(0, 0, 3000, 3000))], labels: [max] }
+  with_tool(
+    () => expect_sequence(
+      [snapshot("party", [ann, max], [closer])],
+      [slide_of("party", "party-closer", area(0, 350, 3000, 1875), ["Ann"])],
+      ["party: Max isn't named: cropped out of party-closer"],
+    )
+  )
+}
+
+test "a box that overhangs a version is only trimmed to the original" with scenarios {
+  di = label("Di", area(-190, 300, 200, 200))
+  var beyond = left_half("beyond", [label("Flo", area(1600, 300, 200, 200))])
+  beyond.versions.push(Version { id: "beyond-wide", edits: [:crop(area(800, 0, 1600, 1000))] })
+  narrow = Version {
+    id: "wider-v",
+    edits: [:crop(area(0, 0, 4000, 2000))],
+    labels: [label("Gus", area(100, 1900, 900, 1000)), label("Hal", area(2000, 0, 300, 300))],
+  }
+
+  photos = [
+    left_half("half", [label("Ann", area(1500, 300, 200, 200))]),
+    left_half("less", [label("Bob", area(1501, 300, 200, 200))]),
+    left_half("edge", [label("Cy", area(-190, 300, 200, 200))]),
+    left_half("mirrored", [di, label("Ed", area(1590, 300, 200, 200))], [:mirror]),
+    Photo { ..beyond, preferred: "beyond-wide" },
+    Photo { ..snapshot("wider", [], [narrow]), preferred: "wider" },
+  ]
+
+  wider = slide_of("wider", "wider", area(0, 0, 4000, 3000), ["Gus", "Hal"])
+  with_tool(
+    () => expect_sequence(
+      photos,
+      [
+        left_slide("half", ["Ann"]),
+        left_slide("less", []),
+        left_slide("edge", ["Cy"]),
+        Slide { ..left_slide("mirrored", ["Ed"]), mirror: true },
+        slide_of("beyond", "beyond-wide", area(800, 0, 1600, 1000), []),
+        Slide { ..wider, borders: Borders { left: 400, right: 400 } },
+      ],
+      [
+        "less: Bob isn't named: cropped out of less-v",
+        "mirrored: Di isn't named: cropped out of mirrored-v",
+        "beyond: the label for Flo is ignored: its box is outside the picture of beyond-v",
+      ],
+    )
+  )
+}
+
+test "an overhang counts past a crop after the last tilt, and not one before it" with scenarios {
+  level = Version {
+    id: "level-v",
+    edits: [:rotate(2.0), :crop(area(200, 200, 2800, 2400))],
+    labels: [label("Ann", area(800, 901, 500, 600)), label("Max", area(2790, 900, 500, 600))],
+  }
+
+  late = left_half("late", [label("Bob", area(1590, 400, 200, 200))], [:rotate(2.0)])
+  with_tool(
+    () => expect_sequence(
+      [snapshot("level", [], [level]), late],
+      [
+        slide_of("level", "level-v", area(155, 526, 2883, 1802), ["Ann"]),
+        left_slide("late", ["Bob"]),
+      ],
+      [tilt_line("level"), "level: Max isn't named: cropped out of level-v", tilt_line("late")],
+    )
+  )
+}
