@@ -222,10 +222,15 @@ fn Tilt.carry_back(self, box: Set<Int>) -> Set<Int> {
 // The original or one of its versions. Its lists include those of the stages that it's based on.
 data Stage {
   id: Text,
-  grid: Grid,       // what its labels and its next edit are drawn on
-  uncropped: Grid,  // the original, with just the quarter turns and mirrorings
+  grid: Grid,          // what its labels and its next edit are drawn on
+  uncropped: Grid,     // the original, with just the quarter turns and mirrorings
+  surroundings: Grid,  // the grid, without the crops that follow the last tilt
   tilts: List<Tilt> = [],
   adjustments: List<Text> = [],
+}
+
+fn Stage.original(id: Str, grid: Grid) -> Stage {
+  Stage { id, grid, uncropped: grid, surroundings: grid }
 }
 
 // The original's pixels that a part of the stage's grid stands for.
@@ -233,6 +238,14 @@ fn Stage.carry_back(self, part: Grid) -> Set<Int> {
   var box = pixels(part)
   for tilt in reverse @tilts { box = tilt.carry_back(box) }
   box
+}
+
+// The original's pixels that a name box marks, if it's drawn on this stage.
+fn Stage.marked_by(self, box: Area) -> Set<Int> {
+  if pixels(cut_out(@grid, box)).is_empty() { return Set() }
+  (columns, rows) = places_of(@surroundings, pixels(@grid))
+  moved = Area { ..box, left: box.left + columns[0], top: box.top + rows[0] }
+  @carry_back(cut_out(@surroundings, moved))
 }
 
 fn Stage.shown(self) -> Grid {
@@ -243,6 +256,7 @@ fn Stage.shown(self) -> Grid {
 fn Stage.move(edit self, how: fn(Grid) -> Grid) {
   @grid = how(@grid)
   @uncropped = how(@uncropped)
+  @surroundings = how(@surroundings)
 }
 
 fn Stage.rotate(edit self, degrees: F64) -> catalog.Edit {
@@ -251,7 +265,11 @@ fn Stage.rotate(edit self, degrees: F64) -> catalog.Edit {
     else panic("the list isn't empty")
   for _ in 0..turns + 4 { @move(turn) }
   rest = degrees - F64(turns * 90)
-  if rest != 0.0 { @tilts.push(Tilt { grid: @grid, degrees: rest }) }
+  if rest != 0.0 {
+    @tilts.push(Tilt { grid: @grid, degrees: rest })
+    @surroundings = @grid
+  }
+
   :rotate(degrees)
 }
 
@@ -299,7 +317,7 @@ fn Sample.add_stage(
     }
 
     labels.push(catalog.Label { name, box })
-    covered = stage.carry_back(cut_out(stage.grid, box))
+    covered = stage.marked_by(box)
     if covered.is_empty() {
       @ignored.push("the label for {name} is ignored: its box is outside the picture of {stage.id}")
     } else {
@@ -367,7 +385,7 @@ fn random_sample(edit rng: Rng, id: Str, file: Str, size: (Int, Int)) -> Sample 
   (width, height) = size
   var sample = Sample { entry: catalog.Photo { id, file, width, height } }
   grid = numbered_grid(width, height)
-  labels = sample.add_stage(edit rng, Stage { id, grid, uncropped: grid })
+  labels = sample.add_stage(edit rng, Stage.original(id, grid))
   sample.entry.labels = labels
   for _ in 0..rng.below(4) { sample.add_version(edit rng) }
   if rng.below(3) == 0 { sample.entry.preferred = sample.random_id(edit rng) }
@@ -383,7 +401,7 @@ fn random_sample(edit rng: Rng, id: Str, file: Str, size: (Int, Int)) -> Sample 
 fn crowded_sample(edit rng: Rng) -> Sample {
   var sample = Sample { entry: catalog.Photo { id: "p", file: "p.jpg", width: 14, height: 14 } }
   grid = numbered_grid(14, 14)
-  original = Stage { id: "p", grid, uncropped: grid }
+  original = Stage.original("p", grid)
   labels = sample.add_stage(edit rng, original, max_labels: 12)
   sample.entry.labels = labels
   middle = Area { left: 4, top: 4, width: 3 + rng.below(4), height: 3 + rng.below(4) }
@@ -636,12 +654,74 @@ test "matches the model on a long run that has every kind of slide" {
   expect kinds.size == 5 and kinds.all((_, count) => count >= 10)
 }
 
+// The slide for each of a photo's stages.
+fn Sample.every_slide(self, frame: Frame) -> List<Slide> {
+  @stages.flat_map(stage => {
+    album = catalog.Album { name: "All", items: [stage.id] }
+    source = json.encode_deep(catalog.Catalog { photos: [@entry], albums: [album] })
+    slides_of(convert(source, [], frame))
+  })
+}
+
+// Where these pixels of the original are on a stage that has no tilt. They may be past its edges.
+fn Stage.box_around(self, marked: Set<Int>) -> Area {
+  (columns, rows) = places_of(@uncropped, marked)
+  (own_columns, own_rows) = places_of(@uncropped, pixels(@grid))
+  Area {
+    left: columns[0] - own_columns[0],
+    top: rows[0] - own_rows[0],
+    width: columns[columns.size - 1] + 1 - columns[0],
+    height: rows[rows.size - 1] + 1 - rows[0],
+  }
+}
+
+// Copies each of the original's labels to each version with no tilt, one at a time. Returns how
+// many of the copies were mostly, but not wholly, outside their version.
+fn check_copied_labels(edit rng: Rng) -> Int {
+  sample = if rng.below(6) == 0 {
+    crowded_sample(edit rng)
+  } else {
+    random_sample(edit rng, "p", "p.jpg", random_size(edit rng))
+  }
+
+  if sample.refusal() is not none { return 0 }
+  frame = with_random_resident(edit rng, random_frame(edit rng))
+  before = sample.every_slide(frame)
+  var slivers = 0
+  for label in sample.entry.labels {
+    mark = Mark { name: label.name, pixels: pixels(cut_out(sample.stages[0].grid, label.box)) }
+    for at, stage in sample.stages[1..] {
+      if mark.pixels.is_empty() or not stage.tilts.is_empty() { continue }
+      var copied = copy sample
+      copied.entry.versions[at].labels.push(catalog.Label {
+        ..label,
+        box: stage.box_around(mark.pixels),
+      })
+
+      expect copied.every_slide(frame) == before
+
+      shown = pixels(stage.grid)
+      if mark.count_in(shown) > 0 and not mark.is_visible(shown) { slivers += 1 }
+    }
+  }
+
+  slivers
+}
+
+test "copying a box from the original to a version with no tilt changes no slide" {
+  set_time_limit(120s)
+
+  var rng = random.new(1), slivers = 0
+  for _ in 0..3000 { slivers += check_copied_labels(edit rng) }
+  expect slivers >= 100
+}
+
 // An upright strip, with any side of the original at its top. A column or two of each person who
 // stood beside it is left.
 fn upright_sample(edit rng: Rng) -> Sample {
   var sample = Sample { entry: catalog.Photo { id: "p", file: "p.jpg", width: 14, height: 14 } }
   grid = numbered_grid(14, 14)
-  original = Stage { id: "p", grid, uncropped: grid }
+  original = Stage.original("p", grid)
   var stage = Stage { ..original, id: "p-v1" }
   var turned = catalog.Version { id: "p-v1", edits: [stage.rotate(F64(rng.below(4)) * 90.0)] }
   if rng.below(2) == 0 {
