@@ -20,6 +20,8 @@ None.
    relation, year or place is left out that would still fit.
 9. Nobody is given another entry's call or relation.
 10. `--resident` changes only `names`, `caption` and the report.
+11. Copying someone's box, in the same place, from the original to a version that has no tilt never
+    changes who is named.
 
 ## Other rules
 - Both catalogs are JSON formats of this program's own, and not those of any library or frame.
@@ -35,9 +37,9 @@ None.
   can't be placed, so those people are reported and aren't named.
 - An item with an unknown id is reported and skipped. A photo that's in no album is left out, and is
   reported unless `--album` was given.
-- A name box that overhangs is trimmed to the picture that it was drawn on. One that's wholly outside
-  is reported and ignored. The overhang doesn't count on a wider version either, so a new crop of
-  that one may pass through it.
+- A name box that's wholly outside the picture that it was drawn on is reported and ignored. One that
+  reaches into a tilted version only at an empty corner still counts if its overhang has some of the
+  original.
 - Someone whose box is cut by the library's own crop is still visible if at least half of it is left.
   Otherwise they aren't named, and a new crop keeps or drops the whole remnant.
 - A new crop never leaves a visible person out altogether. Borders are added instead.

@@ -48,8 +48,9 @@ is refused.
 
 An item that names a version gets that version. One that names a photo gets its `preferred` version,
 or else its newest, or else the original. A label counts on every version of every photo that has the
-same file, and someone is visible if at least half of their box is left. [NOTES.md](NOTES.md) has the
-finer rules.
+same file, and someone is visible if at least half of their box is left. A box that overhangs a version
+is only trimmed to the original, so its overhang counts too, for who is visible and for new crops.
+[NOTES.md](NOTES.md) has the finer rules.
 
 ### Straightened photos
 A rotation is its nearest quarter turn, where exactly halfway goes toward zero, and then a *tilt* by
@@ -69,6 +70,10 @@ nothing is left of a version, the catalog is invalid.
 **Limit: slivers that were cropped off around a tilt may come back,** since the upright box is larger
 than the tilted crop inside it. They grow with the angle. What was cropped off before the first tilt
 never comes back.
+
+**Limit: an overhang past a crop that was made before a tilt is lost,** since a box on a tilted version
+is trimmed to the picture as it was just after the last tilt. So someone who was mostly cropped out
+before that tilt is still named, if they're labeled on the tilted version.
 
 ## Upright photos
 A crop is centered on the labeled people who are visible, or else on the picture. But if nobody
@@ -124,7 +129,10 @@ Proved of who is named:
 - Each quarter turn, mirroring and crop carries a box to just the pixels that it marked.
 - A box that's carried back through a tilt is the smallest around its turned corners, trimmed to the
   picture, so it loses nothing that the picture had. Where a point turns to is only tested.
-- A box that's drawn on a version is wholly in what that version shows, after any number of tilts.
+- A box that reaches into a version with no tilt keeps just the original's pixels that it marks, even
+  those past the version's edges. On a tilted one, it's trimmed to the picture after the last tilt.
+- A box that doesn't overhang its version is wholly in what that version shows, after any number of
+  tilts.
 - The people who are named are exactly those with at least half of their box in the final picture.
   Each comes once, from left to right by the middles of their boxes, and then from top to bottom.
 - Two labels are one person just if their boxes overlap and they have the same name, or two names of
@@ -186,6 +194,7 @@ Also only tested:
 - Which of two equally good crops is taken, such as which side loses an odd pixel.
 - That two spellings of one path are one original.
 - Which of someone's overlapping boxes places them, and the order of people with the same middle.
+- That copying a box from the original to a version with no tilt changes no slide.
 - Finding the place and the year, the order in which relations are tried, and how they're all written
   in a caption. The report's lines on repeated entries, relations and labels that have no entry.
 - The report's wording, order and slide numbers, and that it has no other lines.

@@ -1,16 +1,18 @@
 // A version's picture as the library draws it, tilts and all. Boxes and crops are given on this.
-import ./catalog { Degrees }
+import ./catalog { Area, Degrees }
 import ./geometry { Rect }
 import ./tilt { Tilt }
 import ./view { View }
 
 // A tilt keeps the picture's middle and size, so it can be told in the original's pixels, as a turn
 // of the view's region. The view then goes on as if there had been none.
-pub data Canvas { view: View, tilts: Frozen<Tilts>? = none }
+pub data Canvas { original: Rect, view: View, tilts: Frozen<Tilts>? = none }
 
 // Versions share their earlier tilts, so a long history takes little memory.
 pub type Tilts { last: Tilt, earlier: Frozen<Tilts>?, shown_before: Rect? }
   claim @shown_before == carried_through(@earlier, @last.picture)
+
+pub fn Canvas.new(original: Rect) -> Canvas { Canvas { original, view: View { region: original } } }
 
 pub fn Canvas.is_tilted(self) -> Bool { @tilts is not none }
 
@@ -64,18 +66,31 @@ fn carry_back(tilts: Frozen<Tilts>?, box: Rect) -> Rect? {
   carried
 }
 
-// Carries a box that was drawn on this canvas back to the original. Returns none if it's all in a
-// corner that a tilt left empty.
-pub fn Canvas.to_original(self, drawn: Rect) -> Rect? {
-  require @view.bounds().contains(drawn)
-  claim result == carried_through(@tilts, @view.to_original(drawn))
+// What a name box is trimmed to: the picture just after the last tilt, or else the original.
+fn Canvas.box_limit(self) -> Rect { @tilts?.last.picture else @original }
 
-  carry_back(@tilts, @view.to_original(drawn))
+// Carries a name box that was drawn on this canvas back to the original. Returns none if it's
+// wholly outside the canvas, or is all in a corner that a tilt left empty.
+pub fn Canvas.to_original(self, drawn: Area) -> Rect? {
+  claim result == match @view.to_original_within(drawn, @box_limit()) {
+    some(box) => carried_through(@tilts, box)
+    none => none
+  }
+
+  // With no tilt, it keeps every pixel of the original that it marks, whatever was cropped off.
+  claim if not @is_tilted() and drawn.within(@view.bounds()) is not none {
+    result is some(box) and every x: Int, y: Int {
+      (column, row) = @view.source(x, y)
+      box.has_pixel(column, row) == (drawn.has_pixel(x, y) and @original.has_pixel(column, row))
+    }
+  }
+
+  carry_back(@tilts, try @view.to_original_within(drawn, @box_limit()))
 }
 
 // What a frame shows for it: the whole picture, carried back as a box is, and with no tilt.
 pub fn Canvas.shown(self) -> View? {
-  claim result?.region == @to_original(@view.bounds())
+  claim result?.region == carried_through(@tilts, @view.region)
   claim if result is some(shown) {
     shown.rotation == @view.rotation and shown.is_mirrored == @view.is_mirrored
   }
@@ -85,12 +100,17 @@ pub fn Canvas.shown(self) -> View? {
   View { ..@view, region: try carry_back(@tilts, @view.region) }
 }
 
-// Whoever is labeled on a version is wholly in what the frame shows for it, whatever its tilts.
-pub proof fn shows_what_is_drawn(canvas: Canvas, drawn: Rect) {
-  require canvas.view.bounds().contains(drawn)
+// A box that doesn't overhang a version is wholly in what the frame shows for it, whatever its
+// tilts.
+pub proof fn shows_what_is_drawn(canvas: Canvas, drawn: Area) {
+  require canvas.box_limit().contains(canvas.view.region)
+  require 0 <= drawn.left <= canvas.view.width() - drawn.width
+  require 0 <= drawn.top <= canvas.view.height() - drawn.height
   claim if canvas.to_original(drawn) is some(box) {
     canvas.shown() is some(view) and view.region.contains(box)
   }
 
-  all_keep_inside(canvas.tilts, canvas.view.to_original(drawn), canvas.view.region)
+  if canvas.view.to_original_within(drawn, canvas.box_limit()) is some(box) {
+    all_keep_inside(canvas.tilts, box, canvas.view.region)
+  }
 }

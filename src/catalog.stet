@@ -54,11 +54,14 @@ pub data Area { left: Offset, top: Offset, width: Length, height: Length }
 
 Catalog is Json
 
+pub spec fn Area.has_pixel(self, x: Int, y: Int) -> Bool {
+  @left <= x < @left + @width and @top <= y < @top + @height
+}
+
 // Returns the part that is inside `bounds`.
 pub fn Area.within(self, bounds: Rect) -> Rect? {
   claim every x: Int, y: Int {
-    (result is some(part) and part.has_pixel(x, y))
-      == (bounds.has_pixel(x, y) and @left <= x < @left + @width and @top <= y < @top + @height)
+    (result is some(part) and part.has_pixel(x, y)) == (bounds.has_pixel(x, y) and @has_pixel(x, y))
   }
 
   left = max(@left, bounds.left)

@@ -63,20 +63,15 @@ spec fn Photo.canvas_of(self, id: Str) -> Canvas? { (try @versions.get(id)).canv
 
 spec fn Photo.parent_of(self, id: Str) -> Text? { (try @versions.get(id)).parent }
 
-// Where a box that was drawn on this canvas is on the original. It's none if nothing of it is left.
-spec fn place(box: catalog.Area, canvas: Canvas) -> Rect? {
-  canvas.to_original(try box.within(canvas.view.bounds()))
-}
-
 // Whether `label` is the one that was drawn on this canvas, trimmed and carried back.
 spec fn is_carried(label: Label, drawn: catalog.Label, canvas: Canvas) -> Bool {
-  label.name == drawn.name and label.entry is none and place(drawn.box, canvas) == label.box
+  label.name == drawn.name and label.entry is none and canvas.to_original(drawn.box) == label.box
 }
 
 // Whether each label that was drawn on this version is kept, or else is outside it and is reported.
 spec fn Photo.accounts_for(self, id: Str, labels: [catalog.Label]) -> Bool {
   @canvas_of(id) is some(canvas) and every drawn in labels {
-    if place(drawn.box, canvas) is none {
+    if canvas.to_original(drawn.box) is none {
       @ignored_labels.has(:box_outside_picture(drawn.name, id))
     } else {
       any label in @labels { is_carried(label, drawn, canvas) }
@@ -122,8 +117,7 @@ fn Photo.add_version(edit self, id: Str, take version: Version, labels: [catalog
       (old @labels).has(kept) or any drawn in labels { is_carried(kept, drawn, version.canvas) }
     }
 
-    if label.box.within(version.canvas.view.bounds()) is some(part)
-        and version.canvas.to_original(part) is some(box) {
+    if version.canvas.to_original(label.box) is some(box) {
       @labels.push(Label(label.name, box))
     } else {
       @ignored_labels.push(:box_outside_picture(label.name, id))
@@ -153,7 +147,8 @@ pub fn Photo.new(entry: catalog.Photo) -> Photo {
   // The original is shown whole, and each version starts from the one that it's based on.
   claim if succeeds {
     whole = View { region: Rect(0, 0, entry.width, entry.height) }
-    result.view_of(entry.id) == whole and result.canvas_of(entry.id) == Canvas { view: whole }
+    result.view_of(entry.id) == whole
+      and result.canvas_of(entry.id) == Canvas { original: whole.region, view: whole }
   }
 
   claim if succeeds {
@@ -186,7 +181,7 @@ pub fn Photo.new(entry: catalog.Photo) -> Photo {
   original = View { region: bounds }
   photo.add_version(
     entry.id,
-    Version { parent: none, canvas: Canvas { view: original }, view: original, adjustments: [] },
+    Version { parent: none, canvas: Canvas(bounds), view: original, adjustments: [] },
     entry.labels,
   )
 
@@ -196,7 +191,7 @@ pub fn Photo.new(entry: catalog.Photo) -> Photo {
     }
 
     invariant photo.id == entry.id and photo.view_of(entry.id) == original
-    invariant photo.canvas_of(entry.id) == Canvas { view: original }
+    invariant photo.canvas_of(entry.id) == Canvas(bounds)
     invariant every done in entry.versions[..at] { photo.derives(done) }
     invariant photo.accounts_for(entry.id, entry.labels)
     invariant every omission in photo.ignored_labels { omission is :box_outside_picture(_, _) }

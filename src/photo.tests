@@ -27,7 +27,7 @@ test "a version has the edits of the one that it's based on" {
   }
 }
 
-test "a box that's drawn on a version is trimmed to it and carried back to the original" {
+test "a box that's drawn on a version is carried back and trimmed to the original" {
   stray = catalog.Label { name: "Bob", box: Area { ..corner, left: 10 } }
   photo = Photo(entry_with([turned, catalog.Version { ..closer, labels: [ann, stray] }]))
   expect photo.labels == [Label("Ann", Rect(0, 28, 3, 30))]

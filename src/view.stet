@@ -1,5 +1,6 @@
 // What a version shows of its original. Any chain of quarter turns, mirrorings and crops comes down
 // to one crop of the original, then one rotation, and then perhaps one mirroring.
+import ./catalog { Area }
 import ./geometry { Length, Rect }
 
 // Clockwise.
@@ -99,6 +100,25 @@ pub fn View.to_original(self, shown: Rect) -> Rect {
     :half => Rect(right - end, bottom - shown.bottom, right - start, bottom - shown.top)
     :three_quarters => Rect(right - shown.bottom, top + start, right - shown.top, top + end)
   }
+}
+
+// The same for a box that may hang over this view's edges. It's trimmed to `limit`, which is in the
+// original's pixels. Returns none if the box is wholly outside the view.
+pub fn View.to_original_within(self, shown: Area, limit: Rect) -> Rect? {
+  require limit.contains(@region)
+  claim (result is none) == (shown.within(@bounds()) is none)
+  claim if result is some(box) {
+    every x: Int, y: Int {
+      (column, row) = @source(x, y)
+      box.has_pixel(column, row) == (shown.has_pixel(x, y) and limit.has_pixel(column, row))
+    }
+  }
+
+  if shown.within(@bounds()) is none { return none }
+  wider = View { ..self, region: limit }
+  inset = wider.to_shown(@region)
+  moved = Area { ..shown, left: shown.left + inset.left, top: shown.top + inset.top }
+  wider.to_original(try moved.within(wider.bounds()))
 }
 
 // Carries a box on the original to where this view shows it.
