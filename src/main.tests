@@ -611,7 +611,7 @@ test "one entry's overlapping labels are one person, and two with one call are t
   })
 }
 
-test "an entry that's visible twice is named as its labels spell it" with scenarios {
+test "an entry that marks two people is named as its labels spell it" with scenarios {
   jack = `{"labels": ["John Lee", "Dad"], "call": "Jack", "relation": "your husband"}`
   wedding = group("wedding", ["John Lee", "Mum", "Dad"], [("date", "1998")])
   var porch = Photo { ..group("porch", ["Dad"]), width: 3200 }
@@ -622,11 +622,12 @@ test "an entry that's visible twice is named as its labels spell it" with scenar
       run_for(whos_who([jack]), [wedding, porch]),
       [
         captioned("wedding", ["John Lee", "you", "Dad"], "John Lee, you, Dad - 1998"),
-        Slide { ..captioned("porch", ["Jack"], "Jack (your husband)"), version: "porch-left" },
+        Slide { ..captioned("porch", ["Dad"], "Dad"), version: "porch-left" },
       ],
       [
         "wedding: John Lee is labeled more than once, so the labels are shown as typed",
         "porch: John Lee isn't named: cropped out of porch-left",
+        "porch: John Lee is labeled more than once, so the labels are shown as typed",
       ],
     )
   )
@@ -747,6 +748,54 @@ test "an overhang counts past a crop after the last tilt, and not one before it"
         left_slide("late", ["Bob"]),
       ],
       [tilt_line("level"), "level: Max isn't named: cropped out of level-v", tilt_line("late")],
+    )
+  )
+}
+
+const john = `{"labels": ["John Lee"], "call": "John", "relation": "your son"}`
+
+// The labels are on the original, and the version keeps its left half.
+fn cropped_group(id: Name, labels: [Label]) -> Photo { Photo { ..left_half(id, []), labels } }
+
+test "a namesake who was cropped out counts, and a second or ignored box doesn't" with scenarios {
+  (near, far) = (area(100, 300, 200, 200), area(2500, 300, 200, 200))
+  johns = [label("John Lee", near), label("John Lee", far)]
+  ann = label("Ann Ward", area(700, 300, 200, 200))
+  face = label("John Lee", area(1300, 100, 200, 200))
+  photos = [
+    cropped_group("porch", [johns[0], ann, johns[1]]),
+    cropped_group("body", [face, label("John Lee", area(1300, 100, 900, 800))]),
+    Photo { ..group("stray", []), labels: johns },
+  ]
+
+  with_tool(
+    () => expect_outcome(
+      run_for(whos_who([john]), photos),
+      [
+        Slide {
+          ..left_slide("porch", ["John Lee", "Ann"]),
+          caption: "John Lee, Ann (your daughter)",
+        },
+        Slide { ..left_slide("body", ["John"]), caption: "John (your son)" },
+        captioned("stray", ["John"], "John (your son)"),
+      ],
+      [
+        "porch: John Lee isn't named: cropped out of porch-v",
+        "porch: John Lee is labeled more than once, so the labels are shown as typed",
+        "stray: the label for John Lee is ignored: its box is outside the picture of stray",
+      ],
+    )
+  )
+}
+
+test "an entry isn't reported as repeated if all of its people were cropped out" with scenarios {
+  johns = [2000, 2500].map(left => label("John Lee", area(left, 300, 200, 200)))
+  line = "gone: John Lee isn't named: cropped out of gone-v"
+  with_tool(
+    () => expect_outcome(
+      run_for(whos_who([john]), [cropped_group("gone", johns)]),
+      [left_slide("gone", [])],
+      [line, line],
     )
   )
 }
