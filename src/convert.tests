@@ -462,10 +462,11 @@ data Words { names: List<Text>, caption: Text, lines: List<Text> }
 
 fn Sample.expected_words(self, item: Str, frame: Frame) -> Words {
   people = visible_people(@wanted(item).shown(), @marks, entries_of(frame))
+  everyone = people + unnamed_people(@wanted(item).shown(), @marks, entries_of(frame))
   var names = people.map(mark => mark.name), lines = List<Text>()
   for entry in entries_of(frame) {
     at = people.find_where(mark => lists(entry, mark)) else continue
-    if people.find_last_where(mark => lists(entry, mark)) == at {
+    if everyone.find_last_where(mark => lists(entry, mark)) == at {
       names[at] = entry.call
     } else {
       lines.push("{entry.labels[0]} is labeled more than once, so the labels are shown as typed")
@@ -473,9 +474,9 @@ fn Sample.expected_words(self, item: Str, frame: Frame) -> Words {
   }
 
   var parts = copy names, calls = List<Text>()
-  for entry in entries_of(frame).filter(entry => people.count(mark => lists(entry, mark)) == 1) {
+  for entry in entries_of(frame).filter(entry => everyone.count(mark => lists(entry, mark)) == 1) {
     relation = entry.relation else continue
-    at = people.find_where(mark => lists(entry, mark)) else panic("it lists one of them")
+    at = people.find_where(mark => lists(entry, mark)) else continue
     if parts.join(", ").size + relation.size + 3 <= frame.caption_length {
       parts[at] += " ({relation})"
     } else {

@@ -174,6 +174,14 @@ pub fn prepare(photo: Photo, item: Str, frame: Frame) -> (Slide, List<Omission>,
       and (is_just_names or caption_length <= frame.caption_length)
   }
 
+  // Nobody has a call or a relation while their entry marks someone else, visible or not.
+  claim every at, person in named {
+    (worded.mentions[at].name == person.label.name and worded.mentions[at].relation is none)
+      or every label in labeled {
+        if label.entry == person.label.entry { person.label.is_same_person(label) }
+      }
+  }
+
   // Whoever isn't named is reported.
   claim every label in labeled {
     (any person in named { person.label.is_same_person(label) }) or any other in labeled {
