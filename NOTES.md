@@ -22,6 +22,8 @@ None.
 10. `--resident` changes only `names`, `caption` and the report.
 11. Copying someone's box, in the same place, from the original to a version that has no tilt never
     changes who is named.
+12. Nobody gets a call or a relation while their entry marks another person in the photo, visible or
+    cropped out.
 
 ## Other rules
 - Both catalogs are JSON formats of this program's own, and not those of any library or frame.
@@ -78,8 +80,10 @@ None.
 - A label matches an entry whatever its case, its outer spaces and its accents' encoding. An entry's
   labels count as one name in the rules above, so overlapping boxes for "Mum" and "Margaret Lee" are
   one person, whether they're visible or cropped out. Sharing a call never makes two people one.
-- If a caption would name one entry more than once, those people are named as their labels spell
-  them, with no relation. A box that's cropped out doesn't count toward that.
+- If an entry marks several people in a photo, counting those who are reported as cropped out, the
+  visible ones are named as their labels spell them, with no relation. The report says that it's
+  labeled more than once, unless none of them is visible. Ignored labels don't count, and neither
+  does a second box of the same person.
 - A caption starts with the names alone. Each relation is tried in the file's order, then the year,
   then the place. Each is kept if the caption then fits, and is otherwise skipped.
 - Calls and relations are shown as they were typed, with any outer spaces.

@@ -100,7 +100,8 @@ daughter) - Whitby, 1974". The file says who's who. `people` may be empty, and `
       {"labels": ["Robert Lee"], "call": "Bob", "relation": "your son"}]}
 
 Someone whose label is among an entry's `labels` is named by its `call`. Anyone else is named as their
-label spells it, and is listed at the end of the report, so that you can complete the file.
+label spells it, and is listed at the end of the report, so that you can complete the file. If an entry
+marks several people in a photo, even if some were cropped out, it isn't used for any of them.
 
 No name is dropped to make room. Relations, the year and the place are added as far as they fit
 `--caption-length`, so put the people whose relations matter most first. The place is the photo's
@@ -163,8 +164,9 @@ Proved of captions:
 - The caption has everyone's name, in order. It's too long only if it's the names alone. Without
   `--resident`, it's always just the labels, joined with commas.
 - No two entries in the resident's file share a label, and a label finds the entry that has it.
-- Someone is named by an entry's call if it has their label and that of nobody else in the caption.
-  They have that entry's relation or none. Anyone else is named by their label, with no relation.
+- Someone is named by an entry's call if it has their label and that of nobody else in the photo,
+  visible or cropped out. They have that entry's relation or none. Anyone else is named by their
+  label, with no relation. Labels that are reported as ignored don't count.
 - If the names fit, each relation, then the year and then the place is kept unless the program finds
   no room for it in its turn. That it finds all the room there is, so that nothing that would fit is
   left out, is only tested.

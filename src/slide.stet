@@ -132,19 +132,20 @@ fn labels_of(photo: Photo, frame: Frame) -> List<Label> {
   photo.labels.map(label => label.matched_in(resident))
 }
 
-fn words_for(photo: Photo, people: [Sighting], frame: Frame) -> Wording {
+fn words_for(photo: Photo, people: [Sighting], missing: [Label], frame: Frame) -> Wording {
   proved require if frame.resident is some(resident) {
-    every person in people { person.label.is_matched_in(resident) }
+    (every person in people { person.label.is_matched_in(resident) })
+      and every label in missing { label.is_matched_in(resident) }
   }
 
   claim match frame.resident {
-    some(resident) =>
-      result == wording.for_resident(people, resident, photo.occasion, frame.caption_length)
+    some(resident) => result
+      == wording.for_resident(people, missing, resident, photo.occasion, frame.caption_length)
     none => result == wording.as_typed(people)
   }
 
   resident = frame.resident else return wording.as_typed(people)
-  wording.for_resident(people, resident, photo.occasion, frame.caption_length)
+  wording.for_resident(people, missing, resident, photo.occasion, frame.caption_length)
 }
 
 fn unmatched_labels(people: [Sighting], frame: Frame) -> List<Text> {
@@ -159,7 +160,8 @@ pub fn prepare(photo: Photo, item: Str, frame: Frame) -> (Slide, List<Omission>,
   spec shown = picture_of(photo, chosen.view, frame.shape)
   spec labeled = labels_of(photo, frame)
   spec named = caption.people_in(shown.view, labeled)
-  spec worded = words_for(photo, named, frame)
+  spec unnamed = missing_people(labeled, named)
+  spec worded = words_for(photo, named, unnamed, frame)
   claim result.0.photo == photo.id and result.0.file == photo.file
   claim result.0.version == chosen.version and result.0.shows(shown, worded)
   claim caption.is_right_caption(named, shown.view, labeled)
@@ -170,7 +172,7 @@ pub fn prepare(photo: Photo, item: Str, frame: Frame) -> (Slide, List<Omission>,
   spec is_just_names = result.0.caption == result.0.names.join(", ")
   claim match frame.resident {
     none => is_just_names and result.0.names == named.map(person => person.label.name)
-    some(resident) => worded.is_right_for(named, resident)
+    some(resident) => worded.is_right_for(named, unnamed, resident)
       and (is_just_names or caption_length <= frame.caption_length)
   }
 
@@ -180,6 +182,10 @@ pub fn prepare(photo: Photo, item: Str, frame: Frame) -> (Slide, List<Omission>,
       or every label in labeled {
         if label.entry == person.label.entry { person.label.is_same_person(label) }
       }
+  } by {
+    if frame.resident is some(resident) {
+      wording.calls_are_unambiguous(worded, at, named, unnamed, labeled, resident)
+    }
   }
 
   // Whoever isn't named is reported.
@@ -206,8 +212,8 @@ pub fn prepare(photo: Photo, item: Str, frame: Frame) -> (Slide, List<Omission>,
       :long_caption(length, limit) =>
         length == caption_length and frame.caption_length == limit < length
       :details(names) => names == unused and not names.is_empty()
-      :labeled_twice(_) | :relations(_) =>
-        frame.resident is some(resident) and worded.omissions(named, resident).has(omission)
+      :labeled_twice(_) | :relations(_) => frame.resident is some(resident)
+        and worded.omissions(named, unnamed, resident).has(omission)
       else => false
     }
   }
@@ -216,16 +222,16 @@ pub fn prepare(photo: Photo, item: Str, frame: Frame) -> (Slide, List<Omission>,
   fitted = picture_of(photo, choice.view, frame.shape)
   labels = labels_of(photo, frame)
   people = caption.people_in(fitted.view, labels)
-  words = words_for(photo, people, frame)
+  missing = missing_people(labels, people)
+  words = words_for(photo, people, missing, frame)
   slide = Slide.of(photo, choice.version, fitted, words)
 
   var omissions = choice.omissions + photo.ignored_labels
-  missing = missing_people(labels, people)
   for label in missing { omissions.push(:cropped_out(label.name, choice.version)) }
 
   length = unicode.grapheme_count(slide.caption)
   if length > frame.caption_length { omissions.push(:long_caption(length, frame.caption_length)) }
-  if frame.resident is some(resident) { omissions += words.omissions(people, resident) }
+  if frame.resident is some(resident) { omissions += words.omissions(people, missing, resident) }
 
   details = photo.detail_names.filter(name => not words.occasion.has_detail(name))
   if not details.is_empty() { omissions.push(:details(details)) }

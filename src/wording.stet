@@ -1,6 +1,6 @@
 // What a caption says about a picture and the people in it.
 import unicode
-import ./caption { Sighting }
+import ./caption { Label, Sighting }
 import ./occasion { Occasion }
 import ./report { Omission }
 import ./resident { Resident }
@@ -79,49 +79,74 @@ fn entries_of(people: [Sighting]) -> List<Size> {
   entries
 }
 
-// If an entry matches several people, there's no telling which of them it means.
-fn is_repeated(entry: Size, people: [Sighting]) -> Bool {
-  claim result == any later in 0..people.size {
+// Whether the entry of one of the people also matches someone else, who may be cropped out. If so,
+// there's no telling which of them it means.
+fn is_repeated(entry: Size, people: [Sighting], cropped_out: [Label]) -> Bool {
+  spec is_visible_twice = any later in 0..people.size {
     people[later].label.entry == entry
       and any earlier in 0..later { people[earlier].label.entry == entry }
   }
 
+  claim result == (is_visible_twice or any label in cropped_out { label.entry == entry })
+
   people.count(person => person.label.entry == entry) > 1
+    or cropped_out.any(label => label.entry == entry)
 }
 
-fn mention_of(person: Sighting, people: [Sighting], resident: Resident) -> Mention {
-  if person.label.entry is some(entry) and not is_repeated(entry, people) {
+fn mention_of(
+  person: Sighting,
+  people: [Sighting],
+  cropped_out: [Label],
+  resident: Resident,
+) -> Mention {
+  if person.label.entry is some(entry) and not is_repeated(entry, people, cropped_out) {
     return Mention { name: resident.entries[entry].call, entry }
   }
 
   Mention { name: person.label.name }
 }
 
-// Whether the entry has the label of the person at this position, and of none of the others.
-spec fn means_only(entry: resident.Entry, at: Int, people: [Sighting]) -> Bool {
-  every other, person in people { entry.has_label(person.label.name) == (other == at) }
+// Whether the entry has the label of the person at this position, and of nobody else.
+spec fn means_only(
+  entry: resident.Entry,
+  at: Int,
+  people: [Sighting],
+  cropped_out: [Label],
+) -> Bool {
+  (every other, person in people { entry.has_label(person.label.name) == (other == at) })
+    and every label in cropped_out { not entry.has_label(label.name) }
 }
 
 // Whether each person has the call of the entry that means just them, and no relation but its own.
 // Anyone else has their label, and no relation.
-pub spec fn Wording.is_right_for(self, people: [Sighting], resident: Resident) -> Bool {
+pub spec fn Wording.is_right_for(
+  self,
+  people: [Sighting],
+  cropped_out: [Label],
+  resident: Resident,
+) -> Bool {
   @mentions.size == people.size and every at, mention in @mentions {
     (every position, entry in resident.entries {
-      if means_only(entry, at, people) {
+      if means_only(entry, at, people, cropped_out) {
         mention.entry == position
           and mention.name == entry.call
           and (mention.relation is none or mention.relation == entry.relation)
       }
     })
-      and ((any entry in resident.entries { means_only(entry, at, people) })
+      and ((any entry in resident.entries { means_only(entry, at, people, cropped_out) })
         or (mention.name == people[at].label.name and mention.relation is none))
   }
 }
 
 // The same rule as `is_right_for`, by the entries' positions.
-spec fn Wording.follows(self, people: [Sighting], resident: Resident) -> Bool {
+spec fn Wording.follows(
+  self,
+  people: [Sighting],
+  cropped_out: [Label],
+  resident: Resident,
+) -> Bool {
   @mentions.size == people.size and every at, mention in @mentions {
-    if people[at].label.entry is some(entry) and not is_repeated(entry, people) {
+    if people[at].label.entry is some(entry) and not is_repeated(entry, people, cropped_out) {
       entry < resident.entries.size
         and mention.entry == entry
         and mention.name == resident.entries[entry].call
@@ -132,10 +157,42 @@ spec fn Wording.follows(self, people: [Sighting], resident: Resident) -> Bool {
   }
 }
 
-proof fn positions_stand_for_labels(words: Wording, people: [Sighting], resident: Resident) {
+proof fn positions_stand_for_labels(
+  words: Wording,
+  people: [Sighting],
+  cropped_out: [Label],
+  resident: Resident,
+) {
   require every person in people { person.label.is_matched_in(resident) }
-  require words.follows(people, resident)
-  claim words.is_right_for(people, resident)
+  require every label in cropped_out { label.is_matched_in(resident) }
+  require words.follows(people, cropped_out, resident)
+  claim words.is_right_for(people, cropped_out, resident)
+}
+
+// If each label is someone's, visible or cropped out, then an entry that's used has only one
+// person's.
+pub proof fn calls_are_unambiguous(
+  words: Wording,
+  at: Int,
+  people: [Sighting],
+  cropped_out: [Label],
+  labels: [Label],
+  resident: Resident,
+) {
+  require 0 <= at < people.size, words.is_right_for(people, cropped_out, resident)
+  require every label in labels { label.is_matched_in(resident) }
+  require every person in people { labels.has(person.label) }
+  require every label in cropped_out { labels.has(label) }
+  require every label in labels {
+    (any person in people { person.label.is_same_person(label) })
+      or any other in cropped_out { other.is_same_person(label) }
+  }
+
+  spec own = people[at].label
+  claim (words.mentions[at].name == own.name and words.mentions[at].relation is none)
+    or every label in labels {
+      if label.entry == own.entry { own.is_same_person(label) }
+    }
 }
 
 // Whether these are the same names as `mentions`, with no relation that those don't have.
@@ -155,13 +212,15 @@ spec fn lack_room(mentions: [Mention], entry: Size, relation: Str, limit: Int) -
 
 pub fn for_resident(
   people: [Sighting],
+  cropped_out: [Label],
   resident: Resident,
   occasion: Occasion,
   limit: Int,
 ) -> Wording {
   proved require every person in people { person.label.is_matched_in(resident) }
-  claim result.is_right_for(people, resident) by {
-    positions_stand_for_labels(result, people, resident)
+  proved require every label in cropped_out { label.is_matched_in(resident) }
+  claim result.is_right_for(people, cropped_out, resident) by {
+    positions_stand_for_labels(result, people, cropped_out, resident)
   }
 
   // A caption is too long only if its names alone are.
@@ -183,13 +242,15 @@ pub fn for_resident(
     result.fits(limit) and result.with_occasion(occasion.place, result.occasion.year).fits(limit)
   claim result.occasion.place == if has_room_for_place { occasion.place } else { none }
 
-  var words = Wording { mentions: people.map(person => mention_of(person, people, resident)) }
+  var words = Wording {
+    mentions: people.map(person => mention_of(person, people, cropped_out, resident)),
+  }
 
   // An extra only lengthens a caption, so a crowd's needn't be measured again for each one.
   if not words.fits(limit) { return words }
   entries = entries_of(people)
   for done, entry in entries {
-    invariant words.follows(people, resident)
+    invariant words.follows(people, cropped_out, resident)
       and words.occasion == Occasion {}
       and words.fits(limit)
     invariant every mention in words.mentions {
@@ -215,13 +276,18 @@ pub fn for_resident(
 }
 
 // Returns what the resident's file has for these people that their wording doesn't say.
-pub fn Wording.omissions(self, people: [Sighting], resident: Resident) -> List<Omission> {
+pub fn Wording.omissions(
+  self,
+  people: [Sighting],
+  cropped_out: [Label],
+  resident: Resident,
+) -> List<Omission> {
   claim every omission in result { omission is :labeled_twice(_) | :relations(_) }
 
   var omissions = List<Omission>(), calls = List<Text>()
   for at in entries_of(people) {
     entry = resident.entries[at]
-    if is_repeated(at, people) {
+    if is_repeated(at, people, cropped_out) {
       omissions.push(:labeled_twice(entry.labels[0]))
     } else if entry.relation is not none and not @has_relation_of(at) {
       calls.push(entry.call)
