@@ -799,3 +799,69 @@ test "an entry isn't reported as repeated if all of its people were cropped out"
     )
   )
 }
+
+// Ann is above and to the left of Bob.
+fn with_couple(id: Name, edits: [catalog.Edit]) -> Photo {
+  labels = [label("Ann", area(1500, 1000, 300, 300)), label("Bob", area(2200, 1600, 301, 300))]
+  Photo { ..unlabeled(id, 4000, 3000, edits), labels }
+}
+
+fn couple_slide(id: Str, names: [Text], rotate: Int, mirror: Bool = false) -> Slide {
+  crop = if rotate % 180 == 0 { area(0, 200, 4000, 2500) } else { area(1063, 0, 1875, 3000) }
+  Slide { ..slide_of(id, "{id}-v", crop, names), rotate, mirror }
+}
+
+test "a photo that was turned in steps is turned by their sum" with scenarios {
+  var thirds = with_couple("thirds", [])
+  thirds.versions = [
+    Version { id: "thirds-a", edits: [:rotate(-30.0), :rotate(-30.0)] },
+    Version { id: "thirds-b", based_on: "thirds-a", edits: [:rotate(-30.0)] },
+  ]
+
+  photos = [
+    with_couple("halves", [:rotate(45.0), :rotate(45.0)]),
+    thirds,
+    with_couple("over", [:rotate(50.0), :rotate(50.0)]),
+  ]
+
+  slides = [
+    couple_slide("halves", ["Bob", "Ann"], 90),
+    Slide { ..couple_slide("thirds", ["Ann", "Bob"], 270), version: "thirds-b" },
+    couple_slide("over", ["Bob", "Ann"], 90),
+  ]
+
+  with_tool(() => expect_sequence(photos, slides, [
+    tilt_line("halves"),
+    tilt_line("thirds", "b"),
+    tilt_line("over"),
+  ]))
+}
+
+test "a mirror reverses the tilts before it, and a sum of 45 makes no turn" with scenarios {
+  photos = [
+    with_couple("undone", [:rotate(30.0), :mirror, :rotate(30.0)]),
+    with_couple("behind", [:rotate(40.0), :mirror, :rotate(-40.0)]),
+    with_couple("halfway", [:rotate(20.0), :rotate(25.0)]),
+    with_couple("past", [:rotate(20.0), :rotate(26.0)]),
+  ]
+
+  slides = [
+    couple_slide("undone", ["Bob", "Ann"], 0, mirror: true),
+    couple_slide("behind", ["Ann", "Bob"], 90, mirror: true),
+    couple_slide("halfway", ["Ann", "Bob"], 0),
+    couple_slide("past", ["Bob", "Ann"], 90),
+  ]
+
+  lines = photos.map(photo => tilt_line(photo.id))
+  with_tool(() => expect_sequence(photos, slides, lines.map(line => line[..])))
+}
+
+test "a photo that's stood upright in steps keeps its top" with scenarios {
+  with_tool(
+    () => expect_sequence(
+      [unlabeled("steps", 4000, 3000, [:rotate(-45.0), :rotate(-45.0)])],
+      [edited_slide("steps", area(1594, 0, 1875, 3000), rotate: 270)],
+      [tilt_line("steps")],
+    )
+  )
+}
