@@ -226,6 +226,7 @@ data Stage {
   uncropped: Grid,     // the original, with just the quarter turns and mirrorings
   surroundings: Grid,  // the grid, without the crops that follow the last tilt
   tilts: List<Tilt> = [],
+  lean: F64 = 0.0,  // the sum of the tilts as they're now seen. Quarters of a degree add up exactly
   adjustments: List<Text> = [],
 }
 
@@ -250,7 +251,9 @@ fn Stage.marked_by(self, box: Area) -> Set<Int> {
 
 fn Stage.shown(self) -> Grid {
   kept = @carry_back(@grid)
-  @uncropped.map(row => row.filter(pixel => kept.has(pixel))).filter(row => not row.is_empty())
+  var whole = @uncropped
+  for _ in 0..nearest_quarter_turns(@lean).floor_mod(4) { whole = turn(whole) }
+  whole.map(row => row.filter(pixel => kept.has(pixel))).filter(row => not row.is_empty())
 }
 
 fn Stage.move(edit self, how: fn(Grid) -> Grid) {
@@ -259,15 +262,20 @@ fn Stage.move(edit self, how: fn(Grid) -> Grid) {
   @surroundings = how(@surroundings)
 }
 
-fn Stage.rotate(edit self, degrees: F64) -> catalog.Edit {
-  // Of two that are equally near, the first is taken.
-  turns = [0, 1, -1, 2, -2, 3, -3, 4, -4].min_by(turns => (degrees - F64(turns * 90)).abs())
+// Of two that are equally near, the first is taken.
+fn nearest_quarter_turns(degrees: F64) -> Int {
+  [0, 1, -1, 2, -2, 3, -3, 4, -4, 5, -5, 6, -6].min_by(turns => (degrees - F64(turns * 90)).abs())
     else panic("the list isn't empty")
+}
+
+fn Stage.rotate(edit self, degrees: F64) -> catalog.Edit {
+  turns = nearest_quarter_turns(degrees)
   for _ in 0..turns + 4 { @move(turn) }
   rest = degrees - F64(turns * 90)
   if rest != 0.0 {
     @tilts.push(Tilt { grid: @grid, degrees: rest })
     @surroundings = @grid
+    @lean += rest
   }
 
   :rotate(degrees)
@@ -342,10 +350,12 @@ fn Stage.random_edit(edit self, edit rng: Rng) -> catalog.Edit {
     }
     7..=9 => {
       @move(mirror)
+      @lean = -@lean
       :mirror
     }
     10..=12 => {
       @move(grid => grid.reversed())
+      @lean = -@lean
       :flip
     }
     13 if not @tilts.is_empty() => {

@@ -1,3 +1,4 @@
+import random
 import ./catalog { Area }
 
 fn entry_with(versions: [catalog.Version]) -> catalog.Photo {
@@ -94,4 +95,66 @@ test "a version with nothing of the original in it is refused, even if it isn't 
   version = catalog.Version { id: "v", edits: [:rotate(45.0), :crop(speck)] }
   expect refusal(entry_with([version, turned]))
     == "v: it's cropped to a corner that a tilt left empty"
+}
+
+// What the frame shows for a chain of versions, each of which makes one of the edits.
+fn view_after(edits: [catalog.Edit]) -> View {
+  versions = List.filled_by(edits.size, at => {
+    catalog.Version {
+      id: "v{at}",
+      based_on: if at == 0 { "p" } else { "v{at - 1}" },
+      edits: [edits[at]],
+    }
+  })
+
+  Photo(entry_with(versions)).choose("p").view
+}
+
+fn rotate_by(hundredths: Int) -> catalog.Edit { :rotate(F64(hundredths) / 100.0) }
+
+test "a slide is never turned more than 45 degrees from the way that the library shows it" {
+  var rng = random.new(1)
+  for _ in 0..3000 {
+    // The library's picture is the original, perhaps mirrored, and then turned by this many
+    // hundredths of a degree.
+    var edits = List<catalog.Edit>(), is_mirrored = false, angle = 0
+    for _ in 0..rng.below(30) {
+      if rng.below(4) == 0 {
+        is_flip = rng.below(2) == 0
+        edits.push(if is_flip { :flip } else { :mirror })
+        is_mirrored = not is_mirrored
+        angle = if is_flip { 18_000 - angle } else { -angle }
+      } else {
+        step = rng.below(72_001) - 36_000
+        edits.push(rotate_by(step))
+        angle += step
+      }
+    }
+
+    view = view_after(edits)
+    expect view.is_mirrored == is_mirrored
+    shown = view.rotation.degrees * if is_mirrored { -100 } else { 100 }
+    expect (angle - shown).floor_mod(36_000) is 0..=4500 | 31_500..=35_999
+  }
+}
+
+test "tilts that add up to exactly halfway go toward zero, though floats can't hold them" {
+  (sign, turns, excess) = (each(1, -1), each(0..6), each(0, 1))
+  var rng = random.new(1)
+  for _ in 0..100 {
+    var edits = List<catalog.Edit>(), rest = 4500 + 9000 * turns + excess, quarters = 0
+    while rest > 0 {
+      (slant, quarter) = (min(rest, 1 + rng.below(4499)), rng.below(4))
+      edits.push(rotate_by(sign * (9000 * quarter + slant)))
+      rest -= slant
+      quarters += quarter
+    }
+
+    expect view_after(edits).rotation.degrees
+      == (sign * 90 * (quarters + turns + excess)).floor_mod(360)
+  }
+}
+
+test "the slightest tilt takes a sum past halfway" {
+  expect view_after([:rotate(45.0), :rotate(1e-14)]).rotation == :quarter
 }
