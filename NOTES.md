@@ -24,6 +24,7 @@ None.
     changes who is named.
 12. Nobody gets a call or a relation while their entry marks another person in the photo, visible or
     cropped out.
+13. A slide is never turned more than 45 degrees from the way that the library shows its version.
 
 ## Other rules
 - Both catalogs are JSON formats of this program's own, and not those of any library or frame.
@@ -46,7 +47,9 @@ None.
   Otherwise they aren't named, and a new crop keeps or drops the whole remnant.
 - A new crop never leaves a visible person out altogether. Borders are added instead.
 - The report has one line for a tilt, ahead of the slide's adjustments, if the version that's shown
-  is tilted or based on one that is. It names the version that's shown. Tilts that cancel out count.
+  is tilted or based on one that is. It names the version that's shown. Tilts that cancel out count,
+  and so do those that add up to a quarter turn.
+- Tilts are added up as decimals, to 16 places, so 20.1 and 24.9 are exactly halfway.
 - Overlapping boxes with the same name are one person, placed and spelled by the first that's visible
   in the catalog's order. Case, spaces at either end and how an accent is encoded don't count. Boxes
   with the same name that are apart are namesakes, and both are named. That's judged on the

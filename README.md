@@ -54,8 +54,13 @@ is only trimmed to the original, so its overhang counts too, for who is visible 
 
 ### Straightened photos
 A rotation is its nearest quarter turn, where exactly halfway goes toward zero, and then a *tilt* by
-the rest. The frame can't tilt, so it shows the version with its quarter turns and mirrorings alone,
-and the tilt is reported.
+the rest. The frame can't tilt, so a version's tilts are added up, with those of the versions that it's
+based on, and the picture is turned further by the multiple of 90 degrees nearest to their sum. Again,
+halfway goes toward zero. A mirror or a flip reverses the tilts before it. So two turns of 45 give 90,
+and so do two of 50. The tilt is reported either way.
+
+The names' order, the new crop, the borders and whether it's upright go by the picture as it's then
+shown. Crops and labels in the catalog don't: they're measured on the picture without that further turn.
 
 The program assumes that **a tilt turns the picture about its middle, and keeps its width and
 height**. If your library enlarges, trims or zooms the picture when it straightens, later crops and
@@ -140,6 +145,11 @@ Proved of who is named:
   one entry in the resident's file. Names are compared by the library function `unicode.name_key`. It
   ignores outer spaces, an accent's encoding and case, though not by Turkish rules: "Yılmaz" and
   "YILMAZ" are two names.
+
+Proved of a tilted version's turn:
+- It's turned further by the multiple of 90 degrees nearest to the sum of its tilts, and halfway goes
+  toward zero. Adding them up is only tested, and so it's only tested that a slide is within 45 degrees
+  of the way that the library shows it.
 
 Proved of crops and borders, for any version, name boxes and frame shape:
 - A new crop never cuts what's left of a name box, never changes who is visible, and brings back

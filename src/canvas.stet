@@ -1,7 +1,7 @@
 // A version's picture as the library draws it, tilts and all. Boxes and crops are given on this.
 import ./catalog { Area, Degrees }
 import ./geometry { Rect }
-import ./tilt { Tilt }
+import ./tilt { ExactAngle, Tilt }
 import ./view { View }
 
 // A tilt keeps the picture's middle and size, so it can be told in the original's pixels, as a turn
@@ -9,22 +9,38 @@ import ./view { View }
 pub data Canvas { original: Rect, view: View, tilts: Frozen<Tilts>? = none }
 
 // Versions share their earlier tilts, so a long history takes little memory.
-pub type Tilts { last: Tilt, earlier: Frozen<Tilts>?, shown_before: Rect? }
+pub type Tilts {
+  last: Tilt,
+  earlier: Frozen<Tilts>?,
+  shown_before: Rect?,
+  sum: ExactAngle,  // of the last and all the earlier ones, clockwise on the original
+}
   claim @shown_before == carried_through(@earlier, @last.picture)
 
 pub fn Canvas.new(original: Rect) -> Canvas { Canvas { original, view: View { region: original } } }
 
 pub fn Canvas.is_tilted(self) -> Bool { @tilts is not none }
 
+// The sum of the tilts, clockwise as the picture is now. A mirroring reverses those before it.
+fn Canvas.total_tilt(self) -> ExactAngle {
+  sum = @tilts?.sum else 0
+  if @view.is_mirrored { -sum } else { sum }
+}
+
 pub fn Canvas.rotate(edit self, angle: Degrees) {
   (turns, slant) = tilt.split(angle)
-  for _ in 0..turns { @view = @view.turned() }
+  @view = @view.turned_by(turns)
   if slant == 0.0 { return }
 
   // Behind a mirror, a clockwise tilt goes the other way.
   last = Tilt(@view.region, if @view.is_mirrored { -slant } else { slant })
-  @tilts =
-    Frozen.of(Tilts { last, earlier: @tilts, shown_before: carry_back(@tilts, @view.region) })
+  total = @total_tilt() + tilt.exact_slant(angle)
+  @tilts = Frozen.of(Tilts {
+    last,
+    earlier: @tilts,
+    shown_before: carry_back(@tilts, @view.region),
+    sum: if @view.is_mirrored { -total } else { total },
+  })
 }
 
 // What's left of a box once it's carried back through each tilt, from the last to the first.
@@ -88,16 +104,20 @@ pub fn Canvas.to_original(self, drawn: Area) -> Rect? {
   carry_back(@tilts, try @view.to_original_within(drawn, @box_limit()))
 }
 
-// What a frame shows for it: the whole picture, carried back as a box is, and with no tilt.
+// What a frame shows for it: the whole picture, carried back as a box is, and with the nearest
+// quarter turns in place of its tilts.
 pub fn Canvas.shown(self) -> View? {
   claim result?.region == carried_through(@tilts, @view.region)
   claim if result is some(shown) {
-    shown.rotation == @view.rotation and shown.is_mirrored == @view.is_mirrored
+    further = shown.degrees_shown() - @view.degrees_shown()
+    shown.is_mirrored == @view.is_mirrored
+      and (further - 90 * tilt.nearest_turns(@total_tilt())) % 360 == 0
   }
 
   claim if not @is_tilted() { result == @view }
 
-  View { ..@view, region: try carry_back(@tilts, @view.region) }
+  whole = View { ..@view, region: try carry_back(@tilts, @view.region) }
+  whole.turned_by(tilt.nearest_turns(@total_tilt()))
 }
 
 // A box that doesn't overhang a version is wholly in what the frame shows for it, whatever its
@@ -106,8 +126,8 @@ pub proof fn shows_what_is_drawn(canvas: Canvas, drawn: Area) {
   require canvas.box_limit().contains(canvas.view.region)
   require 0 <= drawn.left <= canvas.view.width() - drawn.width
   require 0 <= drawn.top <= canvas.view.height() - drawn.height
-  claim if canvas.to_original(drawn) is some(box) {
-    canvas.shown() is some(view) and view.region.contains(box)
+  claim if canvas.to_original(drawn) is some(box) and canvas.shown() returns shown {
+    shown is some(view) and view.region.contains(box)
   }
 
   if canvas.view.to_original_within(drawn, canvas.box_limit()) is some(box) {

@@ -2,12 +2,37 @@
 import ./catalog { Degrees }
 import ./geometry { Position, Rect }
 
-// Splits an angle into its nearest number of clockwise quarter turns, from 0 to 3, and the rest.
+// In units of the 16th decimal place of a degree. Angles are added up in these, as they're written,
+// since a sum of floats that should be exactly halfway may fall on either side.
+pub type ExactAngle = i128
+type Written = Decimal(16)
+pub const quarter_turn: ExactAngle = 900_000_000_000_000_000
+
+fn exact(angle: Degrees) -> ExactAngle {
+  written = Written.from_float(angle, :half_even) else panic("a whole turn fits in 16 places")
+  written.units
+}
+
 // Exactly halfway goes toward zero.
+pub fn nearest_turns(angle: ExactAngle) -> Int {
+  spec miss = (angle - result * quarter_turn).abs()
+  claim 2 * miss <= quarter_turn
+  claim if 2 * miss == quarter_turn { (result * quarter_turn).abs() < angle.abs() }
+
+  count = Int((angle.abs() + quarter_turn / 2 - 1) / quarter_turn)
+  if angle < 0 { -count } else { count }
+}
+
+// Splits an angle into its nearest number of clockwise quarter turns, from 0 to 3, and the rest.
 pub fn split(angle: Degrees) -> (Int, Slant) {
-  count = [45.0, 135.0, 225.0, 315.0].count(halfway => angle.abs() > halfway)
-  turns = if angle < 0.0 { -count } else { count }
+  turns = nearest_turns(exact(angle))
   (turns.floor_mod(4), angle - F64(turns * 90))
+}
+
+// The rest that `split` leaves, without a float's error.
+pub fn exact_slant(angle: Degrees) -> ExactAngle {
+  whole = exact(angle)
+  whole - nearest_turns(whole) * quarter_turn
 }
 
 // In degrees, clockwise.

@@ -16,6 +16,18 @@ test "exactly halfway goes toward zero" {
   expect split(-halfway) == ((4 - turns) % 4, -45.0)
 }
 
+test "the next float past halfway makes the turn, and the smallest makes none" {
+  turns = each(0..4)
+  past = F64(turns * 90 + 45).nextafter(360.0)
+  expect split(past).0 == (turns + 1) % 4 and split(-past).0 == 3 - turns
+  tiny = each(5e-324, -1e-300, 1e-20)
+  expect split(tiny) == (0, tiny)
+}
+
+test "the exact rest of any angle is the one that it's split into" (angle: Degrees) {
+  expect (F64(exact_slant(angle)) / 1e16 - split(angle).1).abs() < 1e-13
+}
+
 const picture = Rect(0, 0, 4000, 3000)
 
 test "a box to the right of the middle was higher before a clockwise tilt" {

@@ -59,6 +59,24 @@ pub fn View.turned(self) -> View {
   View { ..self, rotation: turned(@rotation, not @is_mirrored) }
 }
 
+// Makes this many quarter turns, which are counterclockwise if it's negative.
+pub fn View.turned_by(self, turns: Int) -> View {
+  claim result.region == @region and result.is_mirrored == @is_mirrored
+  claim (result.degrees_shown() - @degrees_shown() - 90 * turns) % 360 == 0
+
+  match turns.floor_mod(4) {
+    0 => self
+    1 => @turned()
+    2 => @turned().turned()
+    else => @turned().turned().turned()
+  }
+}
+
+// How far clockwise the picture is turned, if any mirroring is taken to come first.
+pub spec fn View.degrees_shown(self) -> Int {
+  if @is_mirrored { -@rotation.degrees } else { @rotation.degrees }
+}
+
 // Swaps left and right.
 pub fn View.mirrored(self) -> View {
   claim result.bounds() == @bounds()
