@@ -865,3 +865,51 @@ test "a photo that's stood upright in steps keeps its top" with scenarios {
     )
   )
 }
+
+// Two Johns are side by side on a version that's tilted by 3 degrees. The first one ends at 1800.
+fn cousins(id: Name, height: Length, second_left: Offset) -> Photo {
+  var photo = unlabeled(id, 4000, height, [:rotate(3.0)])
+  photo.versions[0].labels = [
+    label("John", area(1500, 1300, 300, 400)),
+    label("John", area(second_left, 1300, 300, 400)),
+  ]
+  photo
+}
+
+test "namesakes on a tilted version are both named, unless their boxes overlap there"
+    with scenarios {
+  labels = [label("John", area(1500, 1310, 300, 400)), label("John", area(1810, 1300, 300, 400))]
+  photos = [
+    cousins("cousins", 3000, 1810),
+    cousins("touching", 2500, 1800),
+    cousins("twice", 2500, 1799),
+    Photo { ..cousins("copied", 2500, 1810), labels },
+  ]
+
+  whole = area(0, 0, 4000, 2500)
+  slides = [
+    slide_of("cousins", "cousins-v", area(0, 260, 4000, 2500), ["John", "John"]),
+    slide_of("touching", "touching-v", whole, ["John", "John"]),
+    slide_of("twice", "twice-v", whole, ["John"]),
+    slide_of("copied", "copied-v", whole, ["John", "John"]),
+  ]
+
+  lines = photos.map(photo => tilt_line(photo.id))
+  with_tool(() => expect_sequence(photos, slides, lines.map(line => line[..])))
+}
+
+test "a namesake on a tilted version is reported once cropped out, and withholds the call"
+    with scenarios {
+  var photo = cousins("cousins", 2500, 1810)
+  photo.versions.push(Version { id: "cousins-left", edits: [:crop(area(240, 800, 1600, 1000))] })
+  with_tool(
+    () => expect_outcome(
+      run_for(whos_who([`{"labels": ["John"], "call": "Jack", "relation": "your son"}`]), [photo]),
+      [slide_of("cousins", "cousins-left", area(240, 800, 1600, 1000), ["John"])],
+      [
+        "cousins: John isn't named: cropped out of cousins-left",
+        "cousins: John is labeled more than once, so the labels are shown as typed",
+      ],
+    )
+  )
+}
