@@ -44,7 +44,17 @@ fn every_window(grid: Grid) -> List<Grid> {
   windows
 }
 
-data Mark { name: Text, pixels: Set<Int> }
+data Mark {
+  name: Text,
+  pixels: Set<Int>,  // of the original
+  stage: Text,       // the one that it was drawn on
+  drawn: Set<Int>,   // the places that it covers on that stage's grid
+}
+
+fn Mark.overlaps(self, other: Mark) -> Bool {
+  if @stage == other.stage and not @drawn.has_any(other.drawn) { return false }
+  @pixels.has_any(other.pixels)
+}
 
 fn Mark.count_in(self, shown: Set<Int>) -> Int { @pixels.count(pixel => shown.has(pixel)) }
 
@@ -84,9 +94,7 @@ fn Mark.is_namesake(self, other: Mark, entries: [Entry]) -> Bool {
 fn distinct(marks: [Mark], entries: [Entry]) -> List<Mark> {
   var people = List<Mark>()
   for mark in marks {
-    if not people.any(
-      other => other.is_namesake(mark, entries) and other.pixels.has_any(mark.pixels)
-    ) {
+    if not people.any(other => other.is_namesake(mark, entries) and other.overlaps(mark)) {
       people.push(mark)
     }
   }
@@ -241,12 +249,14 @@ fn Stage.carry_back(self, part: Grid) -> Set<Int> {
   box
 }
 
-// The original's pixels that a name box marks, if it's drawn on this stage.
-fn Stage.marked_by(self, box: Area) -> Set<Int> {
-  if pixels(cut_out(@grid, box)).is_empty() { return Set() }
+// What a label that's drawn on this stage marks. It's none if that's nothing of the original.
+fn Stage.mark(self, name: Str, box: Area) -> Mark? {
+  drawn = pixels(cut_out(@grid, box))
+  if drawn.is_empty() { return none }
   (columns, rows) = places_of(@surroundings, pixels(@grid))
   moved = Area { ..box, left: box.left + columns[0], top: box.top + rows[0] }
-  @carry_back(cut_out(@surroundings, moved))
+  covered = @carry_back(cut_out(@surroundings, moved))
+  if covered.is_empty() { none } else { Mark { name, pixels: covered, stage: @id, drawn } }
 }
 
 fn Stage.shown(self) -> Grid {
@@ -325,11 +335,10 @@ fn Sample.add_stage(
     }
 
     labels.push(catalog.Label { name, box })
-    covered = stage.marked_by(box)
-    if covered.is_empty() {
-      @ignored.push("the label for {name} is ignored: its box is outside the picture of {stage.id}")
+    if stage.mark(name, box) is some(mark) {
+      @marks.push(mark)
     } else {
-      @marks.push(Mark { name, pixels: covered })
+      @ignored.push("the label for {name} is ignored: its box is outside the picture of {stage.id}")
     }
   }
 
@@ -700,9 +709,9 @@ fn check_copied_labels(edit rng: Rng) -> Int {
   before = sample.every_slide(frame)
   var slivers = 0
   for label in sample.entry.labels {
-    mark = Mark { name: label.name, pixels: pixels(cut_out(sample.stages[0].grid, label.box)) }
+    mark = sample.stages[0].mark(label.name, label.box) else continue
     for at, stage in sample.stages[1..] {
-      if mark.pixels.is_empty() or not stage.tilts.is_empty() { continue }
+      if not stage.tilts.is_empty() { continue }
       var copied = copy sample
       copied.entry.versions[at].labels.push(catalog.Label {
         ..label,
@@ -746,7 +755,7 @@ fn upright_sample(edit rng: Rng) -> Sample {
     left = if rng.below(2) == 0 { strip.left + depth - 5 } else { strip.left + strip.width - depth }
     box = Area { left, top: rng.below(8), width: 5, height: 1 + rng.below(12) }
     turned.labels.push(catalog.Label { name, box })
-    sample.marks.push(Mark { name, pixels: pixels(cut_out(stage.grid, box)) })
+    sample.marks.push(stage.mark(name, box) else panic("the box reaches into the strip"))
   }
 
   cropped = catalog.Version { id: "p-v2", based_on: "p-v1", edits: [:crop(strip)] }

@@ -1,3 +1,4 @@
+import random
 import ./geometry { Length }
 
 const square = Frame { shape: Shape { width: 1, height: 1 }, caption_length: 8 }
@@ -89,4 +90,26 @@ test "a photo that can't be cropped needs no borders if it's within a pixel of t
   frame = Frame { ..square, shape: Shape { width: 4, height: 3 } }
   (slide, _, _) = prepare(with_unplaced_box(each(133, 134)), "beach", frame)
   expect slide.borders == Borders {}
+}
+
+// The names that a slide has for these labels, in alphabetical order, if they're drawn after the
+// edits.
+fn names_after(edits: [catalog.Edit], labels: [catalog.Label]) -> List<Text> {
+  version = catalog.Version { id: "v", edits, labels }
+  entry = catalog.Photo { id: "p", file: "p.jpg", width: 400, height: 400, versions: [version] }
+  prepare(Photo(entry), "p", square).0.names.sorted()
+}
+
+test "tilts don't change who is named in a group that's labeled in the middle of the picture" {
+  var rng = random.new(1)
+  for _ in 0..2000 {
+    labels = List.filled_by(2 + rng.below(6), _ => {
+      (left, top) = (180 + rng.below(30), 180 + rng.below(30))
+      box = Area { left, top, width: 1 + rng.below(15), height: 1 + rng.below(15) }
+      catalog.Label { name: ["John", "Ann"][rng.below(2)], box }
+    })
+
+    tilts = List.filled_by(1 + rng.below(3), _ => catalog.Edit.rotate(F64(rng.below(721) - 360)))
+    expect names_after(tilts, labels) == names_after([], labels)
+  }
 }
