@@ -1,7 +1,11 @@
 # Notes
 
 ## Open questions
-None.
+- Should a box that overlaps two namesakes stand for both? Two boxes that are apart on one version
+  are never one person, but each is still compared with any third box. So if just one cousin John is
+  labeled on the original, and both are labeled close together on a tilted version, both may match the
+  original's box. The caption then has one John, with his entry's call, and nothing is reported. Boxes
+  are compared in pairs because the ticket keeps all other comparisons as they were.
 
 ## Rules that must always hold
 1. A caption names everyone who is labeled and still visible, and nobody else, even if the label was
@@ -52,8 +56,9 @@ None.
 - Tilts are added up as decimals, to 16 places, so 20.1 and 24.9 are exactly halfway.
 - Overlapping boxes with the same name are one person, placed and spelled by the first that's visible
   in the catalog's order. Case, spaces at either end and how an accent is encoded don't count. Boxes
-  with the same name that are apart are namesakes, and both are named. That's judged on the
-  original, so two that all but touch on a tilted version may be one person once they're carried back.
+  with the same name that are apart are namesakes, and both are named. Two that were drawn on the
+  same version, and don't overlap there, are apart, even if they touch. All others are compared on
+  the original, once they're carried back.
 - A box is dropped if it overlaps one with the same name that's already named. So if one box overlaps
   two namesakes, the name appears once if that box comes first in the catalog, and otherwise twice.
 - People whose middles are equally far left are named from top to bottom, and then in the catalog's

@@ -142,9 +142,11 @@ Proved of who is named:
 - The people who are named are exactly those with at least half of their box in the final picture.
   Each comes once, from left to right by the middles of their boxes, and then from top to bottom.
 - Two labels are one person just if their boxes overlap and they have the same name, or two names of
-  one entry in the resident's file. Names are compared by the library function `unicode.name_key`. It
-  ignores outer spaces, an accent's encoding and case, though not by Turkish rules: "Yılmaz" and
-  "YILMAZ" are two names.
+  one entry in the resident's file. The boxes have to overlap on the original and, if both were drawn
+  on one version, there too. That's judged in pairs, so a third box that overlaps two namesakes may
+  stand for both. Names are compared by the library function `unicode.name_key`. It ignores outer
+  spaces, an accent's encoding and case, though not by Turkish rules: "Yılmaz" and "YILMAZ" are two
+  names.
 
 Proved of a tilted version's turn:
 - It's turned further by the multiple of 90 degrees nearest to the sum of its tilts, and halfway goes

@@ -1,19 +1,24 @@
 // Who is visible in a view, and in what order a caption names them.
 import unicode
+import ./catalog { Area }
 import ./geometry { Rect }
 import ./resident { Resident }
 import ./view { View }
 
+// A box as the catalog gives it, on a version or on the original.
+pub data Drawing { version: Text, area: Area }
+
 pub type Label {
   pub readonly name: Text,
-  name_key: Text,                    // the same however the name was typed
-  pub readonly box: Rect,            // in the original's pixels
+  name_key: Text,          // the same however the name was typed
+  pub readonly box: Rect,  // in the original's pixels
+  pub readonly drawing: Drawing,
   pub readonly entry: Size? = none,  // in the resident's file, once it has been matched there
 }
   claim @name_key == unicode.name_key(@name)
 
-pub fn Label.new(name: Str, box: Rect) -> Label {
-  Label { name, name_key: unicode.name_key(name), box }
+pub fn Label.new(name: Str, box: Rect, take drawing: Drawing) -> Label {
+  Label { name, name_key: unicode.name_key(name), box, drawing }
 }
 
 // Whether `entry` is the one that has this label, and is none if no entry does.
@@ -23,7 +28,8 @@ pub spec fn Label.is_matched_in(self, resident: Resident) -> Bool {
 }
 
 pub fn Label.matched_in(self, resident: Resident) -> Label {
-  claim result.name == @name and result.box == @box and result.is_matched_in(resident)
+  claim result.name == @name and result.box == @box and result.drawing == @drawing
+  claim result.is_matched_in(resident)
 
   Label { ..self, entry: resident.entry_for(@name) }
 }
@@ -49,10 +55,24 @@ pub fn Label.is_same_person(self, other: Label) -> Bool {
   // both.
   spec has_same_name = unicode.name_key(@name) == unicode.name_key(other.name)
   spec has_same_entry = @entry is some(entry) and other.entry == entry
-  claim result == ((has_same_name or has_same_entry) and @box.overlaps(other.box))
+  claim result
+    == ((has_same_name or has_same_entry)
+      and @box.overlaps(other.box)
+      and not @drawing.is_apart_from(other.drawing))
 
   (@name_key == other.name_key or (@entry is not none and @entry == other.entry))
     and @box.overlaps(other.box)
+    and not @drawing.is_apart_from(other.drawing)
+}
+
+// Boxes grow as they're carried back through a tilt, so two that overlap on the original may have
+// been drawn apart.
+fn Drawing.is_apart_from(self, other: Drawing) -> Bool {
+  claim result
+    == (@version == other.version
+      and every x: Int, y: Int { not (@area.has_pixel(x, y) and other.area.has_pixel(x, y)) })
+
+  not @area.overlaps(other.area) and @version == other.version
 }
 
 pub data Sighting {

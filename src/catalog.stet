@@ -58,6 +58,19 @@ pub spec fn Area.has_pixel(self, x: Int, y: Int) -> Bool {
   @left <= x < @left + @width and @top <= y < @top + @height
 }
 
+// Areas that only touch don't overlap.
+pub fn Area.overlaps(self, other: Area) -> Bool {
+  claim result == any x: Int, y: Int { @has_pixel(x, y) and other.has_pixel(x, y) }
+
+  // If they share any pixel, they share this one.
+  left = max(@left, other.left)
+  top = max(@top, other.top)
+  is_shared = left < min(@left + @width, other.left + other.width)
+    and top < min(@top + @height, other.top + other.height)
+  prove is_shared == (@has_pixel(left, top) and other.has_pixel(left, top))
+  is_shared
+}
+
 // Returns the part that is inside `bounds`.
 pub fn Area.within(self, bounds: Rect) -> Rect? {
   claim every x: Int, y: Int {

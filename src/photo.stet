@@ -1,6 +1,6 @@
 // Works out what each version of a photo shows, and which one the frame gets.
 import ./canvas { Canvas }
-import ./caption { Label }
+import ./caption { Drawing, Label }
 import ./catalog { Invalid }
 import ./geometry { Rect }
 import ./occasion { Occasion }
@@ -63,9 +63,13 @@ spec fn Photo.canvas_of(self, id: Str) -> Canvas? { (try @versions.get(id)).canv
 
 spec fn Photo.parent_of(self, id: Str) -> Text? { (try @versions.get(id)).parent }
 
-// Whether `label` is the one that was drawn on this canvas, trimmed and carried back.
-spec fn is_carried(label: Label, drawn: catalog.Label, canvas: Canvas) -> Bool {
-  label.name == drawn.name and label.entry is none and canvas.to_original(drawn.box) == label.box
+// Whether `label` is the one that was drawn on this version's canvas, trimmed and carried back.
+spec fn is_carried(label: Label, drawn: catalog.Label, id: Str, canvas: Canvas) -> Bool {
+  label.name == drawn.name
+    and label.entry is none
+    and canvas.to_original(drawn.box) == label.box
+    and label.drawing.version == id
+    and label.drawing.area == drawn.box
 }
 
 // Whether each label that was drawn on this version is kept, or else is outside it and is reported.
@@ -74,13 +78,13 @@ spec fn Photo.accounts_for(self, id: Str, labels: [catalog.Label]) -> Bool {
     if canvas.to_original(drawn.box) is none {
       @ignored_labels.has(:box_outside_picture(drawn.name, id))
     } else {
-      any label in @labels { is_carried(label, drawn, canvas) }
+      any label in @labels { is_carried(label, drawn, id, canvas) }
     }
   }
 }
 
 spec fn Photo.is_drawn_on(self, label: Label, id: Str, labels: [catalog.Label]) -> Bool {
-  @canvas_of(id) is some(canvas) and any drawn in labels { is_carried(label, drawn, canvas) }
+  @canvas_of(id) is some(canvas) and any drawn in labels { is_carried(label, drawn, id, canvas) }
 }
 
 spec fn Photo.derives(self, version: catalog.Version) -> Bool {
@@ -114,11 +118,11 @@ fn Photo.add_version(edit self, id: Str, take version: Version, labels: [catalog
   if @versions.has(id) { fail Invalid { message: "the id {id} is used twice" } }
   for label in labels {
     invariant every kept in @labels {
-      (old @labels).has(kept) or any drawn in labels { is_carried(kept, drawn, version.canvas) }
+      (old @labels).has(kept) or any drawn in labels { is_carried(kept, drawn, id, version.canvas) }
     }
 
     if version.canvas.to_original(label.box) is some(box) {
-      @labels.push(Label(label.name, box))
+      @labels.push(Label(label.name, box, Drawing { version: id, area: label.box }))
     } else {
       @ignored_labels.push(:box_outside_picture(label.name, id))
     }

@@ -31,7 +31,8 @@ test "a version has the edits of the one that it's based on" {
 test "a box that's drawn on a version is carried back and trimmed to the original" {
   stray = catalog.Label { name: "Bob", box: Area { ..corner, left: 10 } }
   photo = Photo(entry_with([turned, catalog.Version { ..closer, labels: [ann, stray] }]))
-  expect photo.labels == [Label("Ann", Rect(0, 28, 3, 30))]
+  expect photo.labels
+    == [Label("Ann", Rect(0, 28, 3, 30), Drawing { version: "closer", area: ann.box })]
   expect photo.ignored_labels == [:box_outside_picture("Bob", "closer")]
 }
 
@@ -48,7 +49,8 @@ test "a version that's based on a tilted one is chosen, and its labels are carri
     omissions: [:tilt("closer"), :adjustment("sepia")],
   }
 
-  expect photo.labels == [Label("Ann", Rect(0, 28, 4, 30))]
+  expect photo.labels
+    == [Label("Ann", Rect(0, 28, 4, 30), Drawing { version: "closer", area: ann.box })]
   expect photo.ignored_labels == []
   expect photo.choose("turned").omissions == [:adjustment("sepia")]
 }

@@ -1,7 +1,9 @@
+import ./helpers { labeled }
+
 const frame = Shape { width: 2, height: 1 }
 const original = View { region: Rect(0, 0, 400, 300) }
-const ann = Label("Ann", Rect(20, 10, 80, 70))
-const bob = Label("Bob", Rect(300, 220, 360, 280))
+const ann = labeled("Ann", Rect(20, 10, 80, 70))
+const bob = labeled("Bob", Rect(300, 220, 360, 280))
 
 fn Picture.names(self, labels: [Label]) -> Text {
   caption.people_in(@view, labels).map(person => person.label.name).join(" ")
@@ -34,7 +36,7 @@ test "someone who was cropped out isn't named, and doesn't force borders" {
 }
 
 test "a crop that has to avoid a remnant takes the side that is nearer to the people" {
-  labels = [Label("Ann", Rect(1900, 200, 2100, 400)), Label("Max", Rect(700, 800, 1300, 1500))]
+  labels = [labeled("Ann", Rect(1900, 200, 2100, 400)), labeled("Max", Rect(700, 800, 1300, 1500))]
 
   version = View { region: Rect(0, 0, 4000, 1000) }
   expect fit(version, labels, Shape { width: 16, height: 10 }).view.region
@@ -56,17 +58,17 @@ test "an upright picture loses a quarter at its top, whichever side of the origi
 }
 
 test "a label overrides the guess if half of its box is left" {
-  expect shown_crop(portrait, [Label("Ann", Rect(190, 400, 210, 420))]) == Rect(0, 360, 200, 460)
-  expect shown_crop(portrait, [Label("Ann", Rect(190, 400, 211, 420))]) == Rect(0, 100, 200, 200)
+  expect shown_crop(portrait, [labeled("Ann", Rect(190, 400, 210, 420))]) == Rect(0, 360, 200, 460)
+  expect shown_crop(portrait, [labeled("Ann", Rect(190, 400, 211, 420))]) == Rect(0, 100, 200, 200)
 }
 
 test "an upright picture's crop keeps or misses a remnant, whichever is nearer" {
-  expect shown_crop(portrait, [Label("Max", Rect(190, 90, 300, 130))]) == Rect(0, 90, 200, 190)
-  expect shown_crop(portrait, [Label("Max", Rect(190, 70, 300, 110))]) == Rect(0, 110, 200, 210)
+  expect shown_crop(portrait, [labeled("Max", Rect(190, 90, 300, 130))]) == Rect(0, 90, 200, 190)
+  expect shown_crop(portrait, [labeled("Max", Rect(190, 70, 300, 110))]) == Rect(0, 110, 200, 210)
 }
 
 test "a crop that shrinks past a remnant loses a quarter of that greater height at the top" {
-  expect shown_crop(portrait, [Label("Max", Rect(160, 0, 300, 500))]) == Rect(0, 105, 160, 185)
+  expect shown_crop(portrait, [labeled("Max", Rect(160, 0, 300, 500))]) == Rect(0, 105, 160, 185)
 }
 
 test "an odd pixel of lost width goes where it does in a picture that isn't upright" {

@@ -122,10 +122,13 @@ fn picture_of(photo: Photo, version: View, shape: Shape) -> Picture {
 fn labels_of(photo: Photo, frame: Frame) -> List<Label> {
   claim result.size == photo.labels.size
   claim every at, label in photo.labels {
-    result[at].name == label.name and result[at].box == label.box and match frame.resident {
-      some(resident) => result[at].is_matched_in(resident)
-      none => result[at] == label
-    }
+    result[at].name == label.name
+      and result[at].box == label.box
+      and result[at].drawing == label.drawing
+      and match frame.resident {
+        some(resident) => result[at].is_matched_in(resident)
+        none => result[at] == label
+      }
   }
 
   resident = frame.resident else return photo.labels

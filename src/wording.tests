@@ -1,6 +1,6 @@
 import random { Rng }
-import ./caption { Label }
 import ./geometry { Rect }
+import ./helpers { labeled }
 import ./resident { Entry }
 
 // Each of these may join the character before or after it, such as a space or a parenthesis.
@@ -25,7 +25,7 @@ fn check_odd_caption(edit rng: Rng) {
   })
 
   box = Rect(0, 0, 1, 1)
-  labels = entries.map(entry => Label(entry.labels[0], box))
+  labels = entries.map(entry => labeled(entry.labels[0], box))
   relations = entries.map(entry => entry.relation)
   rng.shuffle(edit entries)
   whos_who = Resident(entries)

@@ -1,0 +1,9 @@
+import ./caption { Drawing, Label }
+import ./catalog { Area }
+import ./geometry { Rect }
+
+// A label that was drawn on the original.
+pub fn labeled(name: Str, box: Rect) -> Label {
+  area = Area { left: box.left, top: box.top, width: box.width(), height: box.height() }
+  Label(name, box, Drawing { version: "original", area })
+}
