@@ -164,6 +164,32 @@ def a_long_history_of_tilts():
     assert (slide["version"], slide["rotate"], slide["caption"]) == ("v100001", 90, "Ann")
 
 
+def many_small_turns():
+    """They add up to exactly halfway between 111 and 112 quarter turns, and then just past it."""
+    for steps, rotate in [(100_350, 270), (100_351, 0)]:
+        version = {"id": "turned", "edits": [{"rotate": 0.1}] * steps}
+        [slide] = convert(f"{steps:,} small turns", [photo("steps", 4000, 3000, versions=[version])])
+        assert slide["rotate"] == rotate
+
+
+def a_crowd_of_namesakes():
+    """Their boxes touch on a tilted version, and the one that's shown crops half of them out."""
+    labels = [label("Person 0", 10 * at, 5000, 10, 100) for at in range(10_000)]
+    versions = [{"id": "tilted", "edits": [{"rotate": 1}], "labels": labels},
+                {"id": "half", "edits": [{"crop": area(0, 0, 50_000, 10_000)}]}]
+    [slide] = convert("10,000 namesakes", [photo("crowd", 100_000, 10_000, versions=versions)],
+                      people=relatives(1))
+    assert slide["names"] == ["Person 0"] * 5000
+
+
+def the_largest_overhangs():
+    """The version is the original's last pixel. Only Bob's box hangs off the original too."""
+    labels = [label("Ann", 1 - LIMIT, 1 - LIMIT, LIMIT, LIMIT), label("Bob", 0, 0, LIMIT, LIMIT)]
+    version = {"id": "corner", "edits": [{"crop": area(LIMIT - 1, LIMIT - 1, 1, 1)}], "labels": labels}
+    [slide] = convert("the largest overhangs", [photo("vast", LIMIT, LIMIT, versions=[version])])
+    assert slide["names"] == ["Bob"]
+
+
 def the_largest_numbers():
     everyone = [label("Ann", 0, 0, LIMIT, LIMIT), label("Bob", -LIMIT, LIMIT, LIMIT, LIMIT)]
     photos = [photo("vast", LIMIT, LIMIT, everyone), photo("dot", 1, 1)]
@@ -190,3 +216,6 @@ a_lifetime_of_portraits()
 remnants_on_every_edge(24_000, has_room=True, is_upright=True)
 many_places_in_an_upright_picture()
 the_largest_portrait()
+many_small_turns()
+a_crowd_of_namesakes()
+the_largest_overhangs()
