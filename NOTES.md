@@ -5,7 +5,9 @@
   are never one person, but each is still compared with any third box. So if just one cousin John is
   labeled on the original, and both are labeled close together on a tilted version, both may match the
   original's box. The caption then has one John, with his entry's call, and nothing is reported. Boxes
-  are compared in pairs because the ticket keeps all other comparisons as they were.
+  are compared in pairs because the ticket keeps all other comparisons as they were. Such a box only
+  stands for both if it comes first, so copying it from a second import to a version of the photo
+  that's shown can change the names too. Rule 11 is kept for copies within one photo.
 
 ## Rules that must always hold
 1. A caption names everyone who is labeled and still visible, and nobody else, even if the label was

@@ -212,7 +212,7 @@ Also only tested:
 - Finding the place and the year, the order in which relations are tried, and how they're all written
   in a caption. The report's lines on repeated entries, relations and labels that have no entry.
 - The report's wording, order and slide numbers, and that it has no other lines.
-- Running time. A script runs 100,000 photos, which take about a second and 300 MB, and a
+- Running time. A script runs 100,000 photos, which take about a second and 330 MB, and a
   history of 100,001 tilts. It also runs a resident's file of 100,000 entries. A caption is measured
   again for each relation, so one with room for 10,000 relatives takes about 3 seconds.
 
