@@ -1,14 +1,5 @@
 # Notes
 
-## Open questions
-- Should a box that overlaps two namesakes stand for both? Two boxes that are apart on one version
-  are never one person, but each is still compared with any third box. So if just one cousin John is
-  labeled on the original, and both are labeled close together on a tilted version, both may match the
-  original's box. The caption then has one John, with his entry's call, and nothing is reported. Boxes
-  are compared in pairs because the ticket keeps all other comparisons as they were. Such a box only
-  stands for both if it comes first, so copying it from a second import to a version of the photo
-  that's shown can change the names too. Rule 11 is kept for copies within one photo.
-
 ## Rules that must always hold
 1. A caption names everyone who is labeled and still visible, and nobody else, even if the label was
    drawn on a tilted version. A name inside a relation or a place, as in "Max's garden", doesn't
@@ -26,8 +17,8 @@
    relation, year or place is left out that would still fit.
 9. Nobody is given another entry's call or relation.
 10. `--resident` changes only `names`, `caption` and the report.
-11. Copying someone's box, in the same place, from the original to a version that has no tilt never
-    changes who is named.
+11. Within one photo, copying someone's box, in the same place, from the original to a version that
+    has no tilt never changes who is named. A copy from another import of the file may.
 12. Nobody gets a call or a relation while their entry marks another person in the photo, visible or
     cropped out.
 13. A slide is never turned more than 45 degrees from the way that the library shows its version.
@@ -57,12 +48,14 @@
   and so do those that add up to a quarter turn.
 - Tilts are added up as decimals, to 16 places, so 20.1 and 24.9 are exactly halfway.
 - Overlapping boxes with the same name are one person, placed and spelled by the first that's visible
-  in the catalog's order. Case, spaces at either end and how an accent is encoded don't count. Boxes
-  with the same name that are apart are namesakes, and both are named. Two that were drawn on the
-  same version, and don't overlap there, are apart, even if they touch. All others are compared on
-  the original, once they're carried back.
-- A box is dropped if it overlaps one with the same name that's already named. So if one box overlaps
-  two namesakes, the name appears once if that box comes first in the catalog, and otherwise twice.
+  in the catalog's order. Spaces at either end and how an accent is encoded don't count. Nor does
+  case, though not by Turkish rules: "Yılmaz" and "YILMAZ" are two names. Boxes with the same name
+  that are apart are namesakes, and both are named. Two that were drawn on the same version, and
+  don't overlap there, are apart, even if they touch. All others are compared on the original, once
+  they're carried back.
+- Boxes are compared in pairs, in the catalog's order, and one is dropped if it overlaps one with the
+  same name that's already named. So if one box overlaps two namesakes, the name appears once if that
+  box comes first in the catalog, and otherwise twice.
 - People whose middles are equally far left are named from top to bottom, and then in the catalog's
   order. A photo with nobody visible has an empty caption, apart from any place or year.
 - A caption that's too long still names everyone, and is reported. It never has the photo's title,
@@ -87,7 +80,7 @@
   or a name or id is blank or has ASCII control characters.
 
 ### With `--resident`
-- A label matches an entry whatever its case, its outer spaces and its accents' encoding. An entry's
+- A label matches an entry if it's the same name as one of its labels, in the sense above. An entry's
   labels count as one name in the rules above, so overlapping boxes for "Mum" and "Margaret Lee" are
   one person, whether they're visible or cropped out. Sharing a call never makes two people one.
 - If an entry marks several people in a photo, counting those who are reported as cropped out, the
