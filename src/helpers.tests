@@ -1,6 +1,6 @@
-import ./caption { Drawing, Label }
 import ./catalog { Area }
 import ./geometry { Rect }
+import ./label { Drawing, Label }
 
 // A label that was drawn on the original.
 pub fn labeled(name: Str, box: Rect) -> Label {

@@ -1,6 +1,6 @@
 // All the catalog's photos, found by their own ids or by those of their versions.
-import ./caption { Label }
 import ./catalog { Invalid }
+import ./label { Label }
 import ./originals { Original, original_of }
 import ./photo { Photo }
 

@@ -1,8 +1,8 @@
 // Works out what each version of a photo shows, and which one the frame gets.
 import ./canvas { Canvas }
-import ./caption { Drawing, Label }
 import ./catalog { Invalid }
 import ./geometry { Rect }
+import ./label { Drawing, Label }
 import ./occasion { Occasion }
 import ./report { Omission }
 import ./view { View }

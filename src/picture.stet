@@ -1,7 +1,7 @@
 // Fits one version of a photo to the frame. It looks at the labels' boxes, and not their names.
-import ./caption { Label }
 import ./crop { Scene }
 import ./geometry { Rect }
+import ./label { Label }
 import ./shape { Borders, Shape }
 import ./view { View }
 

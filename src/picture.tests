@@ -1,4 +1,5 @@
 import ./helpers { labeled }
+import ./people { People }
 
 const frame = Shape { width: 2, height: 1 }
 const original = View { region: Rect(0, 0, 400, 300) }
@@ -6,7 +7,7 @@ const ann = labeled("Ann", Rect(20, 10, 80, 70))
 const bob = labeled("Bob", Rect(300, 220, 360, 280))
 
 fn Picture.names(self, labels: [Label]) -> Text {
-  caption.people_in(@view, labels).map(person => person.label.name).join(" ")
+  People.of(@view, labels).visible.map(person => person.label.name).join(" ")
 }
 
 test "the crop moves to keep someone near an edge" {

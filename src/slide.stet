@@ -1,8 +1,9 @@
 // One entry in the frame's catalog, and what had to be left out of it.
 import json { Json }
 import unicode
-import ./caption { Label, Sighting }
 import ./catalog { Area }
+import ./label { Label }
+import ./people { People, is_right_caption }
 import ./photo { Photo }
 import ./picture { Picture }
 import ./report { Omission }
@@ -82,28 +83,6 @@ fn Slide.of(photo: Photo, version: Str, picture: Picture, words: Wording) -> Sli
   }
 }
 
-// Returns one label for each person who is labeled and isn't among the people.
-fn missing_people(labels: [Label], people: [Sighting]) -> List<Label> {
-  claim every label in labels {
-    (any person in people { person.label.is_same_person(label) })
-      or any other in result { other.is_same_person(label) }
-  }
-
-  claim every label in result {
-    labels.has(label) and every person in people { not person.label.is_same_person(label) }
-  }
-
-  var missing = List<Label>()
-  for label in labels {
-    is_named = people.any(person => person.label.is_same_person(label))
-    if not is_named and not missing.any(other => other.is_same_person(label)) {
-      missing.push(label)
-    }
-  }
-
-  missing
-}
-
 // A photo isn't cropped if one of its name boxes has no known place, since any crop might cut it.
 fn picture_of(photo: Photo, version: View, shape: Shape) -> Picture {
   // Such a box isn't cut, wherever it is.
@@ -135,25 +114,22 @@ fn labels_of(photo: Photo, frame: Frame) -> List<Label> {
   photo.labels.map(label => label.matched_in(resident))
 }
 
-fn words_for(photo: Photo, people: [Sighting], missing: [Label], frame: Frame) -> Wording {
-  proved require if frame.resident is some(resident) {
-    (every person in people { person.label.is_matched_in(resident) })
-      and every label in missing { label.is_matched_in(resident) }
-  }
+fn words_for(photo: Photo, people: People, frame: Frame) -> Wording {
+  proved require if frame.resident is some(resident) { people.are_matched_in(resident) }
 
   claim match frame.resident {
-    some(resident) => result
-      == wording.for_resident(people, missing, resident, photo.occasion, frame.caption_length)
+    some(resident) =>
+      result == wording.for_resident(people, resident, photo.occasion, frame.caption_length)
     none => result == wording.as_typed(people)
   }
 
   resident = frame.resident else return wording.as_typed(people)
-  wording.for_resident(people, missing, resident, photo.occasion, frame.caption_length)
+  wording.for_resident(people, resident, photo.occasion, frame.caption_length)
 }
 
-fn unmatched_labels(people: [Sighting], frame: Frame) -> List<Text> {
+fn unmatched_labels(people: People, frame: Frame) -> List<Text> {
   if frame.resident is none { return [] }
-  people.filter(person => person.label.entry is none).map(person => person.label.name)
+  people.visible.filter(person => person.label.entry is none).map(person => person.label.name)
 }
 
 // `item` is the id by which an album asks for the photo. Returns its slide, what that leaves out,
@@ -162,38 +138,37 @@ pub fn prepare(photo: Photo, item: Str, frame: Frame) -> (Slide, List<Omission>,
   spec chosen = photo.choose(item)
   spec shown = picture_of(photo, chosen.view, frame.shape)
   spec labeled = labels_of(photo, frame)
-  spec named = caption.people_in(shown.view, labeled)
-  spec unnamed = missing_people(labeled, named)
-  spec worded = words_for(photo, named, unnamed, frame)
+  spec found = People.of(shown.view, labeled)
+  spec worded = words_for(photo, found, frame)
   claim result.0.photo == photo.id and result.0.file == photo.file
   claim result.0.version == chosen.version and result.0.shows(shown, worded)
-  claim caption.is_right_caption(named, shown.view, labeled)
+  claim is_right_caption(found.visible, shown.view, labeled)
 
   // Without a resident's file, the caption is just the labels. With one, it's only too long if its
   // names alone are, and nobody has another's call or relation.
   spec caption_length = unicode.grapheme_count(result.0.caption)
   spec is_just_names = result.0.caption == result.0.names.join(", ")
   claim match frame.resident {
-    none => is_just_names and result.0.names == named.map(person => person.label.name)
-    some(resident) => worded.is_right_for(named, unnamed, resident)
+    none => is_just_names and result.0.names == found.visible.map(person => person.label.name)
+    some(resident) => worded.is_right_for(found, resident)
       and (is_just_names or caption_length <= frame.caption_length)
   }
 
   // Nobody has a call or a relation while their entry marks someone else, visible or not.
-  claim every at, person in named {
+  claim every at, person in found.visible {
     (worded.mentions[at].name == person.label.name and worded.mentions[at].relation is none)
       or every label in labeled {
         if label.entry == person.label.entry { person.label.is_same_person(label) }
       }
   } by {
     if frame.resident is some(resident) {
-      wording.calls_are_unambiguous(worded, at, named, unnamed, labeled, resident)
+      wording.calls_are_unambiguous(worded, at, found, labeled, resident)
     }
   }
 
   // Whoever isn't named is reported.
   claim every label in labeled {
-    (any person in named { person.label.is_same_person(label) }) or any other in labeled {
+    (any person in found.visible { person.label.is_same_person(label) }) or any other in labeled {
       other.is_same_person(label) and result.1.has(:cropped_out(other.name, chosen.version))
     }
   }
@@ -215,8 +190,8 @@ pub fn prepare(photo: Photo, item: Str, frame: Frame) -> (Slide, List<Omission>,
       :long_caption(length, limit) =>
         length == caption_length and frame.caption_length == limit < length
       :details(names) => names == unused and not names.is_empty()
-      :labeled_twice(_) | :relations(_) => frame.resident is some(resident)
-        and worded.omissions(named, unnamed, resident).has(omission)
+      :labeled_twice(_) | :relations(_) =>
+        frame.resident is some(resident) and worded.omissions(found, resident).has(omission)
       else => false
     }
   }
@@ -224,21 +199,24 @@ pub fn prepare(photo: Photo, item: Str, frame: Frame) -> (Slide, List<Omission>,
   choice = photo.choose(item)
   fitted = picture_of(photo, choice.view, frame.shape)
   labels = labels_of(photo, frame)
-  people = caption.people_in(fitted.view, labels)
-  missing = missing_people(labels, people)
-  words = words_for(photo, people, missing, frame)
+  people = People.of(fitted.view, labels)
+  words = words_for(photo, people, frame)
   slide = Slide.of(photo, choice.version, fitted, words)
 
   var omissions = choice.omissions + photo.ignored_labels
-  for label in missing { omissions.push(:cropped_out(label.name, choice.version)) }
+  for label in people.cropped_out { omissions.push(:cropped_out(label.name, choice.version)) }
 
   length = unicode.grapheme_count(slide.caption)
   if length > frame.caption_length { omissions.push(:long_caption(length, frame.caption_length)) }
-  if frame.resident is some(resident) { omissions += words.omissions(people, missing, resident) }
+  if frame.resident is some(resident) { omissions += words.omissions(people, resident) }
 
   details = photo.detail_names.filter(name => not words.occasion.has_detail(name))
+  prove details == unused
   if not details.is_empty() { omissions.push(:details(details)) }
 
-  prove every label in missing { omissions.has(:cropped_out(label.name, chosen.version)) }
+  prove every label in people.cropped_out {
+    omissions.has(:cropped_out(label.name, chosen.version))
+  }
+
   (slide, omissions, unmatched_labels(people, frame))
 }

@@ -1,7 +1,8 @@
 // What a caption says about a picture and the people in it.
 import unicode
-import ./caption { Label, Sighting }
+import ./label { Label }
 import ./occasion { Occasion }
+import ./people { People, Sighting }
 import ./report { Omission }
 import ./resident { Resident }
 
@@ -57,116 +58,90 @@ fn Wording.with_occasion(self, place: Text?, year: Text?) -> Wording {
   Wording { mentions: @mentions, occasion: Occasion { place, year } }
 }
 
-// Names everyone as their label spells them.
-pub fn as_typed(people: [Sighting]) -> Wording {
-  claim result.names() == people.map(person => person.label.name) and result.has_no_extras()
+// Names everyone visible as their label spells them.
+pub fn as_typed(people: People) -> Wording {
+  claim result.names() == people.visible.map(person => person.label.name) and result.has_no_extras()
 
-  Wording { mentions: people.map(person => Mention { name: person.label.name }) }
+  Wording { mentions: people.visible.map(person => Mention { name: person.label.name }) }
 }
 
-// Returns each entry that matches any of the people, in the file's order.
-fn entries_of(people: [Sighting]) -> List<Size> {
+// Returns each entry that matches anyone visible, in the file's order.
+fn entries_of(people: People) -> List<Size> {
   claim every entry: Size {
-    result.has(entry) == any person in people { person.label.entry == entry }
+    result.has(entry) == any person in people.visible { person.label.entry == entry }
   }
 
   claim every later in 0..result.size {
     every earlier in 0..later { result[earlier] < result[later] }
   }
 
-  var entries = people.filter_map(person => person.label.entry).sorted()
+  var entries = people.visible.filter_map(person => person.label.entry).sorted()
   entries.dedup()
   entries
 }
 
-// Whether the entry of one of the people also matches someone else, who may be cropped out. If so,
+// Whether the entry of someone visible also matches someone else, who may be cropped out. If so,
 // there's no telling which of them it means.
-fn is_repeated(entry: Size, people: [Sighting], cropped_out: [Label]) -> Bool {
-  spec is_visible_twice = any later in 0..people.size {
-    people[later].label.entry == entry
-      and any earlier in 0..later { people[earlier].label.entry == entry }
+fn is_repeated(entry: Size, people: People) -> Bool {
+  spec is_visible_twice = any later in 0..people.visible.size {
+    people.visible[later].label.entry == entry
+      and any earlier in 0..later { people.visible[earlier].label.entry == entry }
   }
 
-  claim result == (is_visible_twice or any label in cropped_out { label.entry == entry })
+  claim result == (is_visible_twice or any label in people.cropped_out { label.entry == entry })
 
-  people.count(person => person.label.entry == entry) > 1
-    or cropped_out.any(label => label.entry == entry)
+  people.visible.count(person => person.label.entry == entry) > 1
+    or people.cropped_out.any(label => label.entry == entry)
 }
 
-fn mention_of(
-  person: Sighting,
-  people: [Sighting],
-  cropped_out: [Label],
-  resident: Resident,
-) -> Mention {
-  if person.label.entry is some(entry) and not is_repeated(entry, people, cropped_out) {
+fn mention_of(person: Sighting, people: People, resident: Resident) -> Mention {
+  if person.label.entry is some(entry) and not is_repeated(entry, people) {
     return Mention { name: resident.entries[entry].call, entry }
   }
 
   Mention { name: person.label.name }
 }
 
-// Whether the entry has the label of the person at this position, and of nobody else.
-spec fn means_only(
-  entry: resident.Entry,
-  at: Int,
-  people: [Sighting],
-  cropped_out: [Label],
-) -> Bool {
-  (every other, person in people { entry.has_label(person.label.name) == (other == at) })
-    and every label in cropped_out { not entry.has_label(label.name) }
+// Whether the entry has the label of the visible person at this position, and of nobody else.
+spec fn means_only(entry: resident.Entry, at: Int, people: People) -> Bool {
+  (every other, person in people.visible { entry.has_label(person.label.name) == (other == at) })
+    and every label in people.cropped_out { not entry.has_label(label.name) }
 }
 
-// Whether each person has the call of the entry that means just them, and no relation but its own.
-// Anyone else has their label, and no relation.
-pub spec fn Wording.is_right_for(
-  self,
-  people: [Sighting],
-  cropped_out: [Label],
-  resident: Resident,
-) -> Bool {
-  @mentions.size == people.size and every at, mention in @mentions {
+// Whether each visible person has the call of the entry that means just them, and no relation but
+// its own. Anyone else has their label, and no relation.
+pub spec fn Wording.is_right_for(self, people: People, resident: Resident) -> Bool {
+  @mentions.size == people.visible.size and every at, mention in @mentions {
     (every position, entry in resident.entries {
-      if means_only(entry, at, people, cropped_out) {
+      if means_only(entry, at, people) {
         mention.entry == position
           and mention.name == entry.call
           and (mention.relation is none or mention.relation == entry.relation)
       }
     })
-      and ((any entry in resident.entries { means_only(entry, at, people, cropped_out) })
-        or (mention.name == people[at].label.name and mention.relation is none))
+      and ((any entry in resident.entries { means_only(entry, at, people) })
+        or (mention.name == people.visible[at].label.name and mention.relation is none))
   }
 }
 
 // The same rule as `is_right_for`, by the entries' positions.
-spec fn Wording.follows(
-  self,
-  people: [Sighting],
-  cropped_out: [Label],
-  resident: Resident,
-) -> Bool {
-  @mentions.size == people.size and every at, mention in @mentions {
-    if people[at].label.entry is some(entry) and not is_repeated(entry, people, cropped_out) {
+spec fn Wording.follows(self, people: People, resident: Resident) -> Bool {
+  @mentions.size == people.visible.size and every at, mention in @mentions {
+    if people.visible[at].label.entry is some(entry) and not is_repeated(entry, people) {
       entry < resident.entries.size
         and mention.entry == entry
         and mention.name == resident.entries[entry].call
         and (mention.relation is none or mention.relation == resident.entries[entry].relation)
     } else {
-      mention == Mention { name: people[at].label.name }
+      mention == Mention { name: people.visible[at].label.name }
     }
   }
 }
 
-proof fn positions_stand_for_labels(
-  words: Wording,
-  people: [Sighting],
-  cropped_out: [Label],
-  resident: Resident,
-) {
-  require every person in people { person.label.is_matched_in(resident) }
-  require every label in cropped_out { label.is_matched_in(resident) }
-  require words.follows(people, cropped_out, resident)
-  claim words.is_right_for(people, cropped_out, resident)
+proof fn positions_stand_for_labels(words: Wording, people: People, resident: Resident) {
+  require people.are_matched_in(resident)
+  require words.follows(people, resident)
+  claim words.is_right_for(people, resident)
 }
 
 // If each label is someone's, visible or cropped out, then an entry that's used has only one
@@ -174,21 +149,15 @@ proof fn positions_stand_for_labels(
 pub proof fn calls_are_unambiguous(
   words: Wording,
   at: Int,
-  people: [Sighting],
-  cropped_out: [Label],
+  people: People,
   labels: [Label],
   resident: Resident,
 ) {
-  require 0 <= at < people.size, words.is_right_for(people, cropped_out, resident)
+  require 0 <= at < people.visible.size, words.is_right_for(people, resident)
   require every label in labels { label.is_matched_in(resident) }
-  require every person in people { labels.has(person.label) }
-  require every label in cropped_out { labels.has(label) }
-  require every label in labels {
-    (any person in people { person.label.is_same_person(label) })
-      or any other in cropped_out { other.is_same_person(label) }
-  }
+  require people.accounts_for(labels)
 
-  spec own = people[at].label
+  spec own = people.visible[at].label
   claim (words.mentions[at].name == own.name and words.mentions[at].relation is none)
     or every label in labels {
       if label.entry == own.entry { own.is_same_person(label) }
@@ -210,17 +179,10 @@ spec fn lack_room(mentions: [Mention], entry: Size, relation: Str, limit: Int) -
   }
 }
 
-pub fn for_resident(
-  people: [Sighting],
-  cropped_out: [Label],
-  resident: Resident,
-  occasion: Occasion,
-  limit: Int,
-) -> Wording {
-  proved require every person in people { person.label.is_matched_in(resident) }
-  proved require every label in cropped_out { label.is_matched_in(resident) }
-  claim result.is_right_for(people, cropped_out, resident) by {
-    positions_stand_for_labels(result, people, cropped_out, resident)
+pub fn for_resident(people: People, resident: Resident, occasion: Occasion, limit: Int) -> Wording {
+  proved require people.are_matched_in(resident)
+  claim result.is_right_for(people, resident) by {
+    positions_stand_for_labels(result, people, resident)
   }
 
   // A caption is too long only if its names alone are.
@@ -243,14 +205,14 @@ pub fn for_resident(
   claim result.occasion.place == if has_room_for_place { occasion.place } else { none }
 
   var words = Wording {
-    mentions: people.map(person => mention_of(person, people, cropped_out, resident)),
+    mentions: people.visible.map(person => mention_of(person, people, resident)),
   }
 
   // An extra only lengthens a caption, so a crowd's needn't be measured again for each one.
   if not words.fits(limit) { return words }
   entries = entries_of(people)
   for done, entry in entries {
-    invariant words.follows(people, cropped_out, resident)
+    invariant words.follows(people, resident)
       and words.occasion == Occasion {}
       and words.fits(limit)
     invariant every mention in words.mentions {
@@ -276,18 +238,13 @@ pub fn for_resident(
 }
 
 // Returns what the resident's file has for these people that their wording doesn't say.
-pub fn Wording.omissions(
-  self,
-  people: [Sighting],
-  cropped_out: [Label],
-  resident: Resident,
-) -> List<Omission> {
+pub fn Wording.omissions(self, people: People, resident: Resident) -> List<Omission> {
   claim every omission in result { omission is :labeled_twice(_) | :relations(_) }
 
   var omissions = List<Omission>(), calls = List<Text>()
   for at in entries_of(people) {
     entry = resident.entries[at]
-    if is_repeated(at, people, cropped_out) {
+    if is_repeated(at, people) {
       omissions.push(:labeled_twice(entry.labels[0]))
     } else if entry.relation is not none and not @has_relation_of(at) {
       calls.push(entry.call)

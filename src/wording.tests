@@ -29,10 +29,11 @@ fn check_odd_caption(edit rng: Rng) {
   relations = entries.map(entry => entry.relation)
   rng.shuffle(edit entries)
   whos_who = Resident(entries)
-  people = labels.map(label => Sighting { label: label.matched_in(whos_who), shown: box })
+  visible = labels.map(label => Sighting { label: label.matched_in(whos_who), shown: box })
+  people = People { visible, cropped_out: [] }
   occasion = Occasion { place: odd_text(edit rng), year: "1974" }
   for limit in 1..50 {
-    words = for_resident(people, [], whos_who, occasion, limit)
+    words = for_resident(people, whos_who, occasion, limit)
     var fuller = [words, words] + List.filled(relations.size, words)
     fuller[0].occasion.year = occasion.year
     fuller[1].occasion.place = occasion.place

@@ -9,7 +9,7 @@ const family: List<Label> = [
 ]
 
 fn names(view: View, labels: [Label]) -> Text {
-  people_in(view, labels).map(person => person.label.name).join(" ")
+  People.of(view, labels).visible.map(person => person.label.name).join(" ")
 }
 
 test "names read from left to right after any turn or mirroring" {

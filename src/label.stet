@@ -1,9 +1,8 @@
-// Who is visible in a view, and in what order a caption names them.
+// A name and its box: when that counts as visible, and when two labels mark one person.
 import unicode
 import ./catalog { Area }
 import ./geometry { Rect }
 import ./resident { Resident }
-import ./view { View }
 
 // A box as the catalog gives it, on a version or on the original.
 pub data Drawing { version: Text, area: Area }
@@ -73,85 +72,4 @@ fn Drawing.is_apart_from(self, other: Drawing) -> Bool {
       and every x: Int, y: Int { not (@area.has_pixel(x, y) and other.area.has_pixel(x, y)) })
 
   not @area.overlaps(other.area) and @version == other.version
-}
-
-pub data Sighting {
-  label: Label,
-  shown: Rect,  // what's left of the box, in the pixels that are shown
-}
-
-fn Label.sighting_in(self, view: View) -> Sighting? {
-  claim (result is not none) == @is_visible_in(view.region)
-  claim if result is some(sighting) { sighting.label == self and sighting.is_true_of(view) }
-
-  if not @is_visible_in(view.region) { return none }
-  Sighting { label: self, shown: view.to_shown(try view.region.intersection(@box)) }
-}
-
-// Whether `shown` is just those pixels of the picture that come from the label's box.
-pub spec fn Sighting.is_true_of(self, view: View) -> Bool {
-  every x: Int, y: Int {
-    @shown.has_pixel(x, y)
-      == (view.bounds().has_pixel(x, y)
-        and @label.box.has_pixel(view.source(x, y).0, view.source(x, y).1))
-  }
-}
-
-// By the middles of the boxes: from left to right, and then from top to bottom.
-fn Sighting.viewing_order(self) -> (Int, Int) {
-  (@shown.left + @shown.right, @shown.top + @shown.bottom)
-}
-
-spec fn names_the_visible(people: [Sighting], view: View, labels: [Label]) -> Bool {
-  names_only_the_visible = every person in people {
-    labels.has(person.label) and person.label.is_visible_in(view.region) and person.is_true_of(view)
-  }
-
-  names_all_the_visible = every label in labels {
-    if label.is_visible_in(view.region) {
-      any person in people { person.label.is_same_person(label) }
-    }
-  }
-
-  names_each_once = every later in 0..people.size {
-    every earlier in 0..later {
-      not people[earlier].label.is_same_person(people[later].label)
-    }
-  }
-
-  names_only_the_visible and names_all_the_visible and names_each_once
-}
-
-// Whether a caption for this view may name these people, in this order.
-pub spec fn is_right_caption(people: [Sighting], view: View, labels: [Label]) -> Bool {
-  reads_left_to_right = every at in 1..people.size {
-    people[at - 1].shown.left + people[at - 1].shown.right
-      <= people[at].shown.left + people[at].shown.right
-  }
-
-  ties_read_downward = every at in 1..people.size {
-    before = people[at - 1].shown
-    after = people[at].shown
-    if before.left + before.right == after.left + after.right {
-      before.top + before.bottom <= after.top + after.bottom
-    }
-  }
-
-  names_the_visible(people, view, labels) and reads_left_to_right and ties_read_downward
-}
-
-pub fn people_in(view: View, labels: [Label]) -> List<Sighting> {
-  claim is_right_caption(result, view, labels)
-
-  var people = List<Sighting>()
-  for at, label in labels {
-    // Apart from its order, the caption is right for the labels so far.
-    invariant names_the_visible(people, view, labels[..at])
-
-    sighting = label.sighting_in(view) else continue
-    if not people.any(person => person.label.is_same_person(label)) { people.push(sighting) }
-  }
-
-  people.sort_by(person => person.viewing_order())
-  people
 }
