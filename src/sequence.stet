@@ -4,7 +4,7 @@ import ./albums { Entry }
 import ./library { Library }
 import ./originals { Original, original_of }
 import ./report { Note }
-import ./slide { Frame, Slide }
+import ./slide { Frame, Prepared, Slide }
 
 // An original is known by its file, so one that was imported twice under two ids is still shown
 // once.
@@ -61,13 +61,16 @@ pub spec fn presents(
   frame: Frame,
 ) -> Bool {
   opaque
-  library.photo_for(entry.item) is some(photo)
-    and library.with_all_labels(photo) returns _
-    and slide.prepare(library.with_all_labels(photo), entry.item, frame) returns _
-    and shown == slide.prepare(library.with_all_labels(photo), entry.item, frame).0
-    and every omission in slide.prepare(library.with_all_labels(photo), entry.item, frame).1 {
-      notes.has(Note { id: photo.id, omission })
-    }
+  photo = library.photo_for(entry.item) else return false
+
+  // A spec function has to say that the code it calls returns.
+  if not (library.with_all_labels(photo) returns _) { return false }
+  pooled = library.with_all_labels(photo)
+  if not (slide.prepare(pooled, entry.item, frame) returns _) { return false }
+  prepared = slide.prepare(pooled, entry.item, frame)
+
+  shown == prepared.slide
+    and every omission in prepared.omissions { notes.has(Note { id: photo.id, omission }) }
 }
 
 proof fn more_notes_still_present(
@@ -111,12 +114,12 @@ fn Sequence.add(edit self, library: Library, entry: Entry, frame: Frame) {
     return @notes.push(Note { id: entry.item, omission: :repeat(entry.album, at + 1) })
   }
 
-  (prepared, omissions, unmatched) =
+  Prepared { slide: shown, omissions, unmatched_labels } =
     slide.prepare(library.with_all_labels(photo), entry.item, frame)
   @positions[original] = @slides.size
-  @slides.push(prepared)
+  @slides.push(shown)
   for omission in omissions { @notes.push(Note { id: photo.id, omission }) }
-  for name in unmatched { _ = @unmatched.get_or_insert(unicode.name_key(name), name) }
+  for name in unmatched_labels { _ = @unmatched.get_or_insert(unicode.name_key(name), name) }
 }
 
 // Returns a note for each name in the captions that the resident's file lacks, as it first appears.

@@ -132,24 +132,29 @@ fn unmatched_labels(people: People, frame: Frame) -> List<Text> {
   people.visible.filter(person => person.label.entry is none).map(person => person.label.name)
 }
 
-// `item` is the id by which an album asks for the photo. Returns its slide, what that leaves out,
-// and the labels in its caption that aren't in the resident's file.
-pub fn prepare(photo: Photo, item: Str, frame: Frame) -> (Slide, List<Omission>, List<Text>) {
+pub data Prepared {
+  slide: Slide,
+  omissions: List<Omission>,     // what the slide leaves out
+  unmatched_labels: List<Text>,  // those in its caption that aren't in the resident's file
+}
+
+// `item` is the id by which an album asks for the photo.
+pub fn prepare(photo: Photo, item: Str, frame: Frame) -> Prepared {
   spec chosen = photo.choose(item)
   spec shown = picture_of(photo, chosen.view, frame.shape)
   spec labeled = labels_of(photo, frame)
   spec found = People.of(shown.view, labeled)
   spec worded = words_for(photo, found, frame)
-  claim result.0.photo == photo.id and result.0.file == photo.file
-  claim result.0.version == chosen.version and result.0.shows(shown, worded)
+  claim result.slide.photo == photo.id and result.slide.file == photo.file
+  claim result.slide.version == chosen.version and result.slide.shows(shown, worded)
   claim is_right_caption(found.visible, shown.view, labeled)
 
   // Without a resident's file, the caption is just the labels. With one, it's only too long if its
   // names alone are, and nobody has another's call or relation.
-  spec caption_length = unicode.grapheme_count(result.0.caption)
-  spec is_just_names = result.0.caption == result.0.names.join(", ")
+  spec caption_length = unicode.grapheme_count(result.slide.caption)
+  spec is_just_names = result.slide.caption == result.slide.names.join(", ")
   claim match frame.resident {
-    none => is_just_names and result.0.names == found.visible.map(person => person.label.name)
+    none => is_just_names and result.slide.names == found.visible.map(person => person.label.name)
     some(resident) => worded.is_right_for(found, resident)
       and (is_just_names or caption_length <= frame.caption_length)
   }
@@ -169,20 +174,20 @@ pub fn prepare(photo: Photo, item: Str, frame: Frame) -> (Slide, List<Omission>,
   // Whoever isn't named is reported.
   claim every label in labeled {
     (any person in found.visible { person.label.is_same_person(label) }) or any other in labeled {
-      other.is_same_person(label) and result.1.has(:cropped_out(other.name, chosen.version))
+      other.is_same_person(label) and result.omissions.has(:cropped_out(other.name, chosen.version))
     }
   }
 
   // So is everything else that the slide leaves out.
-  claim every omission in chosen.omissions { result.1.has(omission) }
-  claim every omission in photo.ignored_labels { result.1.has(omission) }
+  claim every omission in chosen.omissions { result.omissions.has(omission) }
+  claim every omission in photo.ignored_labels { result.omissions.has(omission) }
   spec unused = photo.detail_names.filter(name => not worded.occasion.has_detail(name))
-  claim unused.is_empty() or result.1.has(:details(unused))
+  claim unused.is_empty() or result.omissions.has(:details(unused))
   claim caption_length <= frame.caption_length
-    or result.1.has(:long_caption(caption_length, frame.caption_length))
+    or result.omissions.has(:long_caption(caption_length, frame.caption_length))
 
   // Nothing is reported that isn't so.
-  claim every omission in result.1 {
+  claim every omission in result.omissions {
     chosen.omissions.has(omission) or photo.ignored_labels.has(omission) or match omission {
       :cropped_out(name, version) => version == chosen.version and any label in photo.labels {
         label.name == name and not label.is_visible_in(chosen.view.region)
@@ -218,5 +223,5 @@ pub fn prepare(photo: Photo, item: Str, frame: Frame) -> (Slide, List<Omission>,
     omissions.has(:cropped_out(label.name, chosen.version))
   }
 
-  (slide, omissions, unmatched_labels(people, frame))
+  Prepared { slide, omissions, unmatched_labels: unmatched_labels(people, frame) }
 }

@@ -26,7 +26,7 @@ fn picnic() -> Photo {
 }
 
 test "a slide says how to show the original, and who is in it" {
-  (slide, omissions, _) = prepare(picnic(), "picnic", square)
+  Prepared { slide, omissions, .. } = prepare(picnic(), "picnic", square)
   expect slide == Slide {
     photo: "picnic",
     version: "closer",
@@ -44,7 +44,7 @@ test "a slide says how to show the original, and who is in it" {
 }
 
 test "a caption that's too long still names everyone, and is reported" {
-  (slide, omissions, _) = prepare(picnic(), "whole", square)
+  Prepared { slide, omissions, .. } = prepare(picnic(), "whole", square)
   expect slide.caption == "Zoe\u{308}, Bob, Max"
   expect omissions == [:long_caption(13, 8), :details(["title"])]
 }
@@ -60,7 +60,7 @@ test "a box that was drawn on a tilted version isn't cut" {
   }
 
   // A crop to the middle would start at 50, halfway through Ann.
-  (slide, _, _) = prepare(Photo(entry), "beach", square)
+  slide = prepare(Photo(entry), "beach", square).slide
   expect slide.crop == Area { left: 0, top: 0, width: 100, height: 100 }
   expect slide.borders == Borders {}
   expect slide.caption == "Ann"
@@ -81,14 +81,14 @@ fn with_unplaced_box(width: Length) -> Photo {
 }
 
 test "a box that has no known place isn't cut" {
-  (slide, _, _) = prepare(with_unplaced_box(200), "beach", square)
+  slide = prepare(with_unplaced_box(200), "beach", square).slide
   expect slide.crop == Area { left: 0, top: 0, width: 200, height: 100 }
   expect slide.borders == Borders { top: 50, bottom: 50 }
 }
 
 test "a photo that can't be cropped needs no borders if it's within a pixel of the frame's shape" {
   frame = Frame { ..square, shape: Shape { width: 4, height: 3 } }
-  (slide, _, _) = prepare(with_unplaced_box(each(133, 134)), "beach", frame)
+  slide = prepare(with_unplaced_box(each(133, 134)), "beach", frame).slide
   expect slide.borders == Borders {}
 }
 
@@ -97,7 +97,7 @@ test "a photo that can't be cropped needs no borders if it's within a pixel of t
 fn names_after(edits: [catalog.Edit], labels: [catalog.Label]) -> List<Text> {
   version = catalog.Version { id: "v", edits, labels }
   entry = catalog.Photo { id: "p", file: "p.jpg", width: 400, height: 400, versions: [version] }
-  prepare(Photo(entry), "p", square).0.names.sorted()
+  prepare(Photo(entry), "p", square).slide.names.sorted()
 }
 
 test "tilts don't change who is named in a group that's labeled in the middle of the picture" {
