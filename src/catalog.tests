@@ -1,3 +1,5 @@
+import ./helpers { area }
+
 const sample = `
   {
     "photos": [{
@@ -22,14 +24,9 @@ fn refusal(source: Str) -> Text {
 test "every part of the format is read" {
   catalog = parse(sample)
   expect catalog.albums[0].albums[0].items == ["v"]
-  expect catalog.photos[0].labels[0].box == Area { left: -2, top: 1, width: 5, height: 6 }
-  expect catalog.photos[0].versions[0].edits == [
-    :rotate(-90.0),
-    :mirror,
-    :flip,
-    :adjust("sepia"),
-    :crop(Area { left: 1, top: 2, width: 3, height: 4 }),
-  ]
+  expect catalog.photos[0].labels[0].box == area(-2, 1, 5, 6)
+  expect catalog.photos[0].versions[0].edits
+    == [:rotate(-90.0), :mirror, :flip, :adjust("sepia"), :crop(area(1, 2, 3, 4))]
 }
 
 test "a mistake is refused with its place" {
@@ -49,8 +46,8 @@ test "a mistake is refused with its place" {
 
 test "a box is trimmed to its picture" {
   bounds = Rect(0, 0, 40, 30)
-  expect Area { left: -2, top: 28, width: 5, height: 6 }.within(bounds) == Rect(0, 28, 3, 30)
-  expect Area { left: 40, top: 0, width: 5, height: 6 }.within(bounds) is none
+  expect area(-2, 28, 5, 6).within(bounds) == Rect(0, 28, 3, 30)
+  expect area(40, 0, 5, 6).within(bounds) is none
 }
 
 test "every name and id is refused if it's blank or has a control character" {

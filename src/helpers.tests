@@ -1,9 +1,35 @@
-import ./catalog { Area }
-import ./geometry { Rect }
+// The boxes, labels and photos that tests are made of.
+import ./catalog { Area, Edit, Name, Offset, Photo, Version }
+import ./geometry { Length, Rect }
 import ./label { Drawing, Label }
 
-// A label that was drawn on the original.
+pub fn area(left: Offset, top: Offset, width: Length, height: Length) -> Area {
+  Area { left, top, width, height }
+}
+
+// A label as the catalog gives it.
+pub fn label_at(name: Name, box: Area) -> catalog.Label { catalog.Label { name, box } }
+
+// A label as the program keeps it, once it has been drawn on the original.
 pub fn labeled(name: Str, box: Rect) -> Label {
-  area = Area { left: box.left, top: box.top, width: box.width(), height: box.height() }
-  Label(name, box, Drawing { version: "original", area })
+  drawn = area(box.left, box.top, box.width(), box.height())
+  Label(name, box, Drawing { version: "original", area: drawn })
+}
+
+// Its file is named after its id.
+pub fn photo_of(
+  id: Name,
+  width: Length,
+  height: Length,
+  labels: [catalog.Label] = [],
+  versions: [Version] = [],
+  details: [(Name, Text)] = [],
+) -> Photo {
+  Photo { id, file: "{id}.jpg", width, height, labels, versions, details: Map.of_pairs(details) }
+}
+
+// Adds a version, whose id is the photo's with "-v". The labels are drawn after its edits.
+pub fn edited(take photo: Photo, edits: [Edit], labels: [catalog.Label] = []) -> Photo {
+  photo.versions.push(Version { id: "{photo.id}-v", edits, labels })
+  photo
 }

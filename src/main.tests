@@ -5,6 +5,7 @@ import server/scenarios {
 }
 import ./catalog { Area, Label, Name, Offset, Photo, Version }
 import ./geometry { Length }
+import ./helpers { area, label_at }
 import ./shape { Borders }
 import ./slide { Slide }
 
@@ -103,12 +104,6 @@ test "two runs that save to one file act as if one ran after the other" with sce
   with_tool(() => check_concurrent("in -s 4:3 -o out", "in -s 16:10 -o out"))
 }
 
-fn area(left: Offset, top: Offset, width: Length, height: Length) -> Area {
-  Area { left, top, width, height }
-}
-
-fn label(name: Name, box: Area) -> Label { Label { name, box } }
-
 fn snapshot(id: Name, labels: [Label], versions: [Version] = []) -> Photo {
   Photo { id, file: "{id}.jpg", width: 4000, height: 3000, labels, versions }
 }
@@ -148,7 +143,10 @@ test "a straightened scan keeps its turn, its crop and its names" with scenarios
   straight = Version {
     id: "scan-straight",
     edits: [:rotate(90.0), :crop(area(0, 0, 3000, 3600)), :rotate(1.2)],
-    labels: [label("Bob", area(1900, 1301, 400, 500)), label("Ann", area(600, 1100, 400, 500))],
+    labels: [
+      label_at("Bob", area(1900, 1301, 400, 500)),
+      label_at("Ann", area(600, 1100, 400, 500)),
+    ],
   }
 
   shown = slide_of("scan", "scan-straight", area(514, 0, 1875, 3000), ["Ann", "Bob"])
@@ -162,13 +160,13 @@ test "a straightened scan keeps its turn, its crop and its names" with scenarios
 }
 
 test "a version that's based on a tilted one is shown with the edits of both" with scenarios {
-  labels = [label("Max", area(3500, 900, 400, 500)), label("Cy", area(500, 1000, 400, 500))]
+  labels = [label_at("Max", area(3500, 900, 400, 500)), label_at("Cy", area(500, 1000, 400, 500))]
   level = Version { id: "beach-level", edits: [:rotate(-3.0), :crop(area(200, 300, 3000, 2400))] }
   mirrored = Version {
     id: "beach-mirrored",
     based_on: "beach-level",
     edits: [:mirror],
-    labels: [label("Di", area(300, 700, 400, 500))],
+    labels: [label_at("Di", area(300, 700, 400, 500))],
   }
 
   shown = slide_of("beach", "beach-mirrored", area(139, 298, 3123, 1952), ["Di", "Cy"])
@@ -185,12 +183,12 @@ test "a version that's based on a tilted one is shown with the edits of both" wi
 }
 
 test "the nearest quarter turn is made, and a box in an empty corner is reported" with scenarios {
-  ann = label("Ann", area(200, 1500, 400, 500))
+  ann = label_at("Ann", area(200, 1500, 400, 500))
   near = Version { id: "near-v", edits: [:rotate(268.5)], labels: [ann] }
   half = Version {
     id: "half-v",
     edits: [:rotate(-45.0)],
-    labels: [label("Bob", area(1800, 1001, 400, 500)), label("Ed", area(0, 0, 100, 100))],
+    labels: [label_at("Bob", area(1800, 1001, 400, 500)), label_at("Ed", area(0, 0, 100, 100))],
   }
 
   with_tool(
@@ -213,7 +211,10 @@ test "boxes that only fit in a crop while they're tilted get borders" with scena
   version = Version {
     id: "steps-v",
     edits: [:rotate(-2.0)],
-    labels: [label("Ann", area(300, 260, 400, 500)), label("Bob", area(3300, 2240, 400, 500))],
+    labels: [
+      label_at("Ann", area(300, 260, 400, 500)),
+      label_at("Bob", area(3300, 2240, 400, 500)),
+    ],
   }
 
   shown = slide_of("steps", "steps-v", area(0, 0, 4000, 3000), ["Ann", "Bob"])
@@ -237,12 +238,12 @@ test "a crop after a tilt is checked like any other" with scenarios {
 // The version keeps a strip of 1600x3000, and less than half of Ann's and Bob's boxes.
 fn strip_between(id: Name, ann: Area, bob: Area, between: [Label]) -> Photo {
   version = Version { id: "{id}-v", edits: [:crop(area(1200, 0, 1600, 3000))] }
-  snapshot(id, [label("Ann", ann)] + between + [label("Bob", bob)], [version])
+  snapshot(id, [label_at("Ann", ann)] + between + [label_at("Bob", bob)], [version])
 }
 
 test "a crop under half of the largest gives way to borders, and exactly half doesn't"
     with scenarios {
-  cy = label("Cy", area(1850, 600, 300, 400))
+  cy = label_at("Cy", area(1850, 600, 300, 400))
   photos = [
     strip_between("gap", area(0, 0, 1900, 3000), area(1950, 0, 2050, 3000), []),
     strip_between("half", area(0, 0, 1600, 3000), area(2400, 0, 1600, 3000), [cy]),
@@ -273,8 +274,8 @@ test "a crop under half of the largest gives way to borders, and exactly half do
 
 test "two people who share a first name are both named, though their boxes overlap" with scenarios {
   labels = [
-    label("Ann Ward", area(1900, 1200, 500, 600)),
-    label("Ann Lee", area(1500, 1200, 500, 600)),
+    label_at("Ann Ward", area(1900, 1200, 500, 600)),
+    label_at("Ann Lee", area(1500, 1200, 500, 600)),
   ]
   shown = slide_of("hug", "hug", area(0, 250, 4000, 2500), ["Ann Lee", "Ann Ward"])
   with_tool(() => expect_sequence([snapshot("hug", labels)], [shown], []))
@@ -359,7 +360,7 @@ test "an upright picture's top is the one that's shown" with scenarios {
 test "it's the cropped or straightened version that is upright or not" with scenarios {
   closer = unlabeled("closer", 4000, 3000, [:crop(area(1000, 200, 1600, 2400))])
   photos = [
-    Photo { ..closer, labels: [label("Max", area(3200, 500, 400, 400))] },
+    Photo { ..closer, labels: [label_at("Max", area(3200, 500, 400, 400))] },
     unlabeled("strip", 3200, 4000, [:crop(area(0, 1000, 3200, 2400))]),
     unlabeled("straightened", 3000, 4000, [:rotate(2.0)]),
   ]
@@ -381,7 +382,7 @@ test "it's the cropped or straightened version that is upright or not" with scen
 }
 
 test "a portrait with a label is still centered on it" with scenarios {
-  ann = label("Ann", area(1200, 2000, 500, 475))
+  ann = label_at("Ann", area(1200, 2000, 500, 475))
   photos = [
     Photo { ..unlabeled("seated", 3000, 4000), labels: [ann] },
     unlabeled("unlabeled", 3000, 4000),
@@ -453,7 +454,8 @@ test "the resident's file is never written over, even if it's invalid" with scen
 
 // A photo that has the frame's shape, with these people side by side.
 fn group(id: Name, names: [Name], details: [(Name, Text)] = []) -> Photo {
-  labels = List.filled_by(names.size, at => label(names[at], area(100 + 300 * at, 300, 200, 200)))
+  labels =
+    List.filled_by(names.size, at => label_at(names[at], area(100 + 300 * at, 300, 200, 200)))
   Photo { ..snapshot(id, labels), width: 1600, height: 1000, details: Map.of_pairs(details) }
 }
 
@@ -470,10 +472,10 @@ const whitby: List<(Name, Text)> = [("place", "Whitby"), ("date", "1974-06-12")]
 
 test "a caption has the resident's calls, their relations, the place and the year" with scenarios {
   labels = [
-    label("Ann Ward", area(400, 1100, 500, 600)),
-    label("Margaret Lee", area(1300, 1100, 500, 600)),
-    label("Robert Lee", area(2200, 1100, 500, 600)),
-    label("Max", area(3300, 1100, 500, 600)),
+    label_at("Ann Ward", area(400, 1100, 500, 600)),
+    label_at("Margaret Lee", area(1300, 1100, 500, 600)),
+    label_at("Robert Lee", area(2200, 1100, 500, 600)),
+    label_at("Max", area(3300, 1100, 500, 600)),
   ]
 
   closer = Version { id: "picnic-closer", edits: [:crop(area(0, 0, 3200, 3000)), :mirror] }
@@ -570,25 +572,25 @@ test "no name is dropped to make room, and an accent takes none" with scenarios 
 }
 
 test "one entry's overlapping labels are one person, and two with one call are two" with scenarios {
-  bob = label("Robert Lee", area(900, 300, 200, 200))
+  bob = label_at("Robert Lee", area(900, 300, 200, 200))
   var twice = group("twice", ["Mum"])
   twice.labels.push(bob)
   twice.versions.push(Version {
     id: "twice-v",
     edits: [:mirror],
-    labels: [label("margaret lee", area(1200, 300, 200, 200))],
+    labels: [label_at("margaret lee", area(1200, 300, 200, 200))],
   })
 
   var anns = group("anns", ["Ann Ward"])
   anns.labels += [
-    label("Ann Hart", area(200, 300, 200, 200)),
-    label("Ann", area(100, 400, 400, 200)),
+    label_at("Ann Hart", area(200, 300, 200, 200)),
+    label_at("Ann", area(100, 400, 400, 200)),
   ]
   scan = group("scan", ["Ann Lee"], [("date", "1960")])
   again = Photo {
     ..group("scan-again", [], whitby),
     file: "./scan.jpg",
-    labels: [label("Ann Ward", area(200, 300, 200, 200)), bob],
+    labels: [label_at("Ann Ward", area(200, 300, 200, 200)), bob],
   }
 
   album = catalog.Album { name: "Family", items: ["twice", "anns", "scan"] }
@@ -615,7 +617,7 @@ test "an entry that marks two people is named as its labels spell it" with scena
   jack = `{"labels": ["John Lee", "Dad"], "call": "Jack", "relation": "your husband"}`
   wedding = group("wedding", ["John Lee", "Mum", "Dad"], [("date", "1998")])
   var porch = Photo { ..group("porch", ["Dad"]), width: 3200 }
-  porch.labels.push(label("John Lee", area(2500, 300, 200, 200)))
+  porch.labels.push(label_at("John Lee", area(2500, 300, 200, 200)))
   porch.versions.push(Version { id: "porch-left", edits: [:crop(area(0, 0, 1600, 1000))] })
   with_tool(
     () => expect_outcome(
@@ -680,8 +682,8 @@ fn tilt_line(id: Str, version: Str = "v") -> Text {
 }
 
 test "someone who was cropped out isn't named because their label was copied" with scenarios {
-  ann = label("Ann", area(1000, 1000, 500, 575))
-  max = label("Max", area(2990, 1000, 500, 600))
+  ann = label_at("Ann", area(1000, 1000, 500, 575))
+  max = label_at("Max", area(2990, 1000, 500, 600))
   closer = Version { id: "party-closer", edits: [:crop(area(0, 0, 3000, 3000))], labels: [max] }
   with_tool(
     () => expect_sequence(
@@ -693,20 +695,20 @@ test "someone who was cropped out isn't named because their label was copied" wi
 }
 
 test "a box that overhangs a version is only trimmed to the original" with scenarios {
-  di = label("Di", area(-190, 300, 200, 200))
-  var beyond = left_half("beyond", [label("Flo", area(1600, 300, 200, 200))])
+  di = label_at("Di", area(-190, 300, 200, 200))
+  var beyond = left_half("beyond", [label_at("Flo", area(1600, 300, 200, 200))])
   beyond.versions.push(Version { id: "beyond-wide", edits: [:crop(area(800, 0, 1600, 1000))] })
   narrow = Version {
     id: "wider-v",
     edits: [:crop(area(0, 0, 4000, 2000))],
-    labels: [label("Gus", area(100, 1900, 900, 1000)), label("Hal", area(2000, 0, 300, 300))],
+    labels: [label_at("Gus", area(100, 1900, 900, 1000)), label_at("Hal", area(2000, 0, 300, 300))],
   }
 
   photos = [
-    left_half("half", [label("Ann", area(1500, 300, 200, 200))]),
-    left_half("less", [label("Bob", area(1501, 300, 200, 200))]),
-    left_half("edge", [label("Cy", area(-190, 300, 200, 200))]),
-    left_half("mirrored", [di, label("Ed", area(1590, 300, 200, 200))], [:mirror]),
+    left_half("half", [label_at("Ann", area(1500, 300, 200, 200))]),
+    left_half("less", [label_at("Bob", area(1501, 300, 200, 200))]),
+    left_half("edge", [label_at("Cy", area(-190, 300, 200, 200))]),
+    left_half("mirrored", [di, label_at("Ed", area(1590, 300, 200, 200))], [:mirror]),
     Photo { ..beyond, preferred: "beyond-wide" },
     Photo { ..snapshot("wider", [], [narrow]), preferred: "wider" },
   ]
@@ -736,10 +738,10 @@ test "an overhang counts past a crop after the last tilt, and not one before it"
   level = Version {
     id: "level-v",
     edits: [:rotate(2.0), :crop(area(200, 200, 2800, 2400))],
-    labels: [label("Ann", area(800, 901, 500, 600)), label("Max", area(2790, 900, 500, 600))],
+    labels: [label_at("Ann", area(800, 901, 500, 600)), label_at("Max", area(2790, 900, 500, 600))],
   }
 
-  late = left_half("late", [label("Bob", area(1590, 400, 200, 200))], [:rotate(2.0)])
+  late = left_half("late", [label_at("Bob", area(1590, 400, 200, 200))], [:rotate(2.0)])
   with_tool(
     () => expect_sequence(
       [snapshot("level", [], [level]), late],
@@ -759,12 +761,12 @@ fn cropped_group(id: Name, labels: [Label]) -> Photo { Photo { ..left_half(id, [
 
 test "a namesake who was cropped out counts, and a second or ignored box doesn't" with scenarios {
   (near, far) = (area(100, 300, 200, 200), area(2500, 300, 200, 200))
-  johns = [label("John Lee", near), label("John Lee", far)]
-  ann = label("Ann Ward", area(700, 300, 200, 200))
-  face = label("John Lee", area(1300, 100, 200, 200))
+  johns = [label_at("John Lee", near), label_at("John Lee", far)]
+  ann = label_at("Ann Ward", area(700, 300, 200, 200))
+  face = label_at("John Lee", area(1300, 100, 200, 200))
   photos = [
     cropped_group("porch", [johns[0], ann, johns[1]]),
-    cropped_group("body", [face, label("John Lee", area(1300, 100, 900, 800))]),
+    cropped_group("body", [face, label_at("John Lee", area(1300, 100, 900, 800))]),
     Photo { ..group("stray", []), labels: johns },
   ]
 
@@ -789,7 +791,7 @@ test "a namesake who was cropped out counts, and a second or ignored box doesn't
 }
 
 test "an entry isn't reported as repeated if all of its people were cropped out" with scenarios {
-  johns = [2000, 2500].map(left => label("John Lee", area(left, 300, 200, 200)))
+  johns = [2000, 2500].map(left => label_at("John Lee", area(left, 300, 200, 200)))
   line = "gone: John Lee isn't named: cropped out of gone-v"
   with_tool(
     () => expect_outcome(
@@ -802,7 +804,10 @@ test "an entry isn't reported as repeated if all of its people were cropped out"
 
 // Ann is above and to the left of Bob.
 fn with_couple(id: Name, edits: [catalog.Edit]) -> Photo {
-  labels = [label("Ann", area(1500, 1000, 300, 300)), label("Bob", area(2200, 1600, 301, 300))]
+  labels = [
+    label_at("Ann", area(1500, 1000, 300, 300)),
+    label_at("Bob", area(2200, 1600, 301, 300)),
+  ]
   Photo { ..unlabeled(id, 4000, 3000, edits), labels }
 }
 
@@ -870,15 +875,18 @@ test "a photo that's stood upright in steps keeps its top" with scenarios {
 fn cousins(id: Name, height: Length, second_left: Offset) -> Photo {
   var photo = unlabeled(id, 4000, height, [:rotate(3.0)])
   photo.versions[0].labels = [
-    label("John", area(1500, 1300, 300, 400)),
-    label("John", area(second_left, 1300, 300, 400)),
+    label_at("John", area(1500, 1300, 300, 400)),
+    label_at("John", area(second_left, 1300, 300, 400)),
   ]
   photo
 }
 
 test "namesakes on a tilted version are both named, unless their boxes overlap there"
     with scenarios {
-  labels = [label("John", area(1500, 1310, 300, 400)), label("John", area(1810, 1300, 300, 400))]
+  labels = [
+    label_at("John", area(1500, 1310, 300, 400)),
+    label_at("John", area(1810, 1300, 300, 400)),
+  ]
   photos = [
     cousins("cousins", 3000, 1810),
     cousins("touching", 2500, 1800),

@@ -1,12 +1,13 @@
 import random
 import ./catalog { Area }
+import ./helpers { area, label_at, photo_of }
 
 fn entry_with(versions: [catalog.Version]) -> catalog.Photo {
-  catalog.Photo { id: "p", file: "p.jpg", width: 40, height: 30, versions }
+  photo_of("p", 40, 30, versions: versions)
 }
 
-const corner = Area { left: 0, top: 0, width: 10, height: 20 }
-const ann = catalog.Label { name: "Ann", box: Area { left: -5, top: 0, width: 7, height: 3 } }
+const corner = area(0, 0, 10, 20)
+const ann = label_at("Ann", area(-5, 0, 7, 3))
 const turned = catalog.Version { id: "turned", edits: [:rotate(90.0), :adjust("sepia")] }
 const closer = catalog.Version { id: "closer", based_on: "turned", edits: [:crop(corner)] }
 
@@ -29,7 +30,7 @@ test "a version has the edits of the one that it's based on" {
 }
 
 test "a box that's drawn on a version is carried back and trimmed to the original" {
-  stray = catalog.Label { name: "Bob", box: Area { ..corner, left: 10 } }
+  stray = label_at("Bob", Area { ..corner, left: 10 })
   photo = Photo(entry_with([turned, catalog.Version { ..closer, labels: [ann, stray] }]))
   expect photo.labels
     == [Label("Ann", Rect(0, 28, 3, 30), Drawing { version: "closer", area: ann.box })]
@@ -93,7 +94,7 @@ test "a crop after a tilt is checked against the size that the picture had" {
 }
 
 test "a version with nothing of the original in it is refused, even if it isn't chosen" {
-  speck = Area { left: 0, top: 0, width: 2, height: 2 }
+  speck = area(0, 0, 2, 2)
   version = catalog.Version { id: "v", edits: [:rotate(45.0), :crop(speck)] }
   expect refusal(entry_with([version, turned]))
     == "v: it's cropped to a corner that a tilt left empty"

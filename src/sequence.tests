@@ -1,15 +1,16 @@
 import ./catalog
+import ./helpers { area, label_at, photo_of }
 import ./shape
 
 const frame = Frame { shape: shape.Shape { width: 4, height: 3 }, caption_length: 60 }
 
 fn photos() -> Library {
-  plain = catalog.Photo { id: "a", file: "a.jpg", width: 40, height: 30 }
+  plain = photo_of("a", 40, 30)
   versions: List<catalog.Version> = [catalog.Version { id: "b1" }, catalog.Version { id: "b2" }]
   Library([
     plain,
     catalog.Photo { ..plain, id: "a-again" },
-    catalog.Photo { ..plain, id: "b", file: "b.jpg", versions },
+    photo_of("b", 40, 30, versions: versions),
   ])
 }
 
@@ -38,8 +39,8 @@ test "a photo is in an album if any of its versions is" {
 }
 
 test "someone who is labeled only on a second import of the file is named, and isn't cut" {
-  ann = catalog.Label { name: "Ann", box: catalog.Area { left: 5, top: 5, width: 10, height: 10 } }
-  first = catalog.Photo { id: "a", file: "a.jpg", width: 60, height: 30 }
+  ann = label_at("Ann", area(5, 5, 10, 10))
+  first = photo_of("a", 60, 30)
   library = Library([first, catalog.Photo { ..first, id: "a-again", labels: [ann] }])
   shown = build(library, entries(["a", "a-again"].first_items(each(2, 1))), frame).slides[0]
   expect shown.crop.left == 0
