@@ -1,5 +1,5 @@
-// The boxes, labels and photos that tests are made of.
-import ./catalog { Area, Edit, Name, Offset, Photo, Version }
+// The boxes, labels, photos and catalogs that tests are made of.
+import ./catalog { Album, Area, Catalog, Edit, Name, Offset, Photo, Version }
 import ./geometry { Length, Rect }
 import ./label { Drawing, Label }
 
@@ -32,4 +32,9 @@ pub fn photo_of(
 pub fn edited(take photo: Photo, edits: [Edit], labels: [catalog.Label] = []) -> Photo {
   photo.versions.push(Version { id: "{photo.id}-v", edits, labels })
   photo
+}
+
+// A catalog with one album, All, which has these items.
+pub fn with_album(photos: [Photo], items: [Name]) -> Catalog {
+  Catalog { photos, albums: [Album { name: "All", items }] }
 }

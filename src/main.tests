@@ -24,11 +24,12 @@ const report = """
 
   """
 
-fn with_tool(scene: fn()) {
+// The file "in" has the example catalog, and "out" is an earlier run's.
+pub fn with_tool(scene: fn()) {
   scenarios.run(main, autostart: false, files: [("in", family()), ("out", "old")], scene)
 }
 
-fn failure(exit_code: u8, message: Str) -> CommandResult {
+pub fn failure(exit_code: u8, message: Str) -> CommandResult {
   CommandResult { exit_code, stderr: "frame-albums: {message}\n" }
 }
 
@@ -137,102 +138,6 @@ fn expect_outcome(outcome: CommandResult, slides: [Slide], report_lines: [Str]) 
   expect outcome.exit_code == 0
   expect json.decode<convert.FrameCatalog>(outcome.stdout).slides == slides
   expect outcome.stderr == report_lines.map(line => "{line}\n").join("")
-}
-
-test "a straightened scan keeps its turn, its crop and its names" with scenarios {
-  straight = Version {
-    id: "scan-straight",
-    edits: [:rotate(90.0), :crop(area(0, 0, 3000, 3600)), :rotate(1.2)],
-    labels: [
-      label_at("Bob", area(1900, 1301, 400, 500)),
-      label_at("Ann", area(600, 1100, 400, 500)),
-    ],
-  }
-
-  shown = slide_of("scan", "scan-straight", area(514, 0, 1875, 3000), ["Ann", "Bob"])
-  with_tool(
-    () => expect_sequence(
-      [snapshot("scan", [], [straight])],
-      [Slide { ..shown, rotate: 90 }],
-      ["scan: the tilt of scan-straight is left out: the frame only makes quarter turns"],
-    )
-  )
-}
-
-test "a version that's based on a tilted one is shown with the edits of both" with scenarios {
-  labels = [label_at("Max", area(3500, 900, 400, 500)), label_at("Cy", area(500, 1000, 400, 500))]
-  level = Version { id: "beach-level", edits: [:rotate(-3.0), :crop(area(200, 300, 3000, 2400))] }
-  mirrored = Version {
-    id: "beach-mirrored",
-    based_on: "beach-level",
-    edits: [:mirror],
-    labels: [label_at("Di", area(300, 700, 400, 500))],
-  }
-
-  shown = slide_of("beach", "beach-mirrored", area(139, 298, 3123, 1952), ["Di", "Cy"])
-  with_tool(
-    () => expect_sequence(
-      [snapshot("beach", labels, [level, mirrored])],
-      [Slide { ..shown, mirror: true }],
-      [
-        "beach: the tilt of beach-mirrored is left out: the frame only makes quarter turns",
-        "beach: Max isn't named: cropped out of beach-mirrored",
-      ],
-    )
-  )
-}
-
-test "the nearest quarter turn is made, and a box in an empty corner is reported" with scenarios {
-  ann = label_at("Ann", area(200, 1500, 400, 500))
-  near = Version { id: "near-v", edits: [:rotate(268.5)], labels: [ann] }
-  half = Version {
-    id: "half-v",
-    edits: [:rotate(-45.0)],
-    labels: [label_at("Bob", area(1800, 1001, 400, 500)), label_at("Ed", area(0, 0, 100, 100))],
-  }
-
-  with_tool(
-    () => expect_sequence(
-      [snapshot("near", [], [near]), snapshot("half", [], [half])],
-      [
-        Slide { ..slide_of("near", "near-v", area(1341, 0, 1875, 3000), ["Ann"]), rotate: 270 },
-        slide_of("half", "half-v", area(0, 74, 4000, 2500), ["Bob"]),
-      ],
-      [
-        "near: the tilt of near-v is left out: the frame only makes quarter turns",
-        "half: the tilt of half-v is left out: the frame only makes quarter turns",
-        "half: the label for Ed is ignored: its box is outside the picture of half-v",
-      ],
-    )
-  )
-}
-
-test "boxes that only fit in a crop while they're tilted get borders" with scenarios {
-  version = Version {
-    id: "steps-v",
-    edits: [:rotate(-2.0)],
-    labels: [
-      label_at("Ann", area(300, 260, 400, 500)),
-      label_at("Bob", area(3300, 2240, 400, 500)),
-    ],
-  }
-
-  shown = slide_of("steps", "steps-v", area(0, 0, 4000, 3000), ["Ann", "Bob"])
-  with_tool(
-    () => expect_sequence(
-      [snapshot("steps", [], [version])],
-      [Slide { ..shown, borders: Borders { left: 400, right: 400 } }],
-      ["steps: the tilt of steps-v is left out: the frame only makes quarter turns"],
-    )
-  )
-}
-
-test "a crop after a tilt is checked like any other" with scenarios {
-  version = Version { id: "wide-v", edits: [:rotate(2.0), :crop(area(0, 0, 4001, 3000))] }
-  with_tool(() => {
-    expect run_on([snapshot("wide", [], [version])])
-      == failure(1, "wide-v: a crop reaches outside the picture, which is 4000x3000 at that step")
-  })
 }
 
 // The version keeps a strip of 1600x3000, and less than half of Ann's and Bob's boxes.
@@ -798,75 +703,6 @@ test "an entry isn't reported as repeated if all of its people were cropped out"
       run_for(whos_who([john]), [cropped_group("gone", johns)]),
       [left_slide("gone", [])],
       [line, line],
-    )
-  )
-}
-
-// Ann is above and to the left of Bob.
-fn with_couple(id: Name, edits: [catalog.Edit]) -> Photo {
-  labels = [
-    label_at("Ann", area(1500, 1000, 300, 300)),
-    label_at("Bob", area(2200, 1600, 301, 300)),
-  ]
-  Photo { ..unlabeled(id, 4000, 3000, edits), labels }
-}
-
-fn couple_slide(id: Str, names: [Text], rotate: Int, mirror: Bool = false) -> Slide {
-  crop = if rotate % 180 == 0 { area(0, 200, 4000, 2500) } else { area(1063, 0, 1875, 3000) }
-  Slide { ..slide_of(id, "{id}-v", crop, names), rotate, mirror }
-}
-
-test "a photo that was turned in steps is turned by their sum" with scenarios {
-  var thirds = with_couple("thirds", [])
-  thirds.versions = [
-    Version { id: "thirds-a", edits: [:rotate(-30.0), :rotate(-30.0)] },
-    Version { id: "thirds-b", based_on: "thirds-a", edits: [:rotate(-30.0)] },
-  ]
-
-  photos = [
-    with_couple("halves", [:rotate(45.0), :rotate(45.0)]),
-    thirds,
-    with_couple("over", [:rotate(50.0), :rotate(50.0)]),
-  ]
-
-  slides = [
-    couple_slide("halves", ["Bob", "Ann"], 90),
-    Slide { ..couple_slide("thirds", ["Ann", "Bob"], 270), version: "thirds-b" },
-    couple_slide("over", ["Bob", "Ann"], 90),
-  ]
-
-  with_tool(() => expect_sequence(photos, slides, [
-    tilt_line("halves"),
-    tilt_line("thirds", "b"),
-    tilt_line("over"),
-  ]))
-}
-
-test "a mirror reverses the tilts before it, and a sum of 45 makes no turn" with scenarios {
-  photos = [
-    with_couple("undone", [:rotate(30.0), :mirror, :rotate(30.0)]),
-    with_couple("behind", [:rotate(40.0), :mirror, :rotate(-40.0)]),
-    with_couple("halfway", [:rotate(20.0), :rotate(25.0)]),
-    with_couple("past", [:rotate(20.0), :rotate(26.0)]),
-  ]
-
-  slides = [
-    couple_slide("undone", ["Bob", "Ann"], 0, mirror: true),
-    couple_slide("behind", ["Ann", "Bob"], 90, mirror: true),
-    couple_slide("halfway", ["Ann", "Bob"], 0),
-    couple_slide("past", ["Bob", "Ann"], 90),
-  ]
-
-  lines = photos.map(photo => tilt_line(photo.id))
-  with_tool(() => expect_sequence(photos, slides, lines.map(line => line[..])))
-}
-
-test "a photo that's stood upright in steps keeps its top" with scenarios {
-  with_tool(
-    () => expect_sequence(
-      [unlabeled("steps", 4000, 3000, [:rotate(-45.0), :rotate(-45.0)])],
-      [edited_slide("steps", area(1594, 0, 1875, 3000), rotate: 270)],
-      [tilt_line("steps")],
     )
   )
 }
