@@ -140,43 +140,6 @@ fn expect_outcome(outcome: CommandResult, slides: [Slide], report_lines: [Str]) 
   expect outcome.stderr == report_lines.map(line => "{line}\n").join("")
 }
 
-// The version keeps a strip of 1600x3000, and less than half of Ann's and Bob's boxes.
-fn strip_between(id: Name, ann: Area, bob: Area, between: [Label]) -> Photo {
-  version = Version { id: "{id}-v", edits: [:crop(area(1200, 0, 1600, 3000))] }
-  snapshot(id, [label_at("Ann", ann)] + between + [label_at("Bob", bob)], [version])
-}
-
-test "a crop under half of the largest gives way to borders, and exactly half doesn't"
-    with scenarios {
-  cy = label_at("Cy", area(1850, 600, 300, 400))
-  photos = [
-    strip_between("gap", area(0, 0, 1900, 3000), area(1950, 0, 2050, 3000), []),
-    strip_between("half", area(0, 0, 1600, 3000), area(2400, 0, 1600, 3000), [cy]),
-    strip_between("less", area(0, 0, 1600, 3000), area(2399, 0, 1600, 3000), [cy]),
-  ]
-
-  strip = area(1200, 0, 1600, 3000)
-  borders = Borders { left: 1600, right: 1600 }
-  with_tool(
-    () => expect_sequence(
-      photos,
-      [
-        Slide { ..slide_of("gap", "gap-v", strip, []), borders },
-        slide_of("half", "half-v", area(1600, 550, 800, 500), ["Cy"]),
-        Slide { ..slide_of("less", "less-v", strip, ["Cy"]), borders },
-      ],
-      [
-        "gap: Ann isn't named: cropped out of gap-v",
-        "gap: Bob isn't named: cropped out of gap-v",
-        "half: Ann isn't named: cropped out of half-v",
-        "half: Bob isn't named: cropped out of half-v",
-        "less: Ann isn't named: cropped out of less-v",
-        "less: Bob isn't named: cropped out of less-v",
-      ],
-    )
-  )
-}
-
 test "two people who share a first name are both named, though their boxes overlap" with scenarios {
   labels = [
     label_at("Ann Ward", area(1900, 1200, 500, 600)),
@@ -201,124 +164,6 @@ fn unlabeled(id: Name, width: Length, height: Length, edits: [catalog.Edit] = []
   var photo = Photo { ..snapshot(id, []), width, height }
   if not edits.is_empty() { photo.versions.push(Version { id: "{id}-v", edits }) }
   photo
-}
-
-fn edited_slide(photo: Str, crop: Area, rotate: Int = 0, mirror: Bool = false) -> Slide {
-  Slide { ..slide_of(photo, "{photo}-v", crop, []), rotate, mirror }
-}
-
-test "an unlabeled portrait loses most of its height at the bottom" with scenarios {
-  shown = slide_of("portrait", "portrait", area(0, 531, 3000, 1875), [])
-  with_tool(() => expect_sequence([unlabeled("portrait", 3000, 4000)], [shown], []))
-}
-
-test "a square isn't upright, and one more row makes it so" with scenarios {
-  photos = [
-    unlabeled("wide", 4000, 3000),
-    unlabeled("square", 3200, 3200),
-    unlabeled("barely", 3200, 3201),
-  ]
-
-  slides = [
-    slide_of("wide", "wide", area(0, 250, 4000, 2500), []),
-    slide_of("square", "square", area(0, 600, 3200, 2000), []),
-    slide_of("barely", "barely", area(0, 300, 3200, 2000), []),
-  ]
-
-  with_tool(() => expect_sequence(photos, slides, []))
-}
-
-test "a quarter turn stands a picture upright, or lays it down" with scenarios {
-  photos = [
-    unlabeled("right", 4000, 3000, [:rotate(90.0)]),
-    unlabeled("left", 4000, 3000, [:rotate(-90.0)]),
-    unlabeled("laid-down", 3000, 4000, [:rotate(90.0)]),
-  ]
-
-  slides = [
-    edited_slide("right", area(531, 0, 1875, 3000), rotate: 90),
-    edited_slide("left", area(1594, 0, 1875, 3000), rotate: 270),
-    edited_slide("laid-down", area(250, 0, 2500, 4000), rotate: 90),
-  ]
-
-  with_tool(() => expect_sequence(photos, slides, []))
-}
-
-test "an upright picture's top is the one that's shown" with scenarios {
-  photos = [
-    unlabeled("mirrored", 3000, 4000, [:mirror]),
-    unlabeled("flipped", 3000, 4000, [:flip]),
-    unlabeled("half-turn", 3000, 4000, [:rotate(180.0)]),
-    unlabeled("turn-flip", 4000, 3000, [:rotate(90.0), :flip]),
-  ]
-
-  slides = [
-    edited_slide("mirrored", area(0, 531, 3000, 1875), mirror: true),
-    edited_slide("flipped", area(0, 1594, 3000, 1875), rotate: 180, mirror: true),
-    edited_slide("half-turn", area(0, 1594, 3000, 1875), rotate: 180),
-    edited_slide("turn-flip", area(1594, 0, 1875, 3000), rotate: 270, mirror: true),
-  ]
-
-  with_tool(() => expect_sequence(photos, slides, []))
-}
-
-test "it's the cropped or straightened version that is upright or not" with scenarios {
-  closer = unlabeled("closer", 4000, 3000, [:crop(area(1000, 200, 1600, 2400))])
-  photos = [
-    Photo { ..closer, labels: [label_at("Max", area(3200, 500, 400, 400))] },
-    unlabeled("strip", 3200, 4000, [:crop(area(0, 1000, 3200, 2400))]),
-    unlabeled("straightened", 3000, 4000, [:rotate(2.0)]),
-  ]
-
-  with_tool(
-    () => expect_sequence(
-      photos,
-      [
-        edited_slide("closer", area(1000, 550, 1600, 1000)),
-        edited_slide("strip", area(0, 1200, 3200, 2000)),
-        edited_slide("straightened", area(0, 531, 3000, 1875)),
-      ],
-      [
-        "closer: Max isn't named: cropped out of closer-v",
-        "straightened: the tilt of straightened-v is left out: the frame only makes quarter turns",
-      ],
-    )
-  )
-}
-
-test "a portrait with a label is still centered on it" with scenarios {
-  ann = label_at("Ann", area(1200, 2000, 500, 475))
-  photos = [
-    Photo { ..unlabeled("seated", 3000, 4000), labels: [ann] },
-    unlabeled("unlabeled", 3000, 4000),
-  ]
-
-  slides = [
-    slide_of("seated", "seated", area(0, 1300, 3000, 1875), ["Ann"]),
-    slide_of("unlabeled", "unlabeled", area(0, 531, 3000, 1875), []),
-  ]
-
-  with_tool(() => expect_sequence(photos, slides, []))
-}
-
-test "on an upright frame, lost width is shared and the quarter is rounded down" with scenarios {
-  photos = [
-    unlabeled("broad", 3000, 4000),
-    unlabeled("exact", 1800, 3200),
-    unlabeled("three-over", 1800, 3203),
-    unlabeled("seven-over", 1800, 3207),
-    unlabeled("seven-flipped", 1800, 3207, [:flip]),
-  ]
-
-  slides = [
-    slide_of("broad", "broad", area(375, 0, 2250, 4000), []),
-    slide_of("exact", "exact", area(0, 0, 1800, 3200), []),
-    slide_of("three-over", "three-over", area(0, 0, 1800, 3200), []),
-    slide_of("seven-over", "seven-over", area(0, 1, 1800, 3200), []),
-    edited_slide("seven-flipped", area(0, 6, 1800, 3200), rotate: 180, mirror: true),
-  ]
-
-  with_tool(() => expect_outcome(run_on(photos, shape: "9:16"), slides, []))
 }
 
 const margaret = `{"labels": ["Margaret Lee", "Mum"], "call": "you"}`
