@@ -1,4 +1,4 @@
-// The boxes, labels, photos and catalogs that tests are made of.
+// The boxes, labels, photos, catalogs and residents' files that tests are made of.
 import ./catalog { Album, Area, Catalog, Edit, Name, Offset, Photo, Version }
 import ./geometry { Length, Rect }
 import ./label { Drawing, Label }
@@ -37,4 +37,14 @@ pub fn edited(take photo: Photo, edits: [Edit], labels: [catalog.Label] = []) ->
 // A catalog with one album, All, which has these items.
 pub fn with_album(photos: [Photo], items: [Name]) -> Catalog {
   Catalog { photos, albums: [Album { name: "All", items }] }
+}
+
+const margaret = `{"labels": ["Margaret Lee", "Mum"], "call": "you"}`
+const daughter = `{"labels": ["Ann Ward", "Ann Lee"], "call": "Ann", "relation": "your daughter"}`
+const son = `{"labels": ["Robert Lee"], "call": "Bob", "relation": "your son"}`
+
+// Margaret's file, with any other entries after those of her children.
+pub fn whos_who(others: [Text] = []) -> Text {
+  entries: List<Text> = [margaret, daughter, son]
+  "\{\"people\": [{(entries + others).join(", ")}]}"
 }

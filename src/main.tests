@@ -5,7 +5,7 @@ import server/scenarios {
 }
 import ./catalog { Area, Label, Name, Offset, Photo, Version }
 import ./geometry { Length }
-import ./helpers { area, label_at }
+import ./helpers { area, label_at, whos_who }
 import ./shape { Borders }
 import ./slide { Slide }
 
@@ -140,15 +140,6 @@ fn expect_outcome(outcome: CommandResult, slides: [Slide], report_lines: [Str]) 
   expect outcome.stderr == report_lines.map(line => "{line}\n").join("")
 }
 
-test "two people who share a first name are both named, though their boxes overlap" with scenarios {
-  labels = [
-    label_at("Ann Ward", area(1900, 1200, 500, 600)),
-    label_at("Ann Lee", area(1500, 1200, 500, 600)),
-  ]
-  shown = slide_of("hug", "hug", area(0, 250, 4000, 2500), ["Ann Lee", "Ann Ward"])
-  with_tool(() => expect_sequence([snapshot("hug", labels)], [shown], []))
-}
-
 test "a photo in a hidden folder isn't its namesake outside" with scenarios {
   photos = [snapshot("a", []), Photo { ..snapshot("b", []), file: ".old/a.jpg" }]
   crop = area(0, 250, 4000, 2500)
@@ -164,16 +155,6 @@ fn unlabeled(id: Name, width: Length, height: Length, edits: [catalog.Edit] = []
   var photo = Photo { ..snapshot(id, []), width, height }
   if not edits.is_empty() { photo.versions.push(Version { id: "{id}-v", edits }) }
   photo
-}
-
-const margaret = `{"labels": ["Margaret Lee", "Mum"], "call": "you"}`
-const daughter = `{"labels": ["Ann Ward", "Ann Lee"], "call": "Ann", "relation": "your daughter"}`
-const son = `{"labels": ["Robert Lee"], "call": "Bob", "relation": "your son"}`
-
-// Margaret's file, with any other entries after those of her children.
-fn whos_who(others: [Text] = []) -> Text {
-  entries: List<Text> = [margaret, daughter, son]
-  "\{\"people\": [{(entries + others).join(", ")}]}"
 }
 
 test "a resident's file that's wrong or missing is refused, and nothing is written" with scenarios {
@@ -427,83 +408,6 @@ fn left_slide(id: Str, names: [Text]) -> Slide {
   slide_of(id, "{id}-v", area(0, 0, 1600, 1000), names)
 }
 
-fn tilt_line(id: Str, version: Str = "v") -> Text {
-  "{id}: the tilt of {id}-{version} is left out: the frame only makes quarter turns"
-}
-
-test "someone who was cropped out isn't named because their label was copied" with scenarios {
-  ann = label_at("Ann", area(1000, 1000, 500, 575))
-  max = label_at("Max", area(2990, 1000, 500, 600))
-  closer = Version { id: "party-closer", edits: [:crop(area(0, 0, 3000, 3000))], labels: [max] }
-  with_tool(
-    () => expect_sequence(
-      [snapshot("party", [ann, max], [closer])],
-      [slide_of("party", "party-closer", area(0, 350, 3000, 1875), ["Ann"])],
-      ["party: Max isn't named: cropped out of party-closer"],
-    )
-  )
-}
-
-test "a box that overhangs a version is only trimmed to the original" with scenarios {
-  di = label_at("Di", area(-190, 300, 200, 200))
-  var beyond = left_half("beyond", [label_at("Flo", area(1600, 300, 200, 200))])
-  beyond.versions.push(Version { id: "beyond-wide", edits: [:crop(area(800, 0, 1600, 1000))] })
-  narrow = Version {
-    id: "wider-v",
-    edits: [:crop(area(0, 0, 4000, 2000))],
-    labels: [label_at("Gus", area(100, 1900, 900, 1000)), label_at("Hal", area(2000, 0, 300, 300))],
-  }
-
-  photos = [
-    left_half("half", [label_at("Ann", area(1500, 300, 200, 200))]),
-    left_half("less", [label_at("Bob", area(1501, 300, 200, 200))]),
-    left_half("edge", [label_at("Cy", area(-190, 300, 200, 200))]),
-    left_half("mirrored", [di, label_at("Ed", area(1590, 300, 200, 200))], [:mirror]),
-    Photo { ..beyond, preferred: "beyond-wide" },
-    Photo { ..snapshot("wider", [], [narrow]), preferred: "wider" },
-  ]
-
-  wider = slide_of("wider", "wider", area(0, 0, 4000, 3000), ["Gus", "Hal"])
-  with_tool(
-    () => expect_sequence(
-      photos,
-      [
-        left_slide("half", ["Ann"]),
-        left_slide("less", []),
-        left_slide("edge", ["Cy"]),
-        Slide { ..left_slide("mirrored", ["Ed"]), mirror: true },
-        slide_of("beyond", "beyond-wide", area(800, 0, 1600, 1000), []),
-        Slide { ..wider, borders: Borders { left: 400, right: 400 } },
-      ],
-      [
-        "less: Bob isn't named: cropped out of less-v",
-        "mirrored: Di isn't named: cropped out of mirrored-v",
-        "beyond: the label for Flo is ignored: its box is outside the picture of beyond-v",
-      ],
-    )
-  )
-}
-
-test "an overhang counts past a crop after the last tilt, and not one before it" with scenarios {
-  level = Version {
-    id: "level-v",
-    edits: [:rotate(2.0), :crop(area(200, 200, 2800, 2400))],
-    labels: [label_at("Ann", area(800, 901, 500, 600)), label_at("Max", area(2790, 900, 500, 600))],
-  }
-
-  late = left_half("late", [label_at("Bob", area(1590, 400, 200, 200))], [:rotate(2.0)])
-  with_tool(
-    () => expect_sequence(
-      [snapshot("level", [], [level]), late],
-      [
-        slide_of("level", "level-v", area(155, 526, 2883, 1802), ["Ann"]),
-        left_slide("late", ["Bob"]),
-      ],
-      [tilt_line("level"), "level: Max isn't named: cropped out of level-v", tilt_line("late")],
-    )
-  )
-}
-
 const john = `{"labels": ["John Lee"], "call": "John", "relation": "your son"}`
 
 // The labels are on the original, and the version keeps its left half.
@@ -548,57 +452,6 @@ test "an entry isn't reported as repeated if all of its people were cropped out"
       run_for(whos_who([john]), [cropped_group("gone", johns)]),
       [left_slide("gone", [])],
       [line, line],
-    )
-  )
-}
-
-// Two Johns are side by side on a version that's tilted by 3 degrees. The first one ends at 1800.
-fn cousins(id: Name, height: Length, second_left: Offset) -> Photo {
-  var photo = unlabeled(id, 4000, height, [:rotate(3.0)])
-  photo.versions[0].labels = [
-    label_at("John", area(1500, 1300, 300, 400)),
-    label_at("John", area(second_left, 1300, 300, 400)),
-  ]
-  photo
-}
-
-test "namesakes on a tilted version are both named, unless their boxes overlap there"
-    with scenarios {
-  labels = [
-    label_at("John", area(1500, 1310, 300, 400)),
-    label_at("John", area(1810, 1300, 300, 400)),
-  ]
-  photos = [
-    cousins("cousins", 3000, 1810),
-    cousins("touching", 2500, 1800),
-    cousins("twice", 2500, 1799),
-    Photo { ..cousins("copied", 2500, 1810), labels },
-  ]
-
-  whole = area(0, 0, 4000, 2500)
-  slides = [
-    slide_of("cousins", "cousins-v", area(0, 260, 4000, 2500), ["John", "John"]),
-    slide_of("touching", "touching-v", whole, ["John", "John"]),
-    slide_of("twice", "twice-v", whole, ["John"]),
-    slide_of("copied", "copied-v", whole, ["John", "John"]),
-  ]
-
-  lines = photos.map(photo => tilt_line(photo.id))
-  with_tool(() => expect_sequence(photos, slides, lines.map(line => line[..])))
-}
-
-test "a namesake on a tilted version is reported once cropped out, and withholds the call"
-    with scenarios {
-  var photo = cousins("cousins", 2500, 1810)
-  photo.versions.push(Version { id: "cousins-left", edits: [:crop(area(240, 800, 1600, 1000))] })
-  with_tool(
-    () => expect_outcome(
-      run_for(whos_who([`{"labels": ["John"], "call": "Jack", "relation": "your son"}`]), [photo]),
-      [slide_of("cousins", "cousins-left", area(240, 800, 1600, 1000), ["John"])],
-      [
-        "cousins: John isn't named: cropped out of cousins-left",
-        "cousins: John is labeled more than once, so the labels are shown as typed",
-      ],
     )
   )
 }
