@@ -78,6 +78,14 @@ test "a tilted version, a stray box and an unknown item are each reported" with 
   })
 }
 
+test "an empty sequence is saved over the old one" with scenarios {
+  with_tool(() => {
+    write_file("in", family().replace(`"stairs", "picnic-closer"`, ""))
+    expect run_command(`in -s 16:10 -a "New house" -o out`) == CommandResult {}
+    expect json.decode<convert.FrameCatalog>(try read_file("out")).slides == []
+  })
+}
+
 test "each failure has its exit code, and changes no file" with scenarios {
   with_tool(() => {
     write_file("bad", family().replace("receipt", "picnic"))

@@ -103,8 +103,6 @@ fn cousins(second_left: Offset) -> List<Label> {
   [1500, second_left].map(left => label_at("John", area(left, 1300, 300, 400)))
 }
 
-const jack = `{"labels": ["John"], "call": "Jack", "relation": "your son"}`
-
 test "namesakes on a tilted version are both named, unless their boxes overlap there" {
   on_the_original = [
     label_at("John", area(1500, 1310, 300, 400)),
@@ -128,6 +126,26 @@ test "namesakes on a tilted version are both named, unless their boxes overlap t
       slide_of("copied", "copied-v", whole, ["John", "John"]),
     ],
     photos.map(photo => tilt_line(photo.id)),
+  )
+}
+
+const jack = `{"labels": ["John"], "call": "Jack", "relation": "your son"}`
+
+test "a box that overlaps two namesakes stands for both, unless both are on the original" {
+  johns = [1500, 1810].map(left => label_at("John", area(left, 700, 300, 400)))
+  photos = [
+    edited(photo_of("one", 4000, 2500, johns[..1]), [:rotate(3.0)], johns),
+    edited(photo_of("both", 4000, 2500, johns), [:rotate(3.0)], johns),
+  ]
+
+  whole = area(0, 0, 4000, 2500)
+  both = slide_of("both", "both-v", whole, ["John", "John"])
+  tilts = [tilt_line("one"), tilt_line("both")]
+  expect_sequence(run_on(photos), [slide_of("one", "one-v", whole, ["John"]), both], tilts)
+  expect_sequence(
+    run_on(photos, resident: whos_who([jack])),
+    [slide_of("one", "one-v", whole, ["Jack"], "Jack (your son)"), both],
+    tilts + ["both: John is labeled more than once, so the labels are shown as typed"],
   )
 }
 

@@ -134,6 +134,22 @@ test "a mirror reverses the tilts before it, and a sum of 45 makes no turn" {
   )
 }
 
+test "tilts are added up as they're written, though floats would pass halfway" {
+  photos = [
+    edited(photo_of("halfway", 1600, 1600), [:rotate(16.1), :rotate(16.3), :rotate(12.6)]),
+    edited(photo_of("past", 1600, 1600), [:rotate(16.1), :rotate(16.3), :rotate(12.61)]),
+  ]
+
+  expect_sequence(
+    run_on(photos),
+    [
+      slide_of("halfway", "halfway-v", area(0, 300, 1600, 1000)),
+      slide_of("past", "past-v", area(300, 0, 1000, 1600), rotate: 90),
+    ],
+    [tilt_line("halfway"), tilt_line("past")],
+  )
+}
+
 test "a photo that's stood upright in steps keeps its top" {
   expect_sequence(
     run_on([edited(photo_of("steps", 4000, 3000), [:rotate(-45.0), :rotate(-45.0)])]),
