@@ -1,195 +1,15 @@
-// Compares the whole conversion with a model that has real pixels, moves them one at a time and
-// tries every crop. The model uses none of the program's geometry.
+// Compares the whole conversion with the model in model/, on random catalogs.
 import random { Rng }
 import ./catalog { Area }
+import ./model/crops {
+  harmless_crops, has_shape, is_upright_with_nobody, large_enough, out_of_place, rows_too_low,
+}
+import ./model/grid { Grid, cut_out, mirror, numbered_grid, pixels, places_of, turn }
+import ./model/marks {
+  Mark, cropped_out_people, expected_names, is_same_name, lists, visible_people,
+}
 import ./resident { Entry, Resident }
 import ./shape { Borders }
-
-// Rows of pixels. Each pixel holds a number that no other pixel of its original has.
-type Grid = List<List<Int>>
-
-fn numbered_grid(width: Int, height: Int) -> Grid {
-  List.filled_by(height, y => List.filled_by(width, x => y * width + x))
-}
-
-fn turn(grid: Grid) -> Grid {
-  List.filled_by(grid[0].size, x => grid.reversed().map(row => row[x]))
-}
-
-fn mirror(grid: Grid) -> Grid { grid.map(row => row.reversed()) }
-
-// Keeps the part of `area` that is on the grid.
-fn cut_out(grid: Grid, area: Area) -> Grid {
-  rows = grid.first_items(max(area.top + area.height, 0))
-  rows.last_items(max(rows.size - max(area.top, 0), 0)).map(row => {
-    cells = row.first_items(max(area.left + area.width, 0))
-    copy cells.last_items(max(cells.size - max(area.left, 0), 0))
-  })
-}
-
-fn pixels(grid: Grid) -> Set<Int> { Set.of(grid.flat_map(row => row)) }
-
-fn every_window(grid: Grid) -> List<Grid> {
-  var windows = List<Grid>()
-  for top in 0..grid.size {
-    for left in 0..grid[0].size {
-      for height in 1..=grid.size - top {
-        for width in 1..=grid[0].size - left {
-          windows.push(cut_out(grid, Area { left, top, width, height }))
-        }
-      }
-    }
-  }
-
-  windows
-}
-
-data Mark {
-  name: Text,
-  pixels: Set<Int>,  // of the original
-  stage: Text,       // the one that it was drawn on
-  drawn: Set<Int>,   // the places that it covers on that stage's grid
-}
-
-fn Mark.overlaps(self, other: Mark) -> Bool {
-  if @stage == other.stage and not @drawn.has_any(other.drawn) { return false }
-  @pixels.has_any(other.pixels)
-}
-
-fn Mark.count_in(self, shown: Set<Int>) -> Int { @pixels.count(pixel => shown.has(pixel)) }
-
-fn Mark.is_visible(self, shown: Set<Int>) -> Bool { 2 * @count_in(shown) >= @pixels.size }
-
-// The mean column and row of the mark's pixels.
-fn Mark.middle(self, grid: Grid) -> (F64, F64) {
-  var columns = 0, rows = 0
-  for y, row in grid {
-    for x, pixel in row {
-      if @pixels.has(pixel) {
-        columns += x
-        rows += y
-      }
-    }
-  }
-
-  count = F64(@count_in(pixels(grid)))
-  (F64(columns) / count, F64(rows) / count)
-}
-
-// The model's names are in ASCII.
-fn is_same_name(first: Str, second: Str) -> Bool {
-  first.trim().equals_no_case_ascii(second.trim())
-}
-
-fn lists(entry: Entry, mark: Mark) -> Bool {
-  entry.labels.any(label => is_same_name(label, mark.name))
-}
-
-fn Mark.is_namesake(self, other: Mark, entries: [Entry]) -> Bool {
-  is_same_name(@name, other.name)
-    or entries.any(entry => lists(entry, self) and lists(entry, other))
-}
-
-// Returns the first mark of each person.
-fn distinct(marks: [Mark], entries: [Entry]) -> List<Mark> {
-  var people = List<Mark>()
-  for mark in marks {
-    if not people.any(other => other.is_namesake(mark, entries) and other.overlaps(mark)) {
-      people.push(mark)
-    }
-  }
-
-  people
-}
-
-// In viewing order.
-fn visible_people(grid: Grid, marks: [Mark], entries: [Entry]) -> List<Mark> {
-  distinct(marks.filter(mark => mark.is_visible(pixels(grid))), entries)
-    .sorted_by(mark => mark.middle(grid))
-}
-
-fn expected_names(grid: Grid, marks: [Mark]) -> List<Text> {
-  visible_people(grid, marks, []).map(mark => mark.name)
-}
-
-fn unnamed_people(grid: Grid, marks: [Mark], entries: [Entry]) -> List<Mark> {
-  named = visible_people(grid, marks, entries)
-  copy distinct(named + marks, entries)[named.size..]
-}
-
-// Whether taking less than a pixel off one side would give the exact shape.
-fn has_shape(width: Int, height: Int, shape: Shape) -> Bool {
-  exact_width = F64(height * shape.width) / F64(shape.height)
-  exact_height = F64(width * shape.height) / F64(shape.width)
-  F64(width) - exact_width < 1.0 and F64(height) - exact_height < 1.0
-}
-
-// The crops of this shape that keep everyone and cut no box, however small they are.
-fn harmless_crops(grid: Grid, marks: [Mark], shape: Shape) -> List<Grid> {
-  before = pixels(grid)
-  every_window(grid).filter(window => {
-    has_shape(window[0].size, window.size, shape) and marks.all(mark => {
-      kept = mark.count_in(pixels(window))
-      kept == mark.count_in(before) or (kept == 0 and not mark.is_visible(before))
-    })
-  })
-}
-
-// Those that are at least half as wide and half as high as the largest would be with no boxes.
-fn large_enough(crops: [Grid], grid: Grid, shape: Shape) -> List<Grid> {
-  largest = harmless_crops(grid, [], shape).max_by(window => window[0].size * window.size)
-    else panic("a single pixel has every shape")
-  crops.filter(window => 2 * window[0].size >= largest[0].size and 2 * window.size >= largest.size)
-}
-
-// The columns and the rows that have any of these pixels, in order.
-fn places_of(grid: Grid, chosen: Set<Int>) -> (List<Int>, List<Int>) {
-  var columns = List<Int>(), rows = List<Int>()
-  for y, row in grid {
-    for x, pixel in row {
-      if chosen.has(pixel) {
-        columns.push(x)
-        rows.push(y)
-      }
-    }
-  }
-
-  (columns.sorted(), rows.sorted())
-}
-
-// The point halfway between the outermost columns and rows that have any of these pixels.
-fn center_of(grid: Grid, chosen: Set<Int>) -> (F64, F64) {
-  (columns, rows) = places_of(grid, chosen)
-  (halfway(columns), halfway(rows))
-}
-
-fn halfway(sorted: [Int]) -> F64 { F64(sorted[0] + sorted[sorted.size - 1]) / 2.0 }
-
-// The square of the distance from a window's center to that of the visible people, or of the grid.
-fn off_center(window: Grid, grid: Grid, marks: [Mark]) -> F64 {
-  var group = Set<Int>()
-  for mark in marks.filter(mark => mark.is_visible(pixels(grid))) { group.add_all(mark.pixels) }
-  (aim_x, aim_y) = center_of(grid, if group.is_empty() { pixels(grid) } else { group })
-  (x, y) = center_of(grid, pixels(window))
-  (x - aim_x).powi(2) + (y - aim_y).powi(2)
-}
-
-fn is_upright_with_nobody(grid: Grid, marks: [Mark]) -> Bool {
-  grid.size > grid[0].size and not marks.any(mark => mark.is_visible(pixels(grid)))
-}
-
-// How many more rows a window loses at the top than a quarter of all that it loses, rounded down.
-fn rows_too_low(window: Grid, grid: Grid) -> Int {
-  (_, rows) = places_of(grid, pixels(window))
-  rows[0] - (grid.size - window.size) / 4
-}
-
-// The square of the distance from a window to where it would be if no box were in its way.
-fn out_of_place(window: Grid, grid: Grid, marks: [Mark]) -> F64 {
-  if not is_upright_with_nobody(grid, marks) { return off_center(window, grid, marks) }
-  across = center_of(grid, pixels(window)).0 - center_of(grid, pixels(grid)).0
-  across.powi(2) + F64(rows_too_low(window, grid)).powi(2)
-}
 
 // Does what a frame does with a slide, apart from its borders.
 fn display(original: Grid, shown: Slide) -> Grid {
@@ -481,7 +301,7 @@ data Words { names: List<Text>, caption: Text, lines: List<Text> }
 
 fn Sample.expected_words(self, item: Str, frame: Frame) -> Words {
   people = visible_people(@wanted(item).shown(), @marks, entries_of(frame))
-  everyone = people + unnamed_people(@wanted(item).shown(), @marks, entries_of(frame))
+  everyone = people + cropped_out_people(@wanted(item).shown(), @marks, entries_of(frame))
   var names = people.map(mark => mark.name), lines = List<Text>()
   for entry in entries_of(frame) {
     at = people.find_where(mark => lists(entry, mark)) else continue
@@ -567,7 +387,7 @@ fn Sample.expected_report(self, item: Str, frame: Frame) -> List<Text> {
   }
 
   lines += used.adjustments.map(name => "the adjustment \"{name}\" is left out") + @ignored
-  lines += unnamed_people(grid, @marks, entries_of(frame))
+  lines += cropped_out_people(grid, @marks, entries_of(frame))
     .map(mark => "{mark.name} isn't named: cropped out of {used.id}")
 
   words = @expected_words(item, frame)
