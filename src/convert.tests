@@ -1,13 +1,15 @@
 // Compares the whole conversion with the model in model/, on random catalogs.
 import random { Rng }
 import ./catalog { Area }
+import ./helpers { area }
 import ./model/crops {
   harmless_crops, has_shape, is_upright_with_nobody, large_enough, out_of_place, rows_too_low,
 }
-import ./model/grid { Grid, cut_out, mirror, numbered_grid, pixels, places_of, turn }
+import ./model/grid { Grid, cut_out, mirror, numbered_grid, pixels, turn }
 import ./model/marks {
   Mark, cropped_out_people, expected_names, is_same_name, lists, visible_people,
 }
+import ./model/stages { Stage }
 import ./resident { Entry, Resident }
 import ./shape { Borders }
 
@@ -16,99 +18,6 @@ fn display(original: Grid, shown: Slide) -> Grid {
   var grid = cut_out(original, shown.crop)
   for _ in 0..shown.rotate / 90 { grid = turn(grid) }
   if shown.mirror { mirror(grid) } else { grid }
-}
-
-// A tilt leaves the grid as it is. After one, a number marks a place, until it's carried back.
-data Tilt { grid: Grid, degrees: F64 }
-
-// Returns the smallest run of whole pixels around these points, as its start and its length.
-fn run_around(points: [F64]) -> (Int, Int) {
-  sorted = points.map(point => point.round_to(9)).sorted_by(point => point)
-  start = sorted[0].floor().to_int_clamped()
-  (start, sorted[sorted.size - 1].ceil().to_int_clamped() - start)
-}
-
-fn Tilt.carry_back(self, box: Set<Int>) -> Set<Int> {
-  if box.is_empty() { return box }
-  (columns, rows) = places_of(@grid, box)
-  (middle_x, middle_y) = (F64(@grid[0].size) / 2.0, F64(@grid.size) / 2.0)
-  var xs = List<F64>(), ys = List<F64>()
-  for x in [columns[0], columns[columns.size - 1] + 1] {
-    for y in [rows[0], rows[rows.size - 1] + 1] {
-      (across, down) = (F64(x) - middle_x, F64(y) - middle_y)
-      bearing = down.atan2(across) - @degrees.to_radians()
-      xs.push(middle_x + across.hypot(down) * bearing.cos())
-      ys.push(middle_y + across.hypot(down) * bearing.sin())
-    }
-  }
-
-  (left, width) = run_around(xs)
-  (top, height) = run_around(ys)
-  pixels(cut_out(@grid, Area { left, top, width, height }))
-}
-
-// The original or one of its versions. Its lists include those of the stages that it's based on.
-data Stage {
-  id: Text,
-  grid: Grid,          // what its labels and its next edit are drawn on
-  uncropped: Grid,     // the original, with just the quarter turns and mirrorings
-  surroundings: Grid,  // the grid, without the crops that follow the last tilt
-  tilts: List<Tilt> = [],
-  lean: F64 = 0.0,  // the sum of the tilts as they're now seen. Quarters of a degree add up exactly
-  adjustments: List<Text> = [],
-}
-
-fn Stage.original(id: Str, grid: Grid) -> Stage {
-  Stage { id, grid, uncropped: grid, surroundings: grid }
-}
-
-// The original's pixels that a part of the stage's grid stands for.
-fn Stage.carry_back(self, part: Grid) -> Set<Int> {
-  var box = pixels(part)
-  for tilt in reverse @tilts { box = tilt.carry_back(box) }
-  box
-}
-
-// What a label that's drawn on this stage marks. It's none if that's nothing of the original.
-fn Stage.mark(self, name: Str, box: Area) -> Mark? {
-  drawn = pixels(cut_out(@grid, box))
-  if drawn.is_empty() { return none }
-  (columns, rows) = places_of(@surroundings, pixels(@grid))
-  moved = Area { ..box, left: box.left + columns[0], top: box.top + rows[0] }
-  covered = @carry_back(cut_out(@surroundings, moved))
-  if covered.is_empty() { none } else { Mark { name, pixels: covered, stage: @id, drawn } }
-}
-
-fn Stage.shown(self) -> Grid {
-  kept = @carry_back(@grid)
-  var whole = @uncropped
-  for _ in 0..nearest_quarter_turns(@lean).floor_mod(4) { whole = turn(whole) }
-  whole.map(row => row.filter(pixel => kept.has(pixel))).filter(row => not row.is_empty())
-}
-
-fn Stage.move(edit self, how: fn(Grid) -> Grid) {
-  @grid = how(@grid)
-  @uncropped = how(@uncropped)
-  @surroundings = how(@surroundings)
-}
-
-// Of two that are equally near, the first is taken.
-fn nearest_quarter_turns(degrees: F64) -> Int {
-  [0, 1, -1, 2, -2, 3, -3, 4, -4, 5, -5, 6, -6].min_by(turns => (degrees - F64(turns * 90)).abs())
-    else panic("the list isn't empty")
-}
-
-fn Stage.rotate(edit self, degrees: F64) -> catalog.Edit {
-  turns = nearest_quarter_turns(degrees)
-  for _ in 0..turns + 4 { @move(turn) }
-  rest = degrees - F64(turns * 90)
-  if rest != 0.0 {
-    @tilts.push(Tilt { grid: @grid, degrees: rest })
-    @surroundings = @grid
-    @lean += rest
-  }
-
-  :rotate(degrees)
 }
 
 const label_names: List<Text> = ["Ann", "Ann Lee", "Ann Ward", "Bob Lee"]
@@ -166,41 +75,26 @@ fn Sample.add_stage(
   labels
 }
 
-fn Stage.random_edit(edit self, edit rng: Rng) -> catalog.Edit {
+// A crop stays within the stage's grid.
+fn random_edit(edit rng: Rng, stage: Stage) -> catalog.Edit {
   match rng.below(20) {
     // Multiples of 15 degrees are where ties happen, and where corners land on whole pixels.
-    0 => @rotate(F64(rng.below(49) - 24) * 15.0)
-    1 => @rotate(F64(rng.below(2881) - 1440) / 4.0)
-    2..=4 => @rotate(F64(rng.below(9) - 4) * 90.0)
-    5 | 6 => {
-      name = ["sepia", "brighter"][rng.below(2)]
-      @adjustments.push(name)
-      :adjust(name)
-    }
-    7..=9 => {
-      @move(mirror)
-      @lean = -@lean
-      :mirror
-    }
-    10..=12 => {
-      @move(grid => grid.reversed())
-      @lean = -@lean
-      :flip
-    }
-    13 if not @tilts.is_empty() => {
-      // A tilt may have left this corner empty.
-      corner = Area { left: 0, top: 0, width: 1, height: 1 }
-      @grid = cut_out(@grid, corner)
-      :crop(corner)
-    }
+    0 => :rotate(F64(rng.below(49) - 24) * 15.0)
+    1 => :rotate(F64(rng.below(2881) - 1440) / 4.0)
+    2..=4 => :rotate(F64(rng.below(9) - 4) * 90.0)
+    5 | 6 => :adjust(["sepia", "brighter"][rng.below(2)])
+    7..=9 => :mirror
+    10..=12 => :flip
+
+    // A tilt may have left this corner empty.
+    13 if not stage.tilts.is_empty() => :crop(area(0, 0, 1, 1))
     else => {
-      left = rng.below(@grid[0].size) / 2
-      top = rng.below(@grid.size) / 2
-      width = @grid[0].size - left - rng.below(@grid[0].size - left) / 2
-      height = @grid.size - top - rng.below(@grid.size - top) / 2
-      area = Area { left, top, width, height }
-      @grid = cut_out(@grid, area)
-      :crop(area)
+      (width, height) = (stage.grid[0].size, stage.grid.size)
+      left = rng.below(width) / 2
+      top = rng.below(height) / 2
+      right = width - rng.below(width - left) / 2
+      bottom = height - rng.below(height - top) / 2
+      :crop(area(left, top, right - left, bottom - top))
     }
   }
 }
@@ -209,7 +103,11 @@ fn Sample.add_version(edit self, edit rng: Rng) {
   parent = rng.below(@stages.size)
   id = "{@entry.id}-v{@stages.size}"
   var stage = Stage { ..@stages[parent], id }, edits = List<catalog.Edit>()
-  for _ in 0..rng.below(5) { edits.push(stage.random_edit(edit rng)) }
+  for _ in 0..rng.below(5) {
+    step = random_edit(edit rng, stage)
+    stage.apply(step)
+    edits.push(step)
+  }
 
   var version = catalog.Version { id, edits, labels: @add_stage(edit rng, stage) }
   if parent > 0 or rng.below(2) == 0 { version.based_on = catalog.Name(@stages[parent].id) }
@@ -503,18 +401,6 @@ fn Sample.every_slide(self, frame: Frame) -> List<Slide> {
   })
 }
 
-// Where these pixels of the original are on a stage that has no tilt. They may be past its edges.
-fn Stage.box_around(self, marked: Set<Int>) -> Area {
-  (columns, rows) = places_of(@uncropped, marked)
-  (own_columns, own_rows) = places_of(@uncropped, pixels(@grid))
-  Area {
-    left: columns[0] - own_columns[0],
-    top: rows[0] - own_rows[0],
-    width: columns[columns.size - 1] + 1 - columns[0],
-    height: rows[rows.size - 1] + 1 - rows[0],
-  }
-}
-
 // Copies each of the original's labels to each version with no tilt, one at a time. Returns how
 // many of the copies were mostly, but not wholly, outside their version.
 fn check_copied_labels(edit rng: Rng) -> Int {
@@ -563,11 +449,9 @@ fn upright_sample(edit rng: Rng) -> Sample {
   grid = numbered_grid(14, 14)
   original = Stage.original("p", grid)
   var stage = Stage { ..original, id: "p-v1" }
-  var turned = catalog.Version { id: "p-v1", edits: [stage.rotate(F64(rng.below(4)) * 90.0)] }
-  if rng.below(2) == 0 {
-    stage.move(mirror)
-    turned.edits.push(:mirror)
-  }
+  var turned = catalog.Version { id: "p-v1", edits: [:rotate(F64(rng.below(4)) * 90.0)] }
+  if rng.below(2) == 0 { turned.edits.push(:mirror) }
+  for step in turned.edits { stage.apply(step) }
 
   strip = Area { left: 4, top: 1, width: 3 + rng.below(4), height: 7 + rng.below(6) }
   for name in label_names.first_items(rng.below(5)) {
