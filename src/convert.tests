@@ -1,16 +1,17 @@
 // Compares the whole conversion with the model in model/, on random catalogs.
 import random { Rng }
-import ./catalog { Area }
-import ./helpers { area }
+import ./generate {
+  crowded_photo, random_album_names, random_catalog, random_frame, random_id, random_photo,
+  random_size, upright_photo, with_random_resident,
+}
+import ./helpers { label_at, with_album }
 import ./model/crops {
   harmless_crops, has_shape, is_upright_with_nobody, large_enough, out_of_place, rows_too_low,
 }
 import ./model/grid { Grid, cut_out, mirror, numbered_grid, pixels, turn }
-import ./model/marks {
-  Mark, cropped_out_people, expected_names, is_same_name, lists, visible_people,
-}
-import ./model/stages { Stage }
-import ./resident { Entry, Resident }
+import ./model/marks { cropped_out_people, expected_names, is_same_name, lists, visible_people }
+import ./model/photos { PhotoModel }
+import ./resident { Entry }
 import ./shape { Borders }
 
 // Does what a frame does with a slide, apart from its borders.
@@ -20,167 +21,7 @@ fn display(original: Grid, shown: Slide) -> Grid {
   if shown.mirror { mirror(grid) } else { grid }
 }
 
-const label_names: List<Text> = ["Ann", "Ann Lee", "Ann Ward", "Bob Lee"]
-
-// What a detail may say, with the place and the year that it stands for.
-const detail_texts: List<(Text, Text?, Text?)> = [
-  ("Picnic with Max", "Picnic with Max", none),
-  (" Ayr ", "Ayr", none),
-  ("12/06/1974", "12/06/1974", "1974"),
-  ("00123\n1981", none, "1981"),
-  (" ", none, none),
-]
-
-// A random photo, as a catalog has it and as pixels.
-data Sample {
-  entry: catalog.Photo,
-  file: Int = 0,             // which one it really is, however the entry spells it
-  stages: List<Stage> = [],  // the original comes first
-  marks: List<Mark> = [],
-  ignored: List<Text> = [],  // what the report says of the labels that have no mark
-  has_unplaced_box: Bool = false,
-}
-
-fn random_typing(edit rng: Rng, name: Str) -> catalog.Name {
-  if rng.below(5) == 0 { "{name.upper_ascii()} " } else { Text(name) }
-}
-
-// Adds the stage, and returns the random labels that were drawn on it.
-fn Sample.add_stage(
-  edit self,
-  edit rng: Rng,
-  stage: Stage,
-  max_labels: Int = 2,
-) -> List<catalog.Label> {
-  (width, height) = (stage.grid[0].size, stage.grid.size)
-  var labels = List<catalog.Label>()
-  for _ in 0..rng.below(max_labels + 1) {
-    name = random_typing(edit rng, label_names[rng.below(label_names.size)])
-    box = Area {
-      left: rng.below(width + 1) - 1,
-      top: rng.below(height + 1) - 1,
-      width: 1 + rng.below(5),
-      height: 1 + rng.below(5),
-    }
-
-    labels.push(catalog.Label { name, box })
-    if stage.mark(name, box) is some(mark) {
-      @marks.push(mark)
-    } else {
-      @ignored.push("the label for {name} is ignored: its box is outside the picture of {stage.id}")
-    }
-  }
-
-  @stages.push(stage)
-  labels
-}
-
-// A crop stays within the stage's grid.
-fn random_edit(edit rng: Rng, stage: Stage) -> catalog.Edit {
-  match rng.below(20) {
-    // Multiples of 15 degrees are where ties happen, and where corners land on whole pixels.
-    0 => :rotate(F64(rng.below(49) - 24) * 15.0)
-    1 => :rotate(F64(rng.below(2881) - 1440) / 4.0)
-    2..=4 => :rotate(F64(rng.below(9) - 4) * 90.0)
-    5 | 6 => :adjust(["sepia", "brighter"][rng.below(2)])
-    7..=9 => :mirror
-    10..=12 => :flip
-
-    // A tilt may have left this corner empty.
-    13 if not stage.tilts.is_empty() => :crop(area(0, 0, 1, 1))
-    else => {
-      (width, height) = (stage.grid[0].size, stage.grid.size)
-      left = rng.below(width) / 2
-      top = rng.below(height) / 2
-      right = width - rng.below(width - left) / 2
-      bottom = height - rng.below(height - top) / 2
-      :crop(area(left, top, right - left, bottom - top))
-    }
-  }
-}
-
-fn Sample.add_version(edit self, edit rng: Rng) {
-  parent = rng.below(@stages.size)
-  id = "{@entry.id}-v{@stages.size}"
-  var stage = Stage { ..@stages[parent], id }, edits = List<catalog.Edit>()
-  for _ in 0..rng.below(5) {
-    step = random_edit(edit rng, stage)
-    stage.apply(step)
-    edits.push(step)
-  }
-
-  var version = catalog.Version { id, edits, labels: @add_stage(edit rng, stage) }
-  if parent > 0 or rng.below(2) == 0 { version.based_on = catalog.Name(@stages[parent].id) }
-  @entry.versions.push(version)
-}
-
-fn Sample.random_id(self, edit rng: Rng) -> catalog.Name { @stages[rng.below(@stages.size)].id }
-
-fn random_size(edit rng: Rng) -> (Int, Int) { (1 + rng.below(10), 1 + rng.below(10)) }
-
-fn random_sample(edit rng: Rng, id: Str, file: Str, size: (Int, Int)) -> Sample {
-  (width, height) = size
-  var sample = Sample { entry: catalog.Photo { id, file, width, height } }
-  grid = numbered_grid(width, height)
-  labels = sample.add_stage(edit rng, Stage.original(id, grid))
-  sample.entry.labels = labels
-  for _ in 0..rng.below(4) { sample.add_version(edit rng) }
-  if rng.below(3) == 0 { sample.entry.preferred = sample.random_id(edit rng) }
-  for name in ["place", "title", "date"] {
-    (text, _, _) = detail_texts[rng.below(detail_texts.size)]
-    if rng.below(3) == 0 { sample.entry.details[name] = text }
-  }
-
-  sample
-}
-
-// A crowd that's cropped to its middle, which leaves remnants on every side.
-fn crowded_sample(edit rng: Rng) -> Sample {
-  var sample = Sample { entry: catalog.Photo { id: "p", file: "p.jpg", width: 14, height: 14 } }
-  grid = numbered_grid(14, 14)
-  original = Stage.original("p", grid)
-  labels = sample.add_stage(edit rng, original, max_labels: 12)
-  sample.entry.labels = labels
-  middle = Area { left: 4, top: 4, width: 3 + rng.below(4), height: 3 + rng.below(4) }
-  sample.stages.push(Stage { ..original, id: "p-v1", grid: cut_out(grid, middle) })
-  sample.entry.versions.push(catalog.Version { id: "p-v1", edits: [:crop(middle)] })
-  sample
-}
-
-fn random_frame(edit rng: Rng) -> Frame {
-  shape = Shape { width: 1 + rng.below(4), height: 1 + rng.below(4) }
-  Frame { shape, caption_length: 1 + rng.below(25) }
-}
-
-// Some labels share an entry and some have none. A call may be another entry's, or somebody's
-// label.
-fn with_random_resident(edit rng: Rng, frame: Frame) -> Frame {
-  var names = label_names, entries = List<Entry>()
-  rng.shuffle(edit names)
-  for name in names.first_items(rng.below(8)) {
-    label = random_typing(edit rng, name)
-    if rng.below(4) == 0 and not entries.is_empty() {
-      entries[rng.below(entries.size)].labels.push(label)
-    } else {
-      var entry = Entry { labels: [label], call: ["you", "Ann", "Bo"][rng.below(3)] }
-      if rng.below(4) > 0 {
-        entry.relation = ["son", "niece", "Ann's aunt"][rng.below(3)]
-      }
-
-      entries.push(entry)
-    }
-  }
-
-  Frame { ..frame, caption_length: 1 + rng.below(40), resident: Resident(entries) }
-}
-
-fn entries_of(frame: Frame) -> List<Entry> { frame.resident?.entries else [] }
-
-fn Sample.meaning_of(self, detail: Str) -> (Text?, Text?) {
-  text = @entry.details.get(detail) else return (none, none)
-  (_, place, year) = detail_texts.first_where(row => row.0 == text) else panic("it came from there")
-  (place, year)
-}
+fn resident_entries(frame: Frame) -> List<Entry> { frame.resident?.entries else [] }
 
 // Each part has a separator before it, unless it's the first.
 fn punctuated(names: [Text], place: Text?, year: Text?) -> Text {
@@ -197,11 +38,11 @@ fn punctuated(names: [Text], place: Text?, year: Text?) -> Text {
 // What a slide says, and the report's lines about the resident's file and the details.
 data Words { names: List<Text>, caption: Text, lines: List<Text> }
 
-fn Sample.expected_words(self, item: Str, frame: Frame) -> Words {
-  people = visible_people(@wanted(item).shown(), @marks, entries_of(frame))
-  everyone = people + cropped_out_people(@wanted(item).shown(), @marks, entries_of(frame))
+fn PhotoModel.expected_words(self, item: Str, frame: Frame) -> Words {
+  people = visible_people(@wanted(item).shown(), @marks, resident_entries(frame))
+  everyone = people + cropped_out_people(@wanted(item).shown(), @marks, resident_entries(frame))
   var names = people.map(mark => mark.name), lines = List<Text>()
-  for entry in entries_of(frame) {
+  for entry in resident_entries(frame) {
     at = people.find_where(mark => lists(entry, mark)) else continue
     if everyone.find_last_where(mark => lists(entry, mark)) == at {
       names[at] = entry.call
@@ -211,7 +52,8 @@ fn Sample.expected_words(self, item: Str, frame: Frame) -> Words {
   }
 
   var parts = copy names, calls = List<Text>()
-  for entry in entries_of(frame).filter(entry => everyone.count(mark => lists(entry, mark)) == 1) {
+  for entry in resident_entries(frame)
+      .filter(entry => everyone.count(mark => lists(entry, mark)) == 1) {
     relation = entry.relation else continue
     at = people.find_where(mark => lists(entry, mark)) else continue
     if parts.join(", ").size + relation.size + 3 <= frame.caption_length {
@@ -243,21 +85,8 @@ fn Sample.expected_words(self, item: Str, frame: Frame) -> Words {
   Words { names, caption: punctuated(parts, place, year), lines }
 }
 
-// The stage that an album's item asks for.
-fn Sample.wanted(self, item: Str) -> Stage {
-  if item == @entry.id and @entry.preferred is none { return @stages[@stages.size - 1] }
-  id = if item == @entry.id and @entry.preferred is some(preferred) { preferred[..] } else { item }
-  @stages.first_where(stage => stage.id == id) else panic("the item is one of this photo's")
-}
-
-// Why the catalog is invalid, if this photo makes it so.
-fn Sample.refusal(self) -> Text? {
-  stage = try @stages.first_where(stage => stage.shown().is_empty())
-  "{stage.id}: it's cropped to a corner that a tilt left empty"
-}
-
 // The labels of the people who are named for an item, and whom no entry lists.
-fn Sample.strangers(self, item: Str, frame: Frame) -> List<Text> {
+fn PhotoModel.strangers(self, item: Str, frame: Frame) -> List<Text> {
   entries = frame.resident?.entries else return []
   visible_people(@wanted(item).shown(), @marks, entries)
     .filter(mark => not entries.any(entry => lists(entry, mark)))
@@ -276,7 +105,7 @@ fn closing_lines(strangers: [Text]) -> List<Text> {
 }
 
 // The report's lines about the slide for an item.
-fn Sample.expected_report(self, item: Str, frame: Frame) -> List<Text> {
+fn PhotoModel.expected_report(self, item: Str, frame: Frame) -> List<Text> {
   used = @wanted(item)
   grid = used.shown()
   var lines = List<Text>()
@@ -285,7 +114,7 @@ fn Sample.expected_report(self, item: Str, frame: Frame) -> List<Text> {
   }
 
   lines += used.adjustments.map(name => "the adjustment \"{name}\" is left out") + @ignored
-  lines += cropped_out_people(grid, @marks, entries_of(frame))
+  lines += cropped_out_people(grid, @marks, resident_entries(frame))
     .map(mark => "{mark.name} isn't named: cropped out of {used.id}")
 
   words = @expected_words(item, frame)
@@ -300,7 +129,7 @@ fn Sample.expected_report(self, item: Str, frame: Frame) -> List<Text> {
 }
 
 // Checks the slide for an item, and returns what kind of slide it was.
-fn Sample.check_slide(self, item: Str, shape: Shape, actual: Slide) -> Text {
+fn PhotoModel.check_slide(self, item: Str, shape: Shape, actual: Slide) -> Text {
   used = @wanted(item)
   version = used.shown()
   expect actual.photo == @entry.id and actual.file == @entry.file and actual.version == used.id
@@ -333,7 +162,7 @@ fn Sample.check_slide(self, item: Str, shape: Shape, actual: Slide) -> Text {
 }
 
 // Only its words may differ from those of the slide that's made without the resident's file.
-fn Sample.check_words(self, item: Str, frame: Frame, plain: Slide, actual: Slide) {
+fn PhotoModel.check_words(self, item: Str, frame: Frame, plain: Slide, actual: Slide) {
   words = @expected_words(item, frame)
   expect actual == Slide { ..plain, names: words.names, caption: words.caption }
 }
@@ -342,27 +171,32 @@ fn slides_of(conversion: Conversion) -> List<Slide> {
   json.decode<FrameCatalog>(conversion.frame_catalog).slides
 }
 
+// A catalog of one photo, whose one album has these items.
+fn source_with(photo: catalog.Photo, items: [catalog.Name]) -> Text {
+  json.encode_deep(with_album([photo], items))
+}
+
 // Returns what kind of slide it was.
 fn check_random_photo(edit rng: Rng) -> Text {
   size = random_size(edit rng)
-  sample = if rng.below(6) == 0 {
-    crowded_sample(edit rng)
+  photo = if rng.below(6) == 0 {
+    crowded_photo(edit rng)
   } else {
-    random_sample(edit rng, "p", "p.jpg", size)
+    random_photo(edit rng, "p", size)
   }
 
+  model = PhotoModel.of(photo)
   frame = random_frame(edit rng)
-  (asked, again) = (sample.random_id(edit rng), sample.random_id(edit rng))
-  album = catalog.Album { name: "All", items: [asked, again] }
-  source = json.encode_deep(catalog.Catalog { photos: [sample.entry], albums: [album] })
-  if sample.refusal() is some(reason) {
+  (asked, again) = (random_id(edit rng, photo), random_id(edit rng, photo))
+  source = source_with(photo, [asked, again])
+  if model.refusal() is some(reason) {
     expect convert(source, [], frame) fails catalog.Invalid { message } and message == reason
     return "refused"
   }
 
   conversion = convert(source, [], frame)
   skipped = "{again}: skipped in the album All: its original is already slide 1"
-  expect conversion.report == sample.expected_report(asked, frame) + [skipped]
+  expect conversion.report == model.expected_report(asked, frame) + [skipped]
 
   slides = slides_of(conversion)
   expect slides.size == 1
@@ -370,12 +204,12 @@ fn check_random_photo(edit rng: Rng) -> Text {
   personal = with_random_resident(edit rng, frame)
   reworded = convert(source, [], personal)
   expect reworded.report
-    == sample.expected_report(asked, personal)
+    == model.expected_report(asked, personal)
       + [skipped]
-      + closing_lines(sample.strangers(asked, personal))
-  sample.check_words(asked, personal, slides[0], slides_of(reworded)[0])
+      + closing_lines(model.strangers(asked, personal))
+  model.check_words(asked, personal, slides[0], slides_of(reworded)[0])
 
-  sample.check_slide(asked, frame.shape, slides[0])
+  model.check_slide(asked, frame.shape, slides[0])
 }
 
 test "matches the model" (seed: u32) {
@@ -392,39 +226,33 @@ test "matches the model on a long run that has every kind of slide" {
   expect kinds.size == 5 and kinds.all((_, count) => count >= 10)
 }
 
-// The slide for each of a photo's stages.
-fn Sample.every_slide(self, frame: Frame) -> List<Slide> {
-  @stages.flat_map(stage => {
-    album = catalog.Album { name: "All", items: [stage.id] }
-    source = json.encode_deep(catalog.Catalog { photos: [@entry], albums: [album] })
-    slides_of(convert(source, [], frame))
-  })
+// The slide for the original and for each version.
+fn every_slide(photo: catalog.Photo, frame: Frame) -> List<Slide> {
+  ids: List<catalog.Name> = [photo.id] + photo.versions.map(version => version.id)
+  ids.flat_map(id => slides_of(convert(source_with(photo, [id]), [], frame)))
 }
 
 // Copies each of the original's labels to each version with no tilt, one at a time. Returns how
 // many of the copies were mostly, but not wholly, outside their version.
 fn check_copied_labels(edit rng: Rng) -> Int {
-  sample = if rng.below(6) == 0 {
-    crowded_sample(edit rng)
+  photo = if rng.below(6) == 0 {
+    crowded_photo(edit rng)
   } else {
-    random_sample(edit rng, "p", "p.jpg", random_size(edit rng))
+    random_photo(edit rng, "p", random_size(edit rng))
   }
 
-  if sample.refusal() is not none { return 0 }
+  model = PhotoModel.of(photo)
+  if model.refusal() is not none { return 0 }
   frame = with_random_resident(edit rng, random_frame(edit rng))
-  before = sample.every_slide(frame)
+  before = every_slide(photo, frame)
   var slivers = 0
-  for label in sample.entry.labels {
-    mark = sample.stages[0].mark(label.name, label.box) else continue
-    for at, stage in sample.stages[1..] {
+  for label in photo.labels {
+    mark = model.stages[0].mark(label.name, label.box) else continue
+    for at, stage in model.stages[1..] {
       if not stage.tilts.is_empty() { continue }
-      var copied = copy sample
-      copied.entry.versions[at].labels.push(catalog.Label {
-        ..label,
-        box: stage.box_around(mark.pixels),
-      })
-
-      expect copied.every_slide(frame) == before
+      var copied = copy photo
+      copied.versions[at].labels.push(label_at(label.name, stage.box_around(mark.pixels)))
+      expect every_slide(copied, frame) == before
 
       shown = pixels(stage.grid)
       if mark.count_in(shown) > 0 and not mark.is_visible(shown) { slivers += 1 }
@@ -442,49 +270,21 @@ test "copying a box from the original to a version with no tilt changes no slide
   expect slivers >= 100
 }
 
-// An upright strip, with any side of the original at its top. A column or two of each person who
-// stood beside it is left.
-fn upright_sample(edit rng: Rng) -> Sample {
-  var sample = Sample { entry: catalog.Photo { id: "p", file: "p.jpg", width: 14, height: 14 } }
-  grid = numbered_grid(14, 14)
-  original = Stage.original("p", grid)
-  var stage = Stage { ..original, id: "p-v1" }
-  var turned = catalog.Version { id: "p-v1", edits: [:rotate(F64(rng.below(4)) * 90.0)] }
-  if rng.below(2) == 0 { turned.edits.push(:mirror) }
-  for step in turned.edits { stage.apply(step) }
-
-  strip = Area { left: 4, top: 1, width: 3 + rng.below(4), height: 7 + rng.below(6) }
-  for name in label_names.first_items(rng.below(5)) {
-    depth = 1 + rng.below(2)
-    left = if rng.below(2) == 0 { strip.left + depth - 5 } else { strip.left + strip.width - depth }
-    box = Area { left, top: rng.below(8), width: 5, height: 1 + rng.below(12) }
-    turned.labels.push(catalog.Label { name, box })
-    sample.marks.push(stage.mark(name, box) else panic("the box reaches into the strip"))
-  }
-
-  cropped = catalog.Version { id: "p-v2", based_on: "p-v1", edits: [:crop(strip)] }
-  sample.entry.versions = [turned, cropped]
-  sample.stages = [original, stage, Stage { ..stage, id: "p-v2", grid: cut_out(stage.grid, strip) }]
-  sample
-}
-
 test "upright pictures match the model, with and without remnants in the way" {
   set_time_limit(120s)
 
   var rng = random.new(1), kinds = Map<(Text, Int), Int>()
   for _ in 0..3000 {
-    sample = upright_sample(edit rng)
+    model = PhotoModel.of(upright_photo(edit rng))
     frame = random_frame(edit rng)
-    album = catalog.Album { name: "All", items: ["p"] }
-    source = json.encode_deep(catalog.Catalog { photos: [sample.entry], albums: [album] })
-    conversion = convert(source, [], frame)
-    expect conversion.report == sample.expected_report("p", frame)
+    conversion = convert(source_with(model.entry, ["p"]), [], frame)
+    expect conversion.report == model.expected_report("p", frame)
 
     actual = slides_of(conversion)[0]
-    kind = sample.check_slide("p", frame.shape, actual)
-    version = sample.wanted("p").shown()
-    if is_upright_with_nobody(version, sample.marks) {
-      shown = display(sample.stages[0].grid, actual)
+    kind = model.check_slide("p", frame.shape, actual)
+    version = model.wanted("p").shown()
+    if is_upright_with_nobody(version, model.marks) {
+      shown = display(model.stages[0].grid, actual)
       kinds.increment((kind, rows_too_low(shown, version).sign()))
     }
   }
@@ -495,88 +295,32 @@ test "upright pictures match the model, with and without remnants in the way" {
   }
 }
 
-// These are four different files.
-const file_paths: List<Text> = ["old/a.jpg", "/old/a.jpg", "../old/a.jpg", "old/.a.jpg"]
-
-fn random_spelling(edit rng: Rng, path: Str) -> Text {
-  slash = ["/", "//", "/./"][rng.below(3)]
-  start = if not path.starts_with("/") and rng.below(2) == 0 { "./" } else { "" }
-  "{start}{path}".replace("/", slash)
-}
-
-const album_names: List<Text> = ["Family", "Trips", "Summer"]
-
 // An item, with the names of the albums around it from the outermost in.
-data Mention { item: Text, path: List<Text> }
+data Listing { item: Text, path: List<Text> }
 
-// Adds each item to `mentions` as it's drawn, which is the order that the frame should have.
-fn random_albums(
-  edit rng: Rng,
-  samples: [Sample],
-  outer: [Text],
-  edit mentions: List<Mention>,
-) -> List<catalog.Album> {
-  var shelf = List<catalog.Album>()
-  for _ in 0..rng.below(4 - outer.size) {
-    name = album_names[rng.below(album_names.size)]
-    path: List<Text> = outer + [name]
-    var items = List<catalog.Name>()
-    for _ in 0..rng.below(3) {
-      item: catalog.Name = if samples.get(rng.below(samples.size + 1)) is some(sample) {
-        sample.random_id(edit rng)
-      } else {
-        "gone"
-      }
-
-      items.push(item)
-      mentions.push(Mention { item, path })
-    }
-
-    shelf.push(catalog.Album {
-      name,
-      items,
-      albums: random_albums(edit rng, samples, path, edit mentions),
-    })
+// In the order that the frame should have.
+fn listings_in(shelf: [catalog.Album], outer: [Text] = []) -> List<Listing> {
+  var listings = List<Listing>()
+  for album in shelf {
+    path: List<Text> = outer + [album.name]
+    for item in album.items { listings.push(Listing { item, path }) }
+    listings += listings_in(album.albums, path)
   }
 
-  shelf
+  listings
 }
 
 fn has_album(shelf: [catalog.Album], name: Str) -> Bool {
   shelf.any(album => album.name == name or has_album(album.albums, name))
 }
 
-fn Sample.has_id(self, id: Str) -> Bool { @stages.any(stage => stage.id == id) }
-
-// Adds everyone who is labeled on another photo of the same file.
-fn Sample.among(self, samples: [Sample]) -> Sample {
-  var pooled = self
-  for other in samples {
-    if other.file != @file or other.entry.id == @entry.id { continue }
-    if other.stages[0].grid == @stages[0].grid {
-      pooled.marks += other.marks
-    } else {
-      for mark in other.marks {
-        pooled.has_unplaced_box = true
-        pooled.ignored.push(
-          "the label for {mark.name} is ignored: it belongs to {other.entry.id}, which gives the file another size"
-        )
-      }
-    }
-
-    pooled.ignored += other.ignored
-  }
-
-  pooled
-}
-
-// Checks every slide and the whole report, given the mentions in the chosen albums. `plain` has
+// Checks every slide and the whole report, given the listings in the chosen albums. `plain` has
 // the slides that are made without a resident's file.
 fn check_sequence(
   conversion: Conversion,
   plain: [Slide],
-  samples: [Sample],
-  mentions: [Mention],
+  models: [PhotoModel],
+  listings: [Listing],
   is_every_album: Bool,
   frame: Frame,
 ) {
@@ -584,30 +328,30 @@ fn check_sequence(
   expect written.shape == frame.shape
 
   var files = List<Int>(), lines = List<Text>(), strangers = List<Text>()
-  for mention in mentions {
-    skipped = "{mention.item}: skipped in the album {mention.path[mention.path.size - 1]}"
-    sample = samples.first_where(sample => sample.has_id(mention.item)) else {
+  for listing in listings {
+    skipped = "{listing.item}: skipped in the album {listing.path[listing.path.size - 1]}"
+    model = models.first_where(model => model.has_id(listing.item)) else {
       lines.push("{skipped}: the catalog has no such photo or version")
       continue
     }
 
-    if files.find(sample.file) is some(at) {
+    if files.find(model.file) is some(at) {
       lines.push("{skipped}: its original is already slide {at + 1}")
       continue
     }
 
     expect files.size < written.slides.size
-    pooled = sample.among(samples)
-    _ = pooled.check_slide(mention.item, frame.shape, plain[files.size])
-    pooled.check_words(mention.item, frame, plain[files.size], written.slides[files.size])
-    files.push(sample.file)
-    lines += pooled.expected_report(mention.item, frame)
-    strangers += pooled.strangers(mention.item, frame)
+    pooled = model.among(models)
+    _ = pooled.check_slide(listing.item, frame.shape, plain[files.size])
+    pooled.check_words(listing.item, frame, plain[files.size], written.slides[files.size])
+    files.push(model.file)
+    lines += pooled.expected_report(listing.item, frame)
+    strangers += pooled.strangers(listing.item, frame)
   }
 
-  for sample in samples {
-    if is_every_album and not mentions.any(mention => sample.has_id(mention.item)) {
-      lines.push("{sample.entry.id}: left out: it isn't in any album")
+  for model in models {
+    if is_every_album and not listings.any(listing => model.has_id(listing.item)) {
+      lines.push("{model.entry.id}: left out: it isn't in any album")
     }
   }
 
@@ -618,23 +362,14 @@ fn check_sequence(
 // Returns the reports without and with a resident's file. There are none if the command was
 // refused.
 fn check_random_catalog(edit rng: Rng) -> List<Text> {
-  // With four files among up to five photos, two often share one. Some disagree about its size.
-  sizes = List.filled_by(file_paths.size, _ => random_size(edit rng))
-  var samples = List<Sample>(), mentions = List<Mention>(), chosen = List<Text>()
-  for number in 0..rng.below(6) {
-    file = rng.below(sizes.size)
-    size = if rng.below(4) == 0 { random_size(edit rng) } else { sizes[file] }
-    spelling = random_spelling(edit rng, file_paths[file])
-    samples.push(Sample { ..random_sample(edit rng, "p{number}", spelling, size), file })
-  }
-
-  shelf = random_albums(edit rng, samples, [], edit mentions)
-  for _ in 0..rng.below(3) { chosen.push(album_names[rng.below(album_names.size)]) }
+  drawn = random_catalog(edit rng)
+  chosen = random_album_names(edit rng)
   frame = random_frame(edit rng)
 
-  source =
-    json.encode_deep(catalog.Catalog { photos: samples.map(sample => sample.entry), albums: shelf })
-  if samples.filter_map(sample => sample.refusal()).first() is some(reason) {
+  (photos, shelf) = (drawn.catalog.photos, drawn.catalog.albums)
+  models = List.filled_by(photos.size, at => PhotoModel.of(photos[at], drawn.files[at]))
+  source = json.encode_deep(drawn.catalog)
+  if models.filter_map(model => model.refusal()).first() is some(reason) {
     expect convert(source, chosen, frame) fails catalog.Invalid { message } and message == reason
     return []
   }
@@ -645,17 +380,18 @@ fn check_random_catalog(edit rng: Rng) -> List<Text> {
     return []
   }
 
+  var listings = listings_in(shelf)
   if not chosen.is_empty() {
-    mentions = chosen.flat_map(name => mentions.filter(mention => mention.path.has(name)))
+    listings = chosen.flat_map(name => listings.filter(listing => listing.path.has(name)))
   }
 
   conversion = convert(source, chosen, frame)
   plain = slides_of(conversion)
-  check_sequence(conversion, plain, samples, mentions, chosen.is_empty(), frame)
+  check_sequence(conversion, plain, models, listings, chosen.is_empty(), frame)
 
   personal = with_random_resident(edit rng, frame)
   reworded = convert(source, chosen, personal)
-  check_sequence(reworded, plain, samples, mentions, chosen.is_empty(), personal)
+  check_sequence(reworded, plain, models, listings, chosen.is_empty(), personal)
   conversion.report + reworded.report
 }
 
