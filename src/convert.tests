@@ -1,4 +1,4 @@
-// Compares the whole conversion with the model in model/, on random catalogs.
+// Compares the whole conversion with the model in model/, on the catalogs from generate.tests.
 import random { Rng }
 import ./generate {
   crowded_photo, random_album_names, random_catalog, random_frame, random_id, random_photo,
@@ -8,125 +8,12 @@ import ./helpers { label_at, with_album }
 import ./model/crops {
   harmless_crops, has_shape, is_upright_with_nobody, large_enough, out_of_place, rows_too_low,
 }
-import ./model/grid { Grid, cut_out, mirror, numbered_grid, pixels, turn }
-import ./model/marks { cropped_out_people, expected_names, is_same_name, lists, visible_people }
+import ./model/grid { display, numbered_grid, pixels }
+import ./model/listings { Listing, chosen_listings, has_album }
+import ./model/marks { expected_names }
 import ./model/photos { PhotoModel }
-import ./resident { Entry }
+import ./model/words { closing_lines, expected_report, expected_words, strangers_in }
 import ./shape { Borders }
-
-// Does what a frame does with a slide, apart from its borders.
-fn display(original: Grid, shown: Slide) -> Grid {
-  var grid = cut_out(original, shown.crop)
-  for _ in 0..shown.rotate / 90 { grid = turn(grid) }
-  if shown.mirror { mirror(grid) } else { grid }
-}
-
-fn resident_entries(frame: Frame) -> List<Entry> { frame.resident?.entries else [] }
-
-// Each part has a separator before it, unless it's the first.
-fn punctuated(names: [Text], place: Text?, year: Text?) -> Text {
-  var caption = names.join(", "), separator = if names.is_empty() { "" } else { " - " }
-  for part in [place, year] {
-    text = part else continue
-    caption += separator + text
-    separator = ", "
-  }
-
-  caption
-}
-
-// What a slide says, and the report's lines about the resident's file and the details.
-data Words { names: List<Text>, caption: Text, lines: List<Text> }
-
-fn PhotoModel.expected_words(self, item: Str, frame: Frame) -> Words {
-  people = visible_people(@wanted(item).shown(), @marks, resident_entries(frame))
-  everyone = people + cropped_out_people(@wanted(item).shown(), @marks, resident_entries(frame))
-  var names = people.map(mark => mark.name), lines = List<Text>()
-  for entry in resident_entries(frame) {
-    at = people.find_where(mark => lists(entry, mark)) else continue
-    if everyone.find_last_where(mark => lists(entry, mark)) == at {
-      names[at] = entry.call
-    } else {
-      lines.push("{entry.labels[0]} is labeled more than once, so the labels are shown as typed")
-    }
-  }
-
-  var parts = copy names, calls = List<Text>()
-  for entry in resident_entries(frame)
-      .filter(entry => everyone.count(mark => lists(entry, mark)) == 1) {
-    relation = entry.relation else continue
-    at = people.find_where(mark => lists(entry, mark)) else continue
-    if parts.join(", ").size + relation.size + 3 <= frame.caption_length {
-      parts[at] += " ({relation})"
-    } else {
-      calls.push(entry.call)
-    }
-  }
-
-  if not calls.is_empty() {
-    lines.push("these relations are left out: {calls.join(", ")}")
-  }
-
-  var place: Text? = none, year: Text? = none
-  if frame.resident is not none {
-    year = @meaning_of("date").1
-    if punctuated(parts, none, year).size > frame.caption_length { year = none }
-    place = @meaning_of("place").0
-    if punctuated(parts, place, year).size > frame.caption_length { place = none }
-  }
-
-  var details = @entry.details.keys()
-  if place is not none { details.retain(name => name != "place") }
-  if year is not none { details.retain(name => name != "date") }
-  if not details.is_empty() {
-    lines.push("these details are left out: {details.join(", ")}")
-  }
-
-  Words { names, caption: punctuated(parts, place, year), lines }
-}
-
-// The labels of the people who are named for an item, and whom no entry lists.
-fn PhotoModel.strangers(self, item: Str, frame: Frame) -> List<Text> {
-  entries = frame.resident?.entries else return []
-  visible_people(@wanted(item).shown(), @marks, entries)
-    .filter(mark => not entries.any(entry => lists(entry, mark)))
-    .map(mark => mark.name)
-}
-
-fn closing_lines(strangers: [Text]) -> List<Text> {
-  var lines = List<Text>()
-  for at, name in strangers {
-    if not strangers[..at].any(earlier => is_same_name(earlier, name)) {
-      lines.push("{name}: isn't in the resident's file")
-    }
-  }
-
-  lines
-}
-
-// The report's lines about the slide for an item.
-fn PhotoModel.expected_report(self, item: Str, frame: Frame) -> List<Text> {
-  used = @wanted(item)
-  grid = used.shown()
-  var lines = List<Text>()
-  if not used.tilts.is_empty() {
-    lines.push("the tilt of {used.id} is left out: the frame only makes quarter turns")
-  }
-
-  lines += used.adjustments.map(name => "the adjustment \"{name}\" is left out") + @ignored
-  lines += cropped_out_people(grid, @marks, resident_entries(frame))
-    .map(mark => "{mark.name} isn't named: cropped out of {used.id}")
-
-  words = @expected_words(item, frame)
-  length = words.caption.size
-  if length > frame.caption_length {
-    lines.push(
-      "the caption takes {length} characters to name everyone, and the frame shows {frame.caption_length}"
-    )
-  }
-
-  (lines + words.lines).map(line => "{@entry.id}: {line}")
-}
 
 // Checks the slide for an item, and returns what kind of slide it was.
 fn PhotoModel.check_slide(self, item: Str, shape: Shape, actual: Slide) -> Text {
@@ -163,7 +50,7 @@ fn PhotoModel.check_slide(self, item: Str, shape: Shape, actual: Slide) -> Text 
 
 // Only its words may differ from those of the slide that's made without the resident's file.
 fn PhotoModel.check_words(self, item: Str, frame: Frame, plain: Slide, actual: Slide) {
-  words = @expected_words(item, frame)
+  words = expected_words(self, item, frame)
   expect actual == Slide { ..plain, names: words.names, caption: words.caption }
 }
 
@@ -196,7 +83,7 @@ fn check_random_photo(edit rng: Rng) -> Text {
 
   conversion = convert(source, [], frame)
   skipped = "{again}: skipped in the album All: its original is already slide 1"
-  expect conversion.report == model.expected_report(asked, frame) + [skipped]
+  expect conversion.report == expected_report(model, asked, frame) + [skipped]
 
   slides = slides_of(conversion)
   expect slides.size == 1
@@ -204,9 +91,9 @@ fn check_random_photo(edit rng: Rng) -> Text {
   personal = with_random_resident(edit rng, frame)
   reworded = convert(source, [], personal)
   expect reworded.report
-    == model.expected_report(asked, personal)
+    == expected_report(model, asked, personal)
       + [skipped]
-      + closing_lines(model.strangers(asked, personal))
+      + closing_lines(strangers_in(model, asked, personal))
   model.check_words(asked, personal, slides[0], slides_of(reworded)[0])
 
   model.check_slide(asked, frame.shape, slides[0])
@@ -278,7 +165,7 @@ test "upright pictures match the model, with and without remnants in the way" {
     model = PhotoModel.of(upright_photo(edit rng))
     frame = random_frame(edit rng)
     conversion = convert(source_with(model.entry, ["p"]), [], frame)
-    expect conversion.report == model.expected_report("p", frame)
+    expect conversion.report == expected_report(model, "p", frame)
 
     actual = slides_of(conversion)[0]
     kind = model.check_slide("p", frame.shape, actual)
@@ -293,25 +180,6 @@ test "upright pictures match the model, with and without remnants in the way" {
   for kind in ["cropped", "shrunk"] {
     for side in -1..=1 { expect (kinds.get((kind, side)) else 0) >= 100 }
   }
-}
-
-// An item, with the names of the albums around it from the outermost in.
-data Listing { item: Text, path: List<Text> }
-
-// In the order that the frame should have.
-fn listings_in(shelf: [catalog.Album], outer: [Text] = []) -> List<Listing> {
-  var listings = List<Listing>()
-  for album in shelf {
-    path: List<Text> = outer + [album.name]
-    for item in album.items { listings.push(Listing { item, path }) }
-    listings += listings_in(album.albums, path)
-  }
-
-  listings
-}
-
-fn has_album(shelf: [catalog.Album], name: Str) -> Bool {
-  shelf.any(album => album.name == name or has_album(album.albums, name))
 }
 
 // Checks every slide and the whole report, given the listings in the chosen albums. `plain` has
@@ -345,8 +213,8 @@ fn check_sequence(
     _ = pooled.check_slide(listing.item, frame.shape, plain[files.size])
     pooled.check_words(listing.item, frame, plain[files.size], written.slides[files.size])
     files.push(model.file)
-    lines += pooled.expected_report(listing.item, frame)
-    strangers += pooled.strangers(listing.item, frame)
+    lines += expected_report(pooled, listing.item, frame)
+    strangers += strangers_in(pooled, listing.item, frame)
   }
 
   for model in models {
@@ -380,11 +248,7 @@ fn check_random_catalog(edit rng: Rng) -> List<Text> {
     return []
   }
 
-  var listings = listings_in(shelf)
-  if not chosen.is_empty() {
-    listings = chosen.flat_map(name => listings.filter(listing => listing.path.has(name)))
-  }
-
+  listings = chosen_listings(shelf, chosen)
   conversion = convert(source, chosen, frame)
   plain = slides_of(conversion)
   check_sequence(conversion, plain, models, listings, chosen.is_empty(), frame)

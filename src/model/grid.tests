@@ -1,6 +1,7 @@
 // The model in this folder has real pixels, moves them one at a time and tries every crop. It uses
 // none of the program's geometry, so that a slip there can't be in both.
 import ../catalog { Area }
+import ../slide { Slide }
 
 // Rows of pixels. Each pixel holds a number that no other pixel of its original has.
 pub type Grid = List<List<Int>>
@@ -63,3 +64,10 @@ pub fn center_of(grid: Grid, chosen: Set<Int>) -> (F64, F64) {
 }
 
 fn halfway(sorted: [Int]) -> F64 { F64(sorted[0] + sorted[sorted.size - 1]) / 2.0 }
+
+// Does what a frame does with a slide, apart from its borders.
+pub fn display(original: Grid, shown: Slide) -> Grid {
+  var grid = cut_out(original, shown.crop)
+  for _ in 0..shown.rotate / 90 { grid = turn(grid) }
+  if shown.mirror { mirror(grid) } else { grid }
+}
