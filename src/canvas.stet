@@ -12,34 +12,37 @@ pub data Canvas { original: Rect, view: View, tilts: Frozen<Tilts>? = none }
 pub type Tilts {
   last: Tilt,
   earlier: Frozen<Tilts>?,
-  shown_before: Rect?,
+
+  // The whole picture that the last tilt turned, carried back through the earlier ones.
+  picture_on_original: Rect?,
   sum: ExactAngle,  // of the last and all the earlier ones, clockwise on the original
 }
-  claim @shown_before == carried_through(@earlier, @last.picture)
+  claim @picture_on_original == carried_through(@earlier, @last.picture)
 
 pub fn Canvas.new(original: Rect) -> Canvas { Canvas { original, view: View { region: original } } }
 
 pub fn Canvas.is_tilted(self) -> Bool { @tilts is not none }
 
+// Clockwise on the original.
+fn Canvas.sum_of_tilts(self) -> ExactAngle { @tilts?.sum else 0 }
+
 // The sum of the tilts, clockwise as the picture is now. A mirroring reverses those before it.
 fn Canvas.total_tilt(self) -> ExactAngle {
-  sum = @tilts?.sum else 0
-  if @view.is_mirrored { -sum } else { sum }
+  if @view.is_mirrored { -@sum_of_tilts() } else { @sum_of_tilts() }
 }
 
 pub fn Canvas.rotate(edit self, angle: Degrees) {
   (turns, slant) = tilt.split(angle)
   @view = @view.turned_by(turns)
-  if slant == 0.0 { return }
+  if slant.is_level() { return }
 
   // Behind a mirror, a clockwise tilt goes the other way.
-  last = Tilt(@view.region, if @view.is_mirrored { -slant } else { slant })
-  total = @total_tilt() + tilt.exact_slant(angle)
+  on_original = if @view.is_mirrored { slant.reversed() } else { slant }
   @tilts = Frozen.of(Tilts {
-    last,
+    last: Tilt(@view.region, on_original),
     earlier: @tilts,
-    shown_before: carry_back(@tilts, @view.region),
-    sum: if @view.is_mirrored { -total } else { total },
+    picture_on_original: carry_back(@tilts, @view.region),
+    sum: @sum_of_tilts() + on_original.exact,
   })
 }
 
@@ -75,7 +78,7 @@ fn carry_back(tilts: Frozen<Tilts>?, box: Rect) -> Rect? {
 
     // A box grows at each tilt, and soon fills the picture. Without this shortcut, every version of
     // a long history would go through all of it.
-    if carried == history.last.picture { return history.shown_before }
+    if carried == history.last.picture { return history.picture_on_original }
     rest = history.earlier
   }
 

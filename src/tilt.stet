@@ -23,20 +23,21 @@ pub fn nearest_turns(angle: ExactAngle) -> Int {
   if angle < 0 { -count } else { count }
 }
 
+// What's left of a rotation after its nearest quarter turns, clockwise. Neither field can be worked
+// out from the other: a float can't be added up exactly, and a tilt of 1e-20 degrees is still one.
+pub type Slant { degrees: SlantDegrees, pub readonly exact: ExactAngle }
+type SlantDegrees = F64 where -45.0 <= it <= 45.0
+
+pub fn Slant.is_level(self) -> Bool { @degrees == 0.0 }
+pub fn Slant.reversed(self) -> Slant { Slant { degrees: -@degrees, exact: -@exact } }
+
 // Splits an angle into its nearest number of clockwise quarter turns, from 0 to 3, and the rest.
 pub fn split(angle: Degrees) -> (Int, Slant) {
-  turns = nearest_turns(exact(angle))
-  (turns.floor_mod(4), angle - F64(turns * 90))
-}
-
-// The rest that `split` leaves, without a float's error.
-pub fn exact_slant(angle: Degrees) -> ExactAngle {
   whole = exact(angle)
-  whole - nearest_turns(whole) * quarter_turn
+  turns = nearest_turns(whole)
+  rest = Slant { degrees: angle - F64(turns * 90), exact: whole - turns * quarter_turn }
+  (turns.floor_mod(4), rest)
 }
-
-// In degrees, clockwise.
-pub type Slant = F64 where -45.0 <= it <= 45.0
 
 // Sines are whole numbers of this scale, so that nothing else is rounded before the pixel is.
 const one = 1 << 60
@@ -54,7 +55,7 @@ pub type Tilt { pub readonly picture: Rect, sine: Sine, cosine: Sine } where cos
 
 pub fn Tilt.new(picture: Rect, slant: Slant) -> Tilt {
   // At 45 degrees the two have to be equal, and a float's sin and cos aren't.
-  Tilt { picture, sine: sine_of(slant), cosine: sine_of(90.0 - slant.abs()) }
+  Tilt { picture, sine: sine_of(slant.degrees), cosine: sine_of(90.0 - slant.degrees.abs()) }
 }
 
 // In fractions of a pixel, of which `pixel` make one.
