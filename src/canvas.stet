@@ -6,10 +6,16 @@ import ./view { View }
 
 // A tilt keeps the picture's middle and size, so it can be told in the original's pixels, as a turn
 // of the view's region. The view then goes on as if there had been none.
-pub data Canvas { original: Rect, view: View, tilts: Frozen<Tilts>? = none }
+pub type Canvas {
+  pub readonly original: Rect,
+  pub readonly view: View,
+  tilts: Frozen<Tilts>? = none,
+}
+  // Crops only narrow the view, and each tilt starts again from it.
+  claim @box_limit().contains(@view.region)
 
 // Versions share their earlier tilts, so a long history takes little memory.
-pub type Tilts {
+type Tilts {
   last: Tilt,
   earlier: Frozen<Tilts>?,
 
@@ -21,6 +27,9 @@ pub type Tilts {
 
 pub fn Canvas.new(original: Rect) -> Canvas { Canvas { original, view: View { region: original } } }
 
+// What a name box is trimmed to: the picture just after the last tilt, or else the original.
+fn Canvas.box_limit(self) -> Rect { @tilts?.last.picture else @original }
+
 pub fn Canvas.is_tilted(self) -> Bool { @tilts is not none }
 
 // Clockwise on the original.
@@ -29,6 +38,16 @@ fn Canvas.sum_of_tilts(self) -> ExactAngle { @tilts?.sum else 0 }
 // The sum of the tilts, clockwise as the picture is now. A mirroring reverses those before it.
 fn Canvas.total_tilt(self) -> ExactAngle {
   if @view.is_mirrored { -@sum_of_tilts() } else { @sum_of_tilts() }
+}
+
+pub fn Canvas.mirror(edit self) { @view = @view.mirrored() }
+pub fn Canvas.flip(edit self) { @view = @view.flipped() }
+
+// `part` is in the pixels of the picture as it is now.
+pub fn Canvas.crop(edit self, part: Rect) {
+  require @view.bounds().contains(part)
+
+  @view = @view.cropped(part)
 }
 
 pub fn Canvas.rotate(edit self, angle: Degrees) {
@@ -85,9 +104,6 @@ fn carry_back(tilts: Frozen<Tilts>?, box: Rect) -> Rect? {
   carried
 }
 
-// What a name box is trimmed to: the picture just after the last tilt, or else the original.
-fn Canvas.box_limit(self) -> Rect { @tilts?.last.picture else @original }
-
 // Carries a name box that was drawn on this canvas back to the original. Returns none if it's
 // wholly outside the canvas, or is all in a corner that a tilt left empty.
 pub fn Canvas.to_original(self, drawn: Area) -> Rect? {
@@ -126,7 +142,6 @@ pub fn Canvas.shown(self) -> View? {
 // A box that doesn't overhang a version is wholly in what the frame shows for it, whatever its
 // tilts.
 pub proof fn shows_what_is_drawn(canvas: Canvas, drawn: Area) {
-  require canvas.box_limit().contains(canvas.view.region)
   require 0 <= drawn.left <= canvas.view.width() - drawn.width
   require 0 <= drawn.top <= canvas.view.height() - drawn.height
   claim if canvas.to_original(drawn) is some(box) and canvas.shown() returns shown {

@@ -34,10 +34,10 @@ fn apply_edits(start: Canvas, version: catalog.Version) -> Canvas {
   for step in version.edits {
     match step {
       :rotate(angle) => canvas.rotate(angle)
-      :mirror => canvas.view = canvas.view.mirrored()
-      :flip => canvas.view = canvas.view.flipped()
+      :mirror => canvas.mirror()
+      :flip => canvas.flip()
       :adjust(_) => {}
-      :crop(area) => canvas.view = canvas.view.cropped(crop_within(canvas.view, area, version.id))
+      :crop(area) => canvas.crop(crop_within(canvas.view, area, version.id))
     }
   }
 
@@ -152,7 +152,10 @@ pub fn Photo.new(entry: catalog.Photo) -> Photo {
   claim if succeeds {
     whole = View { region: Rect(0, 0, entry.width, entry.height) }
     result.view_of(entry.id) == whole
-      and result.canvas_of(entry.id) == Canvas { original: whole.region, view: whole }
+      and result.canvas_of(entry.id) is some(canvas)
+      and canvas.original == whole.region
+      and canvas.view == whole
+      and not canvas.is_tilted()
   }
 
   claim if succeeds {

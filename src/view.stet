@@ -123,7 +123,7 @@ pub fn View.to_original(self, shown: Rect) -> Rect {
 // The same for a box that may hang over this view's edges. It's trimmed to `limit`, which is in the
 // original's pixels. Returns none if the box is wholly outside the view.
 pub fn View.to_original_within(self, shown: Area, limit: Rect) -> Rect? {
-  require limit.contains(@region)
+  proved require limit.contains(@region)
   claim (result is none) == (shown.within(@bounds()) is none)
   claim if result is some(box) {
     every x: Int, y: Int {
