@@ -1,6 +1,6 @@
 // A version's picture as the library draws it, tilts and all. Boxes and crops are given on this.
-import ./catalog { Area, Degrees }
-import ./geometry { Rect }
+import ./catalog { Degrees }
+import ./geometry { Outline, Rect }
 import ./tilt { ExactAngle, Tilt }
 import ./view { View }
 
@@ -106,14 +106,14 @@ fn carry_back(tilts: Frozen<Tilts>?, box: Rect) -> Rect? {
 
 // Carries a name box that was drawn on this canvas back to the original. Returns none if it's
 // wholly outside the canvas, or is all in a corner that a tilt left empty.
-pub fn Canvas.to_original(self, drawn: Area) -> Rect? {
+pub fn Canvas.to_original(self, drawn: Outline) -> Rect? {
   claim result == match @view.to_original_within(drawn, @box_limit()) {
     some(box) => carried_through(@tilts, box)
     none => none
   }
 
   // With no tilt, it keeps every pixel of the original that it marks, whatever was cropped off.
-  claim if not @is_tilted() and drawn.within(@view.bounds()) is not none {
+  claim if not @is_tilted() and @view.bounds().intersection(drawn) is not none {
     result is some(box) and every x: Int, y: Int {
       (column, row) = @view.source(x, y)
       box.has_pixel(column, row) == (drawn.has_pixel(x, y) and @original.has_pixel(column, row))
@@ -141,9 +141,8 @@ pub fn Canvas.shown(self) -> View? {
 
 // A box that doesn't overhang a version is wholly in what the frame shows for it, whatever its
 // tilts.
-pub proof fn shows_what_is_drawn(canvas: Canvas, drawn: Area) {
-  require 0 <= drawn.left <= canvas.view.width() - drawn.width
-  require 0 <= drawn.top <= canvas.view.height() - drawn.height
+pub proof fn shows_what_is_drawn(canvas: Canvas, drawn: Outline) {
+  require canvas.view.bounds().contains(drawn)
   claim if canvas.to_original(drawn) is some(box) and canvas.shown() returns shown {
     shown is some(view) and view.region.contains(box)
   }

@@ -2,7 +2,7 @@
 import json { Json }
 import scan
 import unicode
-import ./geometry { Length, Rect, max_pixels }
+import ./geometry { Length, Outline, Rect, max_pixels }
 
 // Names and ids go into captions and report lines, so none is blank or has an ASCII control code.
 pub type Name = Text where is_name(it), "can't be blank or have control characters"
@@ -54,34 +54,18 @@ pub data Area { left: Offset, top: Offset, width: Length, height: Length }
 
 Catalog is Json
 
-pub spec fn Area.has_pixel(self, x: Int, y: Int) -> Bool {
-  @left <= x < @left + @width and @top <= y < @top + @height
+pub fn Area.of(rect: Rect) -> Area {
+  claim result.outline() == rect
+
+  Area { left: rect.left, top: rect.top, width: rect.width(), height: rect.height() }
 }
 
-// Areas that only touch don't overlap.
-pub fn Area.overlaps(self, other: Area) -> Bool {
-  claim result == any x: Int, y: Int { @has_pixel(x, y) and other.has_pixel(x, y) }
-
-  // If they share any pixel, they share this one.
-  left = max(@left, other.left)
-  top = max(@top, other.top)
-  is_shared = left < min(@left + @width, other.left + other.width)
-    and top < min(@top + @height, other.top + other.height)
-  prove is_shared == (@has_pixel(left, top) and other.has_pixel(left, top))
-  is_shared
-}
-
-// Returns the part that is inside `bounds`.
-pub fn Area.within(self, bounds: Rect) -> Rect? {
+pub fn Area.outline(self) -> Outline {
   claim every x: Int, y: Int {
-    (result is some(part) and part.has_pixel(x, y)) == (bounds.has_pixel(x, y) and @has_pixel(x, y))
+    result.has_pixel(x, y) == (0 <= x - @left < @width and 0 <= y - @top < @height)
   }
 
-  left = max(@left, bounds.left)
-  top = max(@top, bounds.top)
-  right = min(@left + @width, bounds.right)
-  bottom = min(@top + @height, bounds.bottom)
-  if left < right and top < bottom { Rect(left, top, right, bottom) } else { none }
+  Outline { left: @left, top: @top, right: @left + @width, bottom: @top + @height }
 }
 
 // The catalog, or the resident's file, is malformed or contradicts itself.

@@ -46,8 +46,8 @@ test "a mistake is refused with its place" {
 
 test "a box is trimmed to its picture" {
   bounds = Rect(0, 0, 40, 30)
-  expect area(-2, 28, 5, 6).within(bounds) == Rect(0, 28, 3, 30)
-  expect area(40, 0, 5, 6).within(bounds) is none
+  expect bounds.intersection(area(-2, 28, 5, 6).outline()) == Rect(0, 28, 3, 30)
+  expect bounds.intersection(area(40, 0, 5, 6).outline()) is none
 }
 
 test "every name and id is refused if it's blank or has a control character" {

@@ -37,7 +37,7 @@ pub spec fn Scene.has_focus(self, focus: Rect) -> Bool {
 fn Scene.focus(self) -> Rect {
   claim every focus: Rect { @has_focus(focus) == (focus == result) }
 
-  var group = @people.first() else return @picture
+  var group: Rect = @people.first() else return @picture
   for at, person in @people {
     invariant if at == 0 { group == @people[0] } else { group.is_tight_around(@people[..at]) }
 

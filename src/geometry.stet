@@ -6,14 +6,21 @@ pub const max_pixels = 1_000_000_000
 pub type Position = Int where 0 <= it <= max_pixels
 pub type Length = Int where 1 <= it <= max_pixels
 
+// A box that's drawn by hand may start before its picture, or end after it.
+pub type Edge = Int where -max_pixels <= it <= 2 * max_pixels
+
 // Holds the pixels from (left, top) up to, but not including, (right, bottom).
-pub data Rect { left: Position, top: Position, right: Position, bottom: Position }
+pub data Outline { left: Edge, top: Edge, right: Edge, bottom: Edge }
   where left < right, top < bottom
+
+// An outline that's wholly on a picture.
+pub type Rect = Outline
+  where 0 <= it.left and 0 <= it.top and it.right <= max_pixels and it.bottom <= max_pixels
 
 pub fn Rect.new(left: Position, top: Position, right: Position, bottom: Position) -> Rect {
   require left < right, top < bottom
 
-  Rect { left, top, right, bottom }
+  Outline { left, top, right, bottom }
 }
 
 pub fn Rect.width(self) -> Length { @right - @left }
@@ -24,11 +31,11 @@ pub spec fn Rect.has_size_of(self, other: Rect) -> Bool {
   @width() == other.width() and @height() == other.height()
 }
 
-pub spec fn Rect.has_pixel(self, x: Int, y: Int) -> Bool {
+pub spec fn Outline.has_pixel(self, x: Int, y: Int) -> Bool {
   @left <= x < @right and @top <= y < @bottom
 }
 
-pub fn Rect.contains(self, other: Rect) -> Bool {
+pub fn Rect.contains(self, other: Outline) -> Bool {
   claim result == every x: Int, y: Int {
     if other.has_pixel(x, y) { @has_pixel(x, y) }
   }
@@ -40,7 +47,7 @@ pub fn Rect.contains(self, other: Rect) -> Bool {
 }
 
 // Rectangles that only touch don't overlap.
-pub fn Rect.overlaps(self, other: Rect) -> Bool {
+pub fn Outline.overlaps(self, other: Outline) -> Bool {
   claim result == any x: Int, y: Int { @has_pixel(x, y) and other.has_pixel(x, y) }
 
   // If they share any pixel, they share this one.
@@ -59,7 +66,7 @@ pub fn Rect.overlaps(self, other: Rect) -> Bool {
 // Whether cropping to this rectangle would keep some of `box` and lose the rest.
 pub fn Rect.cuts(self, box: Rect) -> Bool { @overlaps(box) and not @contains(box) }
 
-pub fn Rect.intersection(self, other: Rect) -> Rect? {
+pub fn Rect.intersection(self, other: Outline) -> Rect? {
   claim every x: Int, y: Int {
     (@has_pixel(x, y) and other.has_pixel(x, y))
       == (result is some(shared) and shared.has_pixel(x, y))
@@ -72,6 +79,10 @@ pub fn Rect.intersection(self, other: Rect) -> Rect? {
     min(@right, other.right),
     min(@bottom, other.bottom),
   )
+}
+
+pub fn Outline.moved(self, across: Position, down: Position) -> Outline {
+  Outline { left: @left + across, top: @top + down, right: @right + across, bottom: @bottom + down }
 }
 
 // Whether this is the smallest rectangle that contains all the boxes.

@@ -12,8 +12,7 @@ pub fn label_at(name: Name, box: Area) -> catalog.Label { catalog.Label { name, 
 
 // A label as the program keeps it, once it has been drawn on the original.
 pub fn labeled(name: Str, box: Rect) -> Label {
-  drawn = area(box.left, box.top, box.width(), box.height())
-  Label(name, box, Drawing { version: "original", area: drawn })
+  Label(name, box, Drawing { version: "original", outline: box })
 }
 
 // Its file is named after its id.

@@ -1,11 +1,10 @@
 // A name and its box: when that counts as visible, and when two labels mark one person.
 import unicode
-import ./catalog { Area }
-import ./geometry { Rect }
+import ./geometry { Outline, Rect }
 import ./resident { Resident }
 
 // A box as the catalog gives it, on a version or on the original.
-pub data Drawing { version: Text, area: Area }
+pub data Drawing { version: Text, outline: Outline }
 
 pub type Label {
   pub readonly name: Text,
@@ -68,8 +67,9 @@ pub fn Label.is_same_person(self, other: Label) -> Bool {
 // been drawn apart.
 fn Drawing.is_apart_from(self, other: Drawing) -> Bool {
   claim result
-    == (@version == other.version
-      and every x: Int, y: Int { not (@area.has_pixel(x, y) and other.area.has_pixel(x, y)) })
+    == (@version == other.version and every x: Int, y: Int {
+      not (@outline.has_pixel(x, y) and other.outline.has_pixel(x, y))
+    })
 
-  not @area.overlaps(other.area) and @version == other.version
+  not @outline.overlaps(other.outline) and @version == other.version
 }

@@ -48,14 +48,11 @@ type Failure =
   | write_failed(Text)
   | report_lost
 
-fn overwrites_catalog(options: Options) -> Bool {
-  options.out is some(out) and io.is_same_file(options.catalog.path(), out.path())
-}
-
-fn overwrites_resident(options: Options) -> Bool {
-  options.out is some(out)
-    and options.resident is some(file)
-    and io.is_same_file(file.path(), out.path())
+// Fails if `out` is this input, under any name.
+fn protect_input(input: Path, description: Str, out: Path?) {
+  target = out else return
+  is_same = io.is_same_file(input, target) catch e { fail Failure.write_failed("{e}") }
+  if is_same { fail Failure.bad_request("--out is {description}") }
 }
 
 fn read_input(path: Path) -> List<u8> {
@@ -68,7 +65,6 @@ fn parse_resident(source: [u8]) -> Resident {
 
 fn run(options: Options) {
   // The library's catalog is never written over.
-  claim before io.save_or_print(_, _) { overwrites_catalog returned false }
   claim before io.save_or_print(target, _) {
     if target is some(path) { io.is_same_file(options.catalog.path(), path) returned false }
   }
@@ -85,16 +81,9 @@ fn run(options: Options) {
   source = read_input(options.catalog.path())
   resident_source = if options.resident is some(file) { read_input(file.path()) } else { none }
 
-  is_overwriting = overwrites_catalog(options) catch e { fail Failure.write_failed("{e}") }
-  if is_overwriting {
-    fail Failure.bad_request("--out is the library's own catalog")
-  }
-
-  is_overwriting_resident = overwrites_resident(options) catch e {
-    fail Failure.write_failed("{e}")
-  }
-
-  if is_overwriting_resident { fail Failure.bad_request("--out is the resident's file") }
+  out = options.out?.path()
+  protect_input(options.catalog.path(), "the library's own catalog", out)
+  if options.resident is some(file) { protect_input(file.path(), "the resident's file", out) }
 
   frame = Frame {
     shape: options.shape.shape,
@@ -109,7 +98,7 @@ fn run(options: Options) {
     }
   }
 
-  io.save_or_print(options.out?.path(), add => add(conversion.frame_catalog)) catch e {
+  io.save_or_print(out, add => add(conversion.frame_catalog)) catch e {
     fail Failure.write_failed("{e}")
   }
 

@@ -47,9 +47,8 @@ fn apply_edits(start: Canvas, version: catalog.Version) -> Canvas {
 // Unlike a name box, a crop that overhangs isn't trimmed. The boxes that were drawn on its result
 // would be misplaced.
 fn crop_within(view: View, area: catalog.Area, version_id: Str) -> Rect {
-  if area.within(view.bounds()) is some(part) and part.area() == area.width * area.height {
-    return part
-  }
+  outline = area.outline()
+  if view.bounds().intersection(outline) is some(part) and part == outline { return part }
 
   fail Invalid {
     message: "{version_id}: a crop reaches outside the picture, which is {view.width()}x{view.height()} at that step",
@@ -67,15 +66,15 @@ spec fn Photo.parent_of(self, id: Str) -> Text? { (try @versions.get(id)).parent
 spec fn is_carried(label: Label, drawn: catalog.Label, id: Str, canvas: Canvas) -> Bool {
   label.name == drawn.name
     and label.entry is none
-    and canvas.to_original(drawn.box) == label.box
+    and canvas.to_original(drawn.box.outline()) == label.box
     and label.drawing.version == id
-    and label.drawing.area == drawn.box
+    and label.drawing.outline == drawn.box.outline()
 }
 
 // Whether each label that was drawn on this version is kept, or else is outside it and is reported.
 spec fn Photo.accounts_for(self, id: Str, labels: [catalog.Label]) -> Bool {
   @canvas_of(id) is some(canvas) and every drawn in labels {
-    if canvas.to_original(drawn.box) is none {
+    if canvas.to_original(drawn.box.outline()) is none {
       @ignored_labels.has(:box_outside_picture(drawn.name, id))
     } else {
       any label in @labels { is_carried(label, drawn, id, canvas) }
@@ -105,6 +104,10 @@ fn Photo.add_version(edit self, id: Str, take version: Version, labels: [catalog
   })
 
   claim (old @labels).is_prefix_of(@labels) and (old @ignored_labels).is_prefix_of(@ignored_labels)
+  claim every omission in @ignored_labels {
+    (old @ignored_labels).has(omission) or omission is :box_outside_picture(_, _)
+  }
+
   claim fails == (old self).has_id(id)
   claim if succeeds {
     @versions.get(id) == old version
@@ -121,8 +124,9 @@ fn Photo.add_version(edit self, id: Str, take version: Version, labels: [catalog
       (old @labels).has(kept) or any drawn in labels { is_carried(kept, drawn, id, version.canvas) }
     }
 
-    if version.canvas.to_original(label.box) is some(box) {
-      @labels.push(Label(label.name, box, Drawing { version: id, area: label.box }))
+    outline = label.box.outline()
+    if version.canvas.to_original(outline) is some(box) {
+      @labels.push(Label(label.name, box, Drawing { version: id, outline }))
     } else {
       @ignored_labels.push(:box_outside_picture(label.name, id))
     }

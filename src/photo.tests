@@ -33,7 +33,7 @@ test "a box that's drawn on a version is carried back and trimmed to the origina
   stray = label_at("Bob", Area { ..corner, left: 10 })
   photo = Photo(entry_with([turned, catalog.Version { ..closer, labels: [ann, stray] }]))
   expect photo.labels
-    == [Label("Ann", Rect(0, 28, 3, 30), Drawing { version: "closer", area: ann.box })]
+    == [Label("Ann", Rect(0, 28, 3, 30), Drawing { version: "closer", outline: ann.box.outline() })]
   expect photo.ignored_labels == [:box_outside_picture("Bob", "closer")]
 }
 
@@ -51,7 +51,7 @@ test "a version that's based on a tilted one is chosen, and its labels are carri
   }
 
   expect photo.labels
-    == [Label("Ann", Rect(0, 28, 4, 30), Drawing { version: "closer", area: ann.box })]
+    == [Label("Ann", Rect(0, 28, 4, 30), Drawing { version: "closer", outline: ann.box.outline() })]
   expect photo.ignored_labels == []
   expect photo.choose("turned").omissions == [:adjustment("sepia")]
 }

@@ -64,17 +64,11 @@ pub spec fn Slide.shows(self, picture: Picture, words: Wording) -> Bool {
 fn Slide.of(photo: Photo, version: Str, picture: Picture, words: Wording) -> Slide {
   claim result.shows(picture, words)
 
-  region = picture.view.region
   Slide {
     photo: photo.id,
     version,
     file: photo.file,
-    crop: Area {
-      left: region.left,
-      top: region.top,
-      width: region.width(),
-      height: region.height(),
-    },
+    crop: Area.of(picture.view.region),
     rotate: picture.view.rotation.degrees,
     mirror: picture.view.is_mirrored,
     borders: picture.borders,

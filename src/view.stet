@@ -1,7 +1,6 @@
 // What a version shows of its original. Any chain of quarter turns, mirrorings and crops comes down
 // to one crop of the original, then one rotation, and then perhaps one mirroring.
-import ./catalog { Area }
-import ./geometry { Length, Rect }
+import ./geometry { Length, Outline, Rect }
 
 // Clockwise.
 pub table Rotation | degrees: Int | is_sideways: Bool {
@@ -111,7 +110,7 @@ pub fn View.to_original(self, shown: Rect) -> Rect {
 
   start = if @is_mirrored { @width() - shown.right } else { shown.left }
   end = start + shown.width()
-  Rect { left, top, right, bottom } = @region
+  Outline { left, top, right, bottom } = @region
   match @rotation {
     :upright => Rect(left + start, top + shown.top, left + end, top + shown.bottom)
     :quarter => Rect(left + shown.top, bottom - end, left + shown.bottom, bottom - start)
@@ -122,9 +121,9 @@ pub fn View.to_original(self, shown: Rect) -> Rect {
 
 // The same for a box that may hang over this view's edges. It's trimmed to `limit`, which is in the
 // original's pixels. Returns none if the box is wholly outside the view.
-pub fn View.to_original_within(self, shown: Area, limit: Rect) -> Rect? {
+pub fn View.to_original_within(self, shown: Outline, limit: Rect) -> Rect? {
   proved require limit.contains(@region)
-  claim (result is none) == (shown.within(@bounds()) is none)
+  claim (result is none) == (@bounds().intersection(shown) is none)
   claim if result is some(box) {
     every x: Int, y: Int {
       (column, row) = @source(x, y)
@@ -132,11 +131,12 @@ pub fn View.to_original_within(self, shown: Area, limit: Rect) -> Rect? {
     }
   }
 
-  if shown.within(@bounds()) is none { return none }
+  if @bounds().intersection(shown) is none { return none }
   wider = View { ..self, region: limit }
   inset = wider.to_shown(@region)
-  moved = Area { ..shown, left: shown.left + inset.left, top: shown.top + inset.top }
-  wider.to_original(try moved.within(wider.bounds()))
+
+  // The box reaches into the view, and is no larger than a picture may be, so its edges still fit.
+  wider.to_original(try wider.bounds().intersection(shown.moved(inset.left, inset.top)))
 }
 
 // Carries a box on the original to where this view shows it.
