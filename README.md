@@ -1,15 +1,36 @@
 # Family albums for photo frames
 
-`frame-albums` turns a photo library's catalog into one flat sequence for a picture frame. For each
-photo it chooses a version, finds a crop that keeps the labeled people in view, and writes a caption
-that names them from left to right. It works on catalog data alone, and never opens a picture.
+`frame-albums` is a command for relatives who prepare a picture frame for someone in a care home. A
+photo library has albums, edited versions and hand-drawn boxes that say who is in each photo. A simple
+frame wants one flat sequence of pictures, all of one shape, each with a short caption.
+
+The command reads the library's catalog and writes the frame's. For each photo it chooses a version,
+finds a crop that keeps the labeled people in view, and writes a caption that names them from left to
+right. If no crop fits, it adds borders. It also reports what it had to leave out.
+
+It works on catalog data alone, and never opens a picture. Read [the limits](#limits) before you rely
+on a caption.
 
 ## Running it
-Build it with `stet build`, which writes tmp/main. Then:
+Run these from the project's folder. The first builds the program, as tmp/main, and the second converts
+[a catalog of three photos](examples/family.json) for a frame whose shape is 16:10.
 
+    stet build
     tmp/main examples/family.json --shape 16:10
+
+That prints [examples/family-16x10.json](examples/family-16x10.json), which has two slides. The picnic
+is cropped and has the caption "Bob, Ann". The photo on the stairs gets borders, since no crop could
+keep both of its people. The report goes to standard error:
+
+    picnic: the adjustment "sepia" is left out
+    picnic: Max isn't named: cropped out of picnic-closer
+    picnic: these details are left out: title
+    picnic-closer: skipped in the album New house: its original is already slide 1
+    receipt: left out: it isn't in any album
+
+To convert just one album, and save its sequence in a file, run this:
+
     tmp/main examples/family.json --shape 1280x800 --album "New house" --out tmp/frame.json
-    tmp/main examples/family.json --shape 16:10 --resident examples/resident.json
 
 | Option | Meaning |
 |-|-|
@@ -19,21 +40,13 @@ Build it with `stet build`, which writes tmp/main. Then:
 | `--resident PATH` | Write [captions for the resident](#captions-for-the-resident), from this file of who's who |
 | `-o`, `--out PATH` | Save the sequence there, all or nothing, instead of printing it |
 
-The first command prints [examples/family-16x10.json](examples/family-16x10.json), and reports what
-it omitted on standard error:
-
-    picnic: the adjustment "sepia" is left out
-    picnic: Max isn't named: cropped out of picnic-closer
-    picnic: these details are left out: title
-    picnic-closer: skipped in the album New house: its original is already slide 1
-    receipt: left out: it isn't in any album
-
-It exits with 0 even if something was omitted, 1 for an invalid catalog or resident's file, 2 for a
-wrong option, a file that can't be read or an `--out` that is one of those two, and 3 if the sequence,
-or the report that follows it, couldn't be written.
+The command exits with 0 even if something was left out. It exits with 1 if the catalog or the
+resident's file is invalid, and with 2 for a wrong option, a file that can't be read or an `--out` that
+is one of those two files. It exits with 3 if the sequence, or the report that follows it, couldn't be
+written.
 
 ## The library's catalog
-It's a JSON object with a list of `photos` and a list of `albums`, as in
+The catalog is a JSON object with a list of `photos` and a list of `albums`, as in
 [examples/family.json](examples/family.json). Fields in brackets may be left out, and any other field
 is refused.
 
@@ -47,10 +60,13 @@ is refused.
 | album | `name`, [`items`: ids of photos and versions], [`albums` inside it] |
 
 An item that names a version gets that version. One that names a photo gets its `preferred` version,
-or else its newest, or else the original. A label counts on every version of every photo that has the
-same file, and someone is visible if at least half of their box is left. A box that overhangs a version
-is only trimmed to the original, so its overhang counts too, for who is visible and for new crops.
-[NOTES.md](NOTES.md) has the finer rules.
+or else its newest, or else the original. Photos that have the same `file` are *imports* of one
+original. An original is shown once, in the place and the version of the first item that asks for it.
+
+A label counts on every version of every import, even one that's in no chosen album. Someone is
+*visible* if at least half of their box is left. A box that overhangs a version is only trimmed to the
+original, so its overhang counts too, for who is visible and for new crops. [NOTES.md](NOTES.md) has
+the finer rules.
 
 ### Straightened photos
 A rotation is its nearest quarter turn, where exactly halfway goes toward zero, and then a *tilt* by
@@ -96,40 +112,71 @@ the nearest place that doesn't.
 overrides it, so if a photo's crop is wrong, label someone in it.
 
 ## Captions for the resident
-With `--resident`, "Robert Lee, Margaret Lee, Ann Ward" becomes "Bob (your son), you, Ann (your
-daughter) - Whitby, 1974". The file says who's who. `people` may be empty, and `relation` is optional.
+With `--resident`, captions use the names that the resident knows people by. They come from a file
+that says who's who, such as [examples/resident.json](examples/resident.json):
 
-    {"people": [
-      {"labels": ["Margaret Lee", "Mum"], "call": "you"},
-      {"labels": ["Ann Ward"], "call": "Ann", "relation": "your daughter"},
-      {"labels": ["Robert Lee"], "call": "Bob", "relation": "your son"}]}
+    {
+      "people": [
+        {"labels": ["Ann", "Mum"], "call": "you"},
+        {"labels": ["Bob", "Robert Lee"], "call": "Bobby", "relation": "your son"}
+      ]
+    }
+
+The list of `people` may be empty, and `relation` is optional. Try it with this command:
+
+    tmp/main examples/family.json --shape 16:10 --resident examples/resident.json
+
+"Bob, Ann" becomes "Bobby (your son), you", and "Ann, Cy" becomes "you, Cy". The report has one more
+line:
+
+    Cy: isn't in the resident's file
 
 Someone whose label is among an entry's `labels` is named by its `call`. Anyone else is named as their
 label spells it, and is listed at the end of the report, so that you can complete the file. If an entry
 marks several people in a photo, even if some were cropped out, it isn't used for any of them.
 
-No name is dropped to make room. Relations, the year and the place are added as far as they fit
-`--caption-length`, so put the people whose relations matter most first. The place is the photo's
-detail `place`, without outer spaces, unless that's blank or has ASCII control characters. No other
-detail is shown, apart from the year.
+A photo's place and year follow the names, as in "Bobby (your son), you - Whitby, 1974". The place is
+the detail `place`, without outer spaces, unless that's blank or has ASCII control characters. The year
+comes from the detail `date`. No other detail is shown.
+
+No name is dropped to make room. Each relation is tried in the file's order, then the year and then the
+place, and each is kept if the caption still fits `--caption-length`. So put the people whose relations
+matter most first.
 
 **Limit: the year is the first run of exactly four digits (0 to 9) in the detail `date`.** So
 "1974-06-12" and "12/06/1974" give 1974, "19740612" and "June 74" give no year, and "roll 0012, 1974"
 gives 0012.
 
 ## The frame's catalog
-It has the `shape` and a list of `slides`. To show a slide, open the original `file`, take the `crop`,
-`rotate` it clockwise, `mirror` it if that's true, and add the `borders`, which are in the picture's
-pixels. `names` lists the people in viewing order, and `caption` joins them with commas, along with
-any relations, place and year. `photo` and `version` are the library's ids.
+The output has the frame's `shape` and a list of `slides`. To show a slide, open the original `file`,
+take the `crop`, `rotate` it clockwise, `mirror` it if that's true, and add the `borders`, which are in
+the picture's pixels. `names` lists the people in viewing order, and `caption` joins them with commas,
+along with any relations, place and year. `photo` and `version` are the library's ids.
 
 ## What's proved, and what's tested
+What's *proved* has been checked by the compiler for every input. What's *only tested* has been tried
+on examples and on random catalogs. This is how the promises in [SPEC.md](SPEC.md) stand:
+
+- **A caption names exactly the labeled people who are still visible, from left to right.** This is
+  proved, where visible means that half of a box is left, and overlapping boxes with one name are one
+  person. It leaves out labels that are reported as ignored.
+- **A new crop never cuts through a name box.** This is proved, of whatever the library's own crop left
+  of each box.
+- **Borders are added when nothing else fits.** It's proved that a picture has borders only if no crop
+  of at least half the largest width and height would do, or if one of its labels can't be placed.
+- **Each original photo appears at most once.** This is proved for paths that are spelled alike. That
+  `a.jpg` and `./a.jpg` are one original is only tested.
+- **Omitted details are reported.** It's proved that each adjustment and unused detail that the program
+  finds has a line in the report. Finding them is only tested.
+
+All of these proofs take a version's turns, mirrorings, crops and tilts as the program worked them out.
+**That it follows the catalog's list of edits, and so shows the picture the right way round, is only
+tested.** So are reading the files and saving the sequence.
+
+### The proofs in detail
 The proofs start from the catalog and the resident's file as they were parsed, and end at the text of
 the frame's JSON. They're about the runs that end with a sequence: that valid files are accepted is
 only tested.
-
-**They take a version's turns, mirrorings, crops and tilts as the program worked them out.** That it
-follows the catalog's list of edits, and so shows the picture the right way round, is only tested.
 
 Proved of who is named:
 - Each quarter turn, mirroring and crop carries a box to just the pixels that it marked.
@@ -199,9 +246,9 @@ Proved of the way from the catalog to the frame:
   each slide it has one for a tilt, an ignored label, someone who isn't named and a caption that's too
   long. It also has the adjustments and unused details that were found. Finding them is only tested.
 - The only file that's saved is one that was first found not to be the library's catalog or the
-  resident's file. That comparison is made on every run that has `--out`.
+  resident's file. That is checked before every save.
 
-Also only tested:
+### What else is only tested
 - Reading the options and both files, refusing an invalid one, printing, saving and exit codes.
 - The order of the albums' items.
 - Splitting a rotation into quarter turns and a tilt, and the tilt's direction and picture.
@@ -212,12 +259,22 @@ Also only tested:
 - Finding the place and the year, the order in which relations are tried, and how they're all written
   in a caption. The report's lines on repeated entries, relations and labels that have no entry.
 - The report's wording, order and slide numbers, and that it has no other lines.
-- Running time. A script runs 100,000 photos, which take about a second and 330 MB, and a
+- Running time. A script runs 100,000 photos, which take about a second and 350 MB, and a
   history of 100,001 tilts. It also runs a resident's file of 100,000 entries. A caption is measured
   again for each relation, so one with room for 10,000 relatives takes about 3 seconds.
 
-24,000 random photos and 2,000 random catalogs go from JSON to JSON, and are compared with a model
-that moves real pixels and tries every crop. They have tilted and preferred versions, shared files,
-nested and chosen albums and unknown items. Each is run without and with a random resident's file.
-Every slide and every line of the report has to match, as do those of 3,000 upright pictures with
-nobody visible, most of which have remnants of boxes at their sides.
+The tests convert 24,000 random photos and 2,000 random catalogs from JSON to JSON, and compare them
+with a model that moves real pixels and tries every crop. They have tilted and preferred versions,
+shared files, nested and chosen albums and unknown items. Each is run without and with a random
+resident's file. Every slide and every line of the report has to match, as do those of 3,000 upright
+pictures with nobody visible, most of which have remnants of boxes at their sides.
+
+## Changing the program
+Start at src/convert.stet, which has the whole conversion, and src/slide.stet, which makes one slide.
+Each module begins by saying what it's for, and most have their tests beside them. The cases in
+src/cases/ run the whole command, by topic, with the photos and labels of src/helpers.tests. The model
+is in src/model/, and src/convert.tests compares it with the program on the catalogs that
+src/generate.tests makes. Check a change with these two commands:
+
+    stet prove --thorough
+    stet test --thorough --scripts

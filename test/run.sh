@@ -28,6 +28,16 @@ expect_text err "picnic: Max isn't named"
 expect_exit 0 "$PROGRAM" catalog.json --shape 16:10 --out frame.json
 diff "$examples/family-16x10.json" frame.json
 
+# The other examples in README.md.
+expect_exit 0 "$PROGRAM" catalog.json --shape 1280x800 --album "New house" --out house.json
+expect_text house.json '"caption": "Ann, Cy"'
+
+cp "$examples/resident.json" resident.json
+expect_exit 0 "$PROGRAM" catalog.json --shape 16:10 --resident resident.json
+expect_text out '"caption": "Bobby (your son), you"'
+expect_text out '"caption": "you, Cy"'
+expect_text err "Cy: isn't in the resident's file"
+
 # A report that can't be written isn't a success.
 expect_exit 3 sh -c '"$PROGRAM" catalog.json --shape 16:10 2> /dev/full'
 diff "$examples/family-16x10.json" out
@@ -41,7 +51,6 @@ expect_exit 2 "$PROGRAM" catalog.json --shape 16:10 --out hard-link.json
 diff "$examples/family.json" catalog.json
 
 # So is the resident's file.
-cp "$examples/resident.json" resident.json
 ln -s resident.json who.json
 expect_exit 2 "$PROGRAM" catalog.json --shape 16:10 --resident resident.json --out who.json
 expect_text err "--out is the resident's file"
