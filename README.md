@@ -78,23 +78,12 @@ and so do two of 50. The tilt is reported either way.
 The names' order, the new crop, the borders and whether it's upright go by the picture as it's then
 shown. Crops and labels in the catalog don't: they're measured on the picture without that further turn.
 
-The program assumes that **a tilt turns the picture about its middle, and keeps its width and
-height**. If your library enlarges, trims or zooms the picture when it straightens, later crops and
-labels will be misplaced, or refused.
-
+The program assumes that a tilt turns the picture about its middle, and keeps its width and height.
 A box is carried back through each tilt, from the last to the first: its four corners are turned
 back, and the smallest upright box of whole pixels around them is trimmed to the picture. A tilted
 version shows its whole picture, carried back in the same way, and that decides who is visible, their
 order and the new crop. If nothing is left of a label, it's reported as outside its picture. If
 nothing is left of a version, the catalog is invalid.
-
-**Limit: slivers that were cropped off around a tilt may come back,** since the upright box is larger
-than the tilted crop inside it. They grow with the angle. What was cropped off before the first tilt
-never comes back.
-
-**Limit: an overhang past a crop that was made before a tilt is lost,** since a box on a tilted version
-is trimmed to the picture as it was just after the last tilt. So someone who was mostly cropped out
-before that tilt is still named, if they're labeled on the tilted version.
 
 ## Upright photos
 A crop is centered on the labeled people who are visible, or else on the picture. But if nobody
@@ -107,9 +96,6 @@ A picture is upright if its version is taller than it's wide as it's shown, afte
 quarter turns and mirrorings. A square isn't. Its top is the one that's shown, which may be any side of
 the original. If the crop would cut what's left of the box of someone who was cropped out, it takes
 the nearest place that doesn't.
-
-**Limit: this is a guess,** since the program can't see where the heads really are. A name label
-overrides it, so if a photo's crop is wrong, label someone in it.
 
 ## Captions for the resident
 With `--resident`, captions use the names that the resident knows people by. They come from a file
@@ -143,15 +129,66 @@ No name is dropped to make room. Each relation is tried in the file's order, the
 place, and each is kept if the caption still fits `--caption-length`. So put the people whose relations
 matter most first.
 
-**Limit: the year is the first run of exactly four digits (0 to 9) in the detail `date`.** So
-"1974-06-12" and "12/06/1974" give 1974, "19740612" and "June 74" give no year, and "roll 0012, 1974"
-gives 0012.
-
 ## The frame's catalog
 The output has the frame's `shape` and a list of `slides`. To show a slide, open the original `file`,
 take the `crop`, `rotate` it clockwise, `mirror` it if that's true, and add the `borders`, which are in
 the picture's pixels. `names` lists the people in viewing order, and `caption` joins them with commas,
 along with any relations, place and year. `photo` and `version` are the library's ids.
+
+## Limits
+The program can't see the pictures, so it can be wrong in these ways, mostly without a report.
+
+### Names
+- **Half of a box decides who is visible.** So someone with a whole-body box isn't named if they're
+  cropped to the head, and is named if just the head is cropped off. Boxes around faces avoid both.
+- **Namesakes whose boxes overlap are taken for one person,** such as a child on a namesake's lap. Draw
+  their boxes so that they don't overlap, or give them different names that don't share an entry in
+  the resident's file.
+- **A box that overlaps two namesakes can stand for both,** and then has their entry's call. This can
+  happen if one cousin John is labeled on the original, and both are labeled close together on a tilted
+  version. Label both on the original to avoid it.
+- **Case isn't ignored by Turkish rules,** so "Yılmaz" and "YILMAZ" are two names. Use one spelling, or
+  list both in an entry of the resident's file.
+- **Names are stored with the leftmost person first,** so a frame that lays out Hebrew or Arabic from
+  right to left would reverse them. Check a caption on the frame, and use names in a left-to-right
+  script if it does.
+- **The year is the first run of exactly four digits (0 to 9) in the detail `date`.** So "1974-06-12"
+  and "12/06/1974" give 1974, "19740612" and "June 74" give no year, and "roll 0012, 1974" gives 0012.
+  Write the date in one of the first two ways.
+
+### Tilts
+- **Slivers that were cropped off around a tilt may come back,** since the upright box is larger than
+  the tilted crop inside it. They grow with the angle, and **someone who was cropped out can be named
+  if they're in them.** Crop before you straighten, since what was cropped off before the first tilt
+  never comes back.
+- **An overhang past a crop that was made before a tilt is lost,** since a box on a tilted version is
+  trimmed to the picture as it was just after the last tilt. So someone who was mostly cropped out
+  before that tilt is still named, if they're labeled on the tilted version. Label them only on the
+  original.
+- **A tilt has to keep the picture's middle and size.** If your library enlarges, trims or zooms the
+  picture when it straightens, later crops and labels will be misplaced, or refused. With such a
+  library, draw labels and make crops before you straighten.
+
+### Crops
+- **An upright photo's crop is a guess,** since the program can't see where the heads really are. If
+  it's wrong, label everyone in the photo. Labeling just one person, such as a child, centers the crop
+  on them, and can cut off the others' heads.
+- **A label can't be placed if it's on an import that gives the file another size** than the one that's
+  shown does. It's reported, and that person isn't named. Any crop might cut its box, so the version is
+  shown whole, with borders unless it has the frame's shape. Move the label to the import that's shown.
+
+### Albums and catalogs
+- **`--album` takes every album of that name,** at any depth. If "For Mum" and "Private" each have an
+  album "Christmas", it takes both. Rename one to choose just the other.
+- **An empty album gives an empty sequence, which `--out` saves over the old one.** Run the command
+  without `--out` first to look at the slides, or save under a new name.
+- **One bad edit makes the whole catalog invalid,** even outside the chosen albums. The message says
+  where it is, so mend or remove that edit, and run the command again.
+- **Paths are one file only if they differ in no more than `./`, or repeated or trailing slashes.** So
+  `A.JPG` and `a.jpg` are two files, and links, `..` and `\` aren't resolved. Spell each file's path in
+  one way, or its photo may appear twice.
+- **Both catalogs are JSON formats of this program's own,** and not those of any library or frame. You
+  have to convert your library's data to the first, and the second to what your frame reads.
 
 ## What's proved, and what's tested
 What's *proved* has been checked by the compiler for every input. What's *only tested* has been tried
@@ -192,8 +229,7 @@ Proved of who is named:
   one entry in the resident's file. The boxes have to overlap on the original and, if both were drawn
   on one version, there too. That's judged in pairs, so a third box that overlaps two namesakes may
   stand for both. Names are compared by the library function `unicode.name_key`. It ignores outer
-  spaces, an accent's encoding and case, though not by Turkish rules: "Yılmaz" and "YILMAZ" are two
-  names.
+  spaces, an accent's encoding and case, though not by Turkish rules.
 
 Proved of a tilted version's turn:
 - It's turned further by the multiple of 90 degrees nearest to the sum of its tilts, and halfway goes
@@ -214,10 +250,8 @@ Proved of crops and borders, for any version, name boxes and frame shape:
   much on the left as on the right. Better centering would always lose more of the top. If no name
   box reaches into the picture, the quarter is exact, and the sides differ by a pixel at most.
 
-A label *can't be placed* if it's on another import of the file, which gives the file another size.
-Any crop might cut its box, so that photo gets no new crop, whatever the rules above say. Its version
-is shown whole, with borders unless it has the frame's shape. That just those photos are treated in
-this way is only tested.
+A photo with a label that [can't be placed](#crops) gets no new crop, whatever the rules above say.
+That just those photos are treated in this way is only tested.
 
 Proved of captions:
 - The caption has everyone's name, in order. It's too long only if it's the names alone. Without
