@@ -15,80 +15,52 @@
 7. The library's catalog and the resident's file are never changed.
 8. No name is dropped to make room. A caption is too long only if its names alone are, and no
    relation, year or place is left out that would still fit.
-9. Nobody is given another entry's call or relation.
+9. Nobody is given another entry's call or relation, or their own while their entry marks another
+   person in the photo, visible or cropped out.
 10. `--resident` changes only `names`, `caption` and the report.
 11. Within one photo, copying someone's box, in the same place, from the original to a version that
     has no tilt never changes who is named. A copy from another import of the file may.
-12. Nobody gets a call or a relation while their entry marks another person in the photo, visible or
-    cropped out.
-13. A slide is never turned more than 45 degrees from the way that the library shows its version.
+12. A slide is never turned more than 45 degrees from the way that the library shows its version.
 
 ## Other rules
-- Both catalogs are JSON formats of this program's own, and not those of any library or frame.
+These are the ones that neither SPEC.md nor README.md gives.
+
+### Albums and catalogs
 - Albums are read in the catalog's order, or in that of `--album`. An album's own items come before
-  the albums inside it. `--album` takes every album with exactly that name, and forgives no other
-  spelling, even an accent that's encoded another way.
-- An original's first appearance decides its place and its version. Later ones are reported.
-- Photos with the same `file` are one original, and the first to appear is shown. The
-  others' labels count too, after its own, even if they're in no chosen album.
-- Paths are one file if they differ only in `./`, or in repeated or trailing slashes. `A.JPG` and
-  `a.jpg` are two files. Links, `..` and `\` aren't resolved, since they depend on the disk.
-- If two photos give one file different sizes, the one that's shown is believed. The other's labels
-  can't be placed, so those people are reported and aren't named.
-- An item with an unknown id is reported and skipped. A photo that's in no album is left out, and is
-  reported unless `--album` was given.
+  the albums inside it.
+- `--album` forgives no other spelling of a name, even an accent that's encoded another way.
+- An item with an unknown id is reported and skipped.
+- A catalog is invalid if an id is used twice, `based_on` or `preferred` names the wrong thing, a crop
+  reaches outside its picture, or a name or id is blank or has ASCII control characters.
+
+### Names
 - A name box that's wholly outside the picture that it was drawn on is reported and ignored. One that
   reaches into a tilted version only at an empty corner still counts if its overhang has some of the
   original.
-- Someone whose box is cut by the library's own crop is still visible if at least half of it is left.
-  Otherwise they aren't named, and a new crop keeps or drops the whole remnant.
-- A new crop never leaves a visible person out altogether. Borders are added instead.
-- The report has one line for a tilt, ahead of the slide's adjustments, if the version that's shown
-  is tilted or based on one that is. It names the version that's shown. Tilts that cancel out count,
-  and so do those that add up to a quarter turn.
+- Boxes are compared in pairs, in the catalog's order, with those of the import that's shown first. A
+  visible box is dropped if it's the same person as one that's already named, so the first places and
+  spells them. If one box overlaps two namesakes, the name appears once if that box comes first, and
+  otherwise twice. Boxes that only touch don't overlap.
+- People whose boxes have the same middle are named in the catalog's order.
+- A photo with nobody visible has an empty caption, apart from any place or year.
+- Direction marks, Unicode's line separators and invisible characters in a name are passed on.
+
+### Crops, borders and tilts
+- Of the largest crops, the one that's taken has its middle nearest, in a straight line, to that of the
+  rectangle around what's left of the visible people's boxes.
+- If a remnant is in the way of an upright picture's crop, the nearest place is measured in a straight
+  line too. Of places that are equally near, the one that centering would give is kept.
+- Whether a tilted version is upright goes by its picture once that's carried back, with any slivers.
+- A border's odd pixel goes right or below.
 - Tilts are added up as decimals, to 16 places, so 20.1 and 24.9 are exactly halfway.
-- Overlapping boxes with the same name are one person, placed and spelled by the first that's visible
-  in the catalog's order. Spaces at either end and how an accent is encoded don't count. Nor does
-  case, though not by Turkish rules: "Yılmaz" and "YILMAZ" are two names. Boxes with the same name
-  that are apart are namesakes, and both are named. Two that were drawn on the same version, and
-  don't overlap there, are apart, even if they touch. All others are compared on the original, once
-  they're carried back.
-- Boxes are compared in pairs, in the catalog's order, and one is dropped if it overlaps one with the
-  same name that's already named. So if one box overlaps two namesakes, the name appears once if that
-  box comes first in the catalog, and otherwise twice.
-- People whose middles are equally far left are named from top to bottom, and then in the catalog's
-  order. A photo with nobody visible has an empty caption, apart from any place or year.
-- A caption that's too long still names everyone, and is reported. It never has the photo's title,
-  which may name someone who was cropped out.
-- Names are stored from left to right, as they were typed, so a frame that shows Hebrew or Arabic from
-  right to left would reverse them. Direction marks, Unicode's line separators and invisible
-  characters are passed on.
-- A crop is centered on the group of visible people, as nearly as it can be. Size comes first: of the
-  largest crops, it's one whose middle is nearest, in a straight line, to that of the rectangle around
-  what's left of their boxes. With nobody visible, it's centered on the picture, unless that's upright.
-- A picture is upright if its version is taller than it's wide, as it's shown. For a tilted version,
-  that's the picture once it's carried back, with any slivers. If nobody is visible in it, a quarter
-  of the height that its crop loses, rounded down, comes off the top as it's shown, and any lost width
-  is shared between left and right.
-- Rule 3 outranks that quarter. If the crop would cut the remnant of a box there, it keeps its size
-  and takes the nearest place, in a straight line, that cuts none. It stays where centering would put
-  it unless another place is nearer.
-- A photo with a name box that can't be placed gets no new crop, since any crop might cut the box.
-- With borders, the whole version is shown in the middle. An odd pixel goes right or below.
-- A catalog is invalid if an id is used twice, `based_on` or `preferred` names the wrong thing, a crop
-  reaches outside its picture, any version has nothing left once it's carried back through its tilts,
-  or a name or id is blank or has ASCII control characters.
+- The report has one line for a tilt, ahead of the slide's adjustments, if the version that's shown
+  is tilted or based on one that is, even if the tilts cancel out. It names the version that's shown.
 
 ### With `--resident`
-- A label matches an entry if it's the same name as one of its labels, in the sense above. An entry's
-  labels count as one name in the rules above, so overlapping boxes for "Mum" and "Margaret Lee" are
-  one person, whether they're visible or cropped out. Sharing a call never makes two people one.
-- If an entry marks several people in a photo, counting those who are reported as cropped out, the
-  visible ones are named as their labels spell them, with no relation. The report says that it's
-  labeled more than once, unless none of them is visible. Ignored labels don't count, and neither
-  does a second box of the same person.
-- A caption starts with the names alone. Each relation is tried in the file's order, then the year,
-  then the place. Each is kept if the caption then fits, and is otherwise skipped.
+- A label matches an entry as one name matches another. Outer spaces and an accent's encoding don't
+  count. Nor does case, though not by Turkish rules, so "YILMAZ" doesn't match "Yılmaz".
+- If an entry marks several people in a photo, the report says that it's labeled more than once, unless
+  none of them is visible. A second box of the same person, visible or cropped out, doesn't count.
 - Calls and relations are shown as they were typed, with any outer spaces.
 - The place and the year come from the photo that's shown, and not from another import of its file.
   Their details are named exactly `place` and `date`.
@@ -98,8 +70,8 @@
   nothing. Just ahead of its position come a line for each entry that's labeled more than once, by
   its first label, and then one with the calls whose relations didn't fit. Both follow the file's
   order. The report's other lines spell names as the labels do.
-- The report ends with each named person's label that matches no entry. Each name comes once, in the
-  order and spelling of its first appearance in the captions.
+- At the end of the report, each name that matches no entry comes once, in the order and spelling of
+  its first appearance in the captions.
 - The resident's file is invalid if it has an unknown field, an entry with no labels, a text that's
   blank or has ASCII control characters, or a label that two entries share. The message gives every
   shared label, as the later entry spells it. One entry may repeat a label, and a `relation` of null
