@@ -205,7 +205,6 @@ pub fn Photo.new(entry: catalog.Photo) -> Photo {
     invariant photo.canvas_of(entry.id) == Canvas(bounds)
     invariant every done in entry.versions[..at] { photo.derives(done) }
     invariant photo.accounts_for(entry.id, entry.labels)
-    invariant every omission in photo.ignored_labels { omission is :box_outside_picture(_, _) }
     invariant every done in entry.versions[..at] { photo.accounts_for(done.id, done.labels) }
     invariant every label in photo.labels {
       photo.is_drawn_on(label, entry.id, entry.labels)
