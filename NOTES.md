@@ -37,10 +37,10 @@ These are the ones that neither SPEC.md nor README.md gives.
 - A name box that's wholly outside the picture that it was drawn on is reported and ignored. One that
   reaches into a tilted version only at an empty corner still counts if its overhang has some of the
   original.
-- Boxes are compared in pairs, in the catalog's order, with those of the import that's shown first. A
-  visible box is dropped if it's the same person as one that's already named, so the first places and
-  spells them. If one box overlaps two namesakes, the name appears once if that box comes first, and
-  otherwise twice. Boxes that only touch don't overlap.
+- Boxes are compared in pairs, in the catalog's order. The import that's shown comes before the others.
+  A visible box is dropped if it's the same person as one that's already named, so the first one places
+  and spells them. If one box overlaps two namesakes, the name appears once if that box comes first,
+  and otherwise twice. Boxes that only touch don't overlap.
 - People whose boxes have the same middle are named in the catalog's order.
 - A photo with nobody visible has an empty caption, apart from any place or year.
 - Direction marks, Unicode's line separators and invisible characters in a name are passed on.
