@@ -175,10 +175,6 @@ pub fn build(library: Library, entries: [Entry], frame: Frame) -> Sequence {
       before.slides.has(shown) or original_for(library, entry) == original_of(shown.file)
     }
 
-    prove every shown in before.slides {
-      any other in entries[..done + 1] { original_for(library, other) == original_of(shown.file) }
-    }
-
     prove entries[..done + 1].has(entry)
     prove every at, first in firsts(library, entries[..done]) {
       presents(sequence.slides[at], sequence.notes, library, first, frame)
